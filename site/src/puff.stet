@@ -1,0 +1,17 @@
+// A puff is one of the discs that clouds are made of.
+import ./sheet { Coordinate, Point }
+
+pub const max_radius = 400
+
+pub type Radius = Int where 1 <= it <= max_radius
+pub data Puff { center: Point, radius: Radius }
+
+pub fn Puff.new(x: Coordinate, y: Coordinate, radius: Radius) -> Puff {
+  Puff { center: Point(x, y), radius }
+}
+
+// Two puffs that only touch at a point don't overlap.
+pub fn Puff.overlaps(self, other: Puff) -> Bool {
+  reach = @radius + other.radius
+  @center.squared_distance(other.center) < reach * reach
+}

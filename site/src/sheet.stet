@@ -1,0 +1,21 @@
+// The sheet that the picture is drawn on, and places on it.
+//
+// A unit is about a quarter of a pixel. That's fine enough to keep every place in whole numbers, so
+// the rules about overlap and shade are exact, and owe nothing to rounding.
+
+pub const width = 4800
+pub const height = 3000
+
+// This leaves room for whatever hangs over the sheet's edges.
+const farthest = 6000
+
+pub type Coordinate = Int where -farthest <= it <= farthest
+
+// As in SVG, y grows downward, so angles run clockwise.
+pub data Point { x: Coordinate, y: Coordinate }
+
+pub fn Point.new(x: Coordinate, y: Coordinate) -> Point { Point { x, y } }
+
+pub fn Point.squared_distance(self, other: Point) -> Int {
+  (@x - other.x) * (@x - other.x) + (@y - other.y) * (@y - other.y)
+}
