@@ -1,5 +1,6 @@
 // A puff is one of the discs that clouds are made of.
 import ./sheet { Coordinate, Point }
+import ./vector { Vector }
 
 pub const max_radius = 400
 
@@ -14,4 +15,11 @@ pub fn Puff.new(x: Coordinate, y: Coordinate, radius: Radius) -> Puff {
 pub fn Puff.overlaps(self, other: Puff) -> Bool {
   reach = @radius + other.radius
   @center.squared_distance(other.center) < reach * reach
+}
+
+pub fn Puff.middle(self) -> Vector { Vector.at(@center) }
+
+// The place on the rim at this angle, or a little way outside it.
+pub fn Puff.rim(self, angle: F64, outset: F64 = 0.0) -> Vector {
+  @middle().plus(Vector.polar(angle, F64(@radius) + outset))
 }
