@@ -1,0 +1,69 @@
+// Sews stitches along the edges that the sun can reach.
+import ./arcs { Arc }
+import ./puff { Puff }
+import ./sheet { Point }
+import ./sunlight { has_clear_line, is_lit }
+import ./vector { whole }
+
+// A stitch and the gap after it take about this much of an edge.
+const pitch = 62.0
+const gap_share = 0.4
+
+// The needle comes up at `from`, and goes down at `to`.
+pub data Stitch { from: Point, to: Point }
+
+pub spec fn is_sunlit(stitch: Stitch, sun: Point, sky: [Puff]) -> Bool {
+  has_clear_line(stitch.from, sun, sky) and has_clear_line(stitch.to, sun, sky)
+}
+
+// The stitches along these edges, in the order that they're sewn. `sky` has the puffs of every
+// cloud, including this one, which shades its own far side.
+pub fn sew(edges: [Arc], sun: Point, sky: [Puff]) -> List<Stitch> {
+  claim every stitch in result { is_sunlit(stitch, sun, sky) }
+
+  in_sewing_order(keep_sunlit(edges.flat_map(mark_out), sun, sky))
+}
+
+fn keep_sunlit(marked: [Stitch], sun: Point, sky: [Puff]) -> List<Stitch> {
+  claim every stitch in result { is_sunlit(stitch, sun, sky) }
+  claim every stitch in marked {
+    if is_sunlit(stitch, sun, sky) { result.has(stitch) }
+  }
+
+  marked.filter(stitch => is_lit(stitch.from, sun, sky) and is_lit(stitch.to, sun, sky))
+}
+
+// Spaces stitches evenly along an arc. They don't depend on the sun, so they stay put as it moves.
+fn mark_out(arc: Arc) -> List<Stitch> {
+  count = whole(arc.length() / pitch)
+  List.filled_by(count, i => Stitch {
+    from: needle_hole(arc, (F64(i) + gap_share / 2.0) / F64(count)),
+    to: needle_hole(arc, (F64(i + 1) - gap_share / 2.0) / F64(count)),
+  })
+}
+
+// A hole is one unit outside the rim, so that rounding can't sink it into its own puff's shade.
+fn needle_hole(arc: Arc, share: F64) -> Point {
+  arc.puff.rim(arc.angle(share), outset: 1.0).rounded()
+}
+
+// The thread skips the widest stretch of shade, and finishes at its lower end, from which the
+// loose thread can hang.
+fn in_sewing_order(ring: [Stitch]) -> List<Stitch> {
+  claim is_permutation(result, ring)
+
+  if ring.is_empty() { return [] }
+  first = after_widest_gap(ring)
+  run = ring[first..] + ring[..first]
+  if run[0].from.y > run[run.size - 1].to.y { run.reversed() } else { run }
+}
+
+fn after_widest_gap(ring: [Stitch]) -> Int {
+  var found = 0, widest = 0
+  for i, stitch in ring {
+    gap = ring[(i - 1).floor_mod(ring.size)].to.squared_distance(stitch.from)
+    if gap > widest { (found, widest) = (i, gap) }
+  }
+
+  found
+}

@@ -1,0 +1,37 @@
+// Puts the three rules together: from puffs and a sun, it makes the clouds that the page draws.
+import ./clouds
+import ./lining { Stitch }
+import ./outline { Chain }
+import ./puff { Puff }
+import ./sheet { Point }
+
+pub type SewnCloud {
+  pub readonly puffs: List<Puff>,
+  pub readonly chains: List<Chain>,
+  pub readonly stitches: List<Stitch>,
+}
+
+pub fn compose(sky: [Puff], sun: Point) -> List<SewnCloud> {
+  // Each puff is in exactly one cloud.
+  claim is_permutation(result.flat_map(cloud => cloud.puffs), sky)
+  claim every cloud in result { clouds.is_joined(cloud.puffs) }
+  claim every later in 0..result.size {
+    every earlier in 0..later { clouds.are_apart(result[earlier].puffs, result[later].puffs) }
+  }
+
+  // No puff of any cloud comes between a stitch and the sun.
+  claim every cloud in result {
+    every stitch in cloud.stitches { lining.is_sunlit(stitch, sun, sky) }
+  }
+
+  clouds.gather(sky).map(cloud => sew_cloud(cloud.puffs, sun, sky))
+}
+
+fn sew_cloud(puffs: [Puff], sun: Point, sky: [Puff]) -> SewnCloud {
+  claim result.puffs == puffs
+  claim every stitch in result.stitches { lining.is_sunlit(stitch, sun, sky) }
+
+  chains = outline.around(puffs)
+  stitches = lining.sew(chains.flat_map(chain => chain.arcs()), sun, sky)
+  SewnCloud { puffs, chains, stitches }
+}
