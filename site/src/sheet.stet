@@ -19,3 +19,15 @@ pub fn Point.new(x: Coordinate, y: Coordinate) -> Point { Point { x, y } }
 pub fn Point.squared_distance(self, other: Point) -> Int {
   (@x - other.x) * (@x - other.x) + (@y - other.y) * (@y - other.y)
 }
+
+// The sun and the middle of each puff stay on the sheet, and above the hills.
+pub const margin = 100
+pub const horizon = 2350
+
+pub fn Point.is_in_sky(self) -> Bool { margin <= @x <= width - margin and margin <= @y <= horizon }
+
+pub fn nearest_in_sky(x: Int, y: Int) -> Point {
+  claim result.is_in_sky()
+
+  Point(x.clamp(margin, width - margin), y.clamp(margin, horizon))
+}

@@ -23,6 +23,7 @@ pub fn Vector.toward(self, other: Vector, share: F64) -> Vector {
 }
 
 pub fn Vector.rounded(self) -> Point { Point(whole(@x), whole(@y)) }
+pub fn Vector.nearest_in_sky(self) -> Point { sheet.nearest_in_sky(whole(@x), whole(@y)) }
 
 pub fn whole(number: F64) -> Int { number.round().to_int() else panic("a length is finite") }
 

@@ -1,0 +1,81 @@
+// Swells a pencil line into puffs.
+import math { pi }
+import random { Rng }
+import ./puff { Puff }
+import ./stuffing
+import ./vector { Vector, average, whole }
+
+pub table Puffiness | label: Str | radius: F64 {
+  wispy             | "Wispy"    | 85.0
+  fluffy            | "Fluffy"   | 145.0
+  billowy           | "Billowy"  | 220.0
+}
+
+// A line is looked at this often, so a quick hand and a slow one make the same cloud.
+const stride = 12.0
+
+// Puffs' centers are this share of their joint radii apart, which sets the scallops' depth.
+const spacing = 0.6
+
+// The new puffs for a line. `sky` has those that are there already.
+pub fn swell(line: [Vector], puffiness: Puffiness, seed: Int, sky: [Puff]) -> List<Puff> {
+  require not line.is_empty()
+
+  var rng = random.new(seed)
+  size = puffiness.radius
+  var puffs = puffs_along(evenly_spaced(enlarged_if_dot(line, size)), size, edit rng)
+  puffs.append(stuffing.fill_loops(puffs, size))
+  puffs + stuffing.plug_chinks(puffs, sky)
+}
+
+// A scribble that goes from left to right, and is tallest in the middle.
+pub fn zigzag(middle: Vector, width: F64, height: F64) -> List<Vector> {
+  List.filled_by(9, turn => {
+    share = F64(turn) / 8.0
+    rise = if turn % 2 == 1 { (share * pi).sin() } else { 0.0 }
+    middle.plus(Vector(width * (share - 0.5), height * (0.5 - rise)))
+  })
+}
+
+// One puff would look like a ball, so a dot stands for a little scribble.
+fn enlarged_if_dot(line: [Vector], size: F64) -> List<Vector> {
+  middle = average(line)
+  if line.any(place => place.distance(middle) > size) { return line }
+  zigzag(Vector.at(middle.nearest_in_sky()), size * 2.8, size * 0.5)
+}
+
+fn evenly_spaced(line: [Vector]) -> List<Vector> {
+  var reached = line[0]
+  var places: List<Vector> = [reached]
+  for next in line {
+    while reached.distance(next) >= stride {
+      reached = reached.toward(next, stride / reached.distance(next))
+      places.push(reached)
+    }
+  }
+
+  places
+}
+
+// Puffs are largest midway across the scribble, and a larger one sits higher. That gives a cloud a
+// humped back and a flatter belly.
+fn puffs_along(places: [Vector], size: F64, edit rng: Rng) -> List<Puff> {
+  across = places.map(place => place.x).sorted()
+  (left, width) = (across[0] - stride, across[across.size - 1] - across[0] + 2.0 * stride)
+  var puffs = List<Puff>(), whim = rng.float()
+  for place in places {
+    hump = ((place.x - left) / width * pi).sin()
+    radius = size * (0.6 + 0.6 * hump) * (0.75 + 0.5 * whim)
+    center = place.minus(Vector(0.0, 0.7 * (radius - size))).nearest_in_sky()
+    next = Puff { center, radius: whole(radius) }
+    if puffs.any(other => crowds(other, next)) { continue }
+    puffs.push(next)
+    whim = rng.float()
+  }
+
+  puffs
+}
+
+fn crowds(one: Puff, other: Puff) -> Bool {
+  one.middle().distance(other.middle()) < spacing * F64(one.radius + other.radius)
+}

@@ -1,0 +1,44 @@
+import ./outline
+import ./samples { clearance }
+import ./sheet
+
+fn is_one_solid_cloud(puffs: [Puff]) -> Bool { outline.around(puffs).size == 1 }
+
+fn circle(radius: F64) -> List<Vector> {
+  List.filled_by(41, i => Vector(2400.0, 1200.0).plus(Vector.polar(F64(i) * pi / 20.0, radius)))
+}
+
+test "a dot makes a little cloud, and not a ball" (seed: Int, puffiness: Puffiness) {
+  puffs = swell([Vector(2000.0, 1000.0)], puffiness, seed, [])
+  expect puffs.size >= 2 and is_one_solid_cloud(puffs)
+}
+
+test "any scribble swells into one solid cloud that covers it" (seed: Int, puffiness: Puffiness) {
+  var rng = random.new(seed)
+  line = List.filled_by(
+    rng.between(1, 8),
+    _ => Vector.at(sheet.nearest_in_sky(rng.below(2000), rng.below(1200))),
+  )
+  puffs = swell(line, puffiness, seed, [])
+  expect is_one_solid_cloud(puffs)
+  expect puffs.all(it => it.center.is_in_sky())
+  expect line.all(place => clearance(place, puffs) < puffiness.radius)
+}
+
+test "a loop is filled in, whatever its size" {
+  puffs = swell(circle(each(250.0, 500.0, 1050.0)), each(Puffiness.wispy, Puffiness.billowy), 1, [])
+  expect is_one_solid_cloud(puffs)
+  expect clearance(Vector(2400.0, 1200.0), puffs) < 0.0
+}
+
+test "going over the same line again and again doesn't heap up puffs" {
+  line = List.filled_by(60, i => Vector(if i % 2 == 0 { 1000.0 } else { 2000.0 }, 1000.0))
+  expect swell(line, :fluffy, 1, []).size < 12
+}
+
+test "a hole elsewhere in the sky is left alone" {
+  ring: List<Puff> = [
+    Puff(200, 200, 110), Puff(400, 200, 110), Puff(400, 400, 110), Puff(200, 400, 110),
+  ]
+  expect swell([Vector(3000.0, 1000.0)], :fluffy, 1, ring).all(it => it.center.x > 2000)
+}

@@ -1,0 +1,68 @@
+// Fills the holes that a scribble leaves, so that it swells into a solid cloud.
+import ./outline { Chain }
+import ./puff { Puff, max_radius }
+import ./sheet
+import ./vector { Vector, average, whole }
+
+// A hole that reaches no farther than this from its middle wasn't meant.
+const chink_reach = 150.0
+
+// A plug is never so small that it would be a speck, if its cloud drifted apart.
+const least_plug = 55.0
+
+// Puffs that fill whatever these ones enclose. Each reaches about `size` into its neighbors.
+pub fn fill_loops(puffs: [Puff], size: F64) -> List<Puff> {
+  loops = holes_among(puffs).map(corners)
+  enclosed = grid(whole(size * 0.7)).filter(place => loops.any(it => encloses(it, place)))
+  roomiest_first = enclosed.map(place => (place, room_at(place, puffs))).sorted_by(it => -it.1)
+  var filling = List<Puff>()
+  for (place, room) in roomiest_first {
+    if room <= 0.0 or room_at(place, filling) <= 0.0 { continue }
+    filling.push(Puff {
+      center: place.nearest_in_sky(),
+      radius: min(whole(room + size), max_radius),
+    })
+  }
+
+  filling
+}
+
+// A puff for each small hole that the new puffs leave, among themselves or against the old ones.
+pub fn plug_chinks(puffs: [Puff], sky: [Puff]) -> List<Puff> {
+  holes_among(puffs + sky)
+    .filter(hole => hole.links.any(link => puffs.has(link.arc.puff)))
+    .filter_map(plug)
+}
+
+// A hole's sides bulge inward, so a puff that covers its corners covers it all.
+fn plug(hole: Chain) -> Puff? {
+  center = average(corners(hole)).nearest_in_sky()
+  reach = try corners(hole).map(corner => corner.distance(Vector.at(center))).max()
+  if reach > chink_reach { return none }
+  Puff { center, radius: whole(max(reach + 10.0, least_plug)) }
+}
+
+fn holes_among(puffs: [Puff]) -> List<Chain> { outline.around(puffs).filter(it => it.is_hole()) }
+fn corners(chain: Chain) -> List<Vector> { chain.links.map(link => Vector.at(link.from)) }
+
+fn room_at(place: Vector, puffs: [Puff]) -> F64 {
+  puffs.map(it => it.middle().distance(place) - F64(it.radius)).min() else F64.infinity()
+}
+
+fn grid(pitch: Int) -> List<Vector> {
+  (columns, rows) = (sheet.width / pitch + 1, sheet.horizon / pitch + 1)
+  List.filled_by(columns * rows, i => Vector(F64(i % columns * pitch), F64(i / columns * pitch)))
+}
+
+// A place is inside a polygon if a line from it crosses an odd number of sides.
+fn encloses(polygon: [Vector], place: Vector) -> Bool {
+  var is_inside = false
+  for i, from in polygon {
+    to = polygon[(i + 1) % polygon.size]
+    if (from.y > place.y) == (to.y > place.y) { continue }
+    crossing = from.toward(to, (place.y - from.y) / (to.y - from.y))
+    if crossing.x > place.x { is_inside = not is_inside }
+  }
+
+  is_inside
+}
