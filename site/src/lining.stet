@@ -6,11 +6,12 @@ import ./sunlight { has_clear_line, is_lit }
 import ./vector { whole }
 
 // A stitch and the gap after it take about this much of an edge.
-const pitch = 62.0
-const gap_share = 0.4
+const pitch = 42.0
+const gap_share = 0.2
+const bite_depth = 42.0
 
-// The needle comes up at `from`, and goes down at `to`.
-pub data Stitch { from: Point, to: Point }
+// A stitch binds the edge between `from` and `to`, and its needle goes through the felt at `bite`.
+pub data Stitch { from: Point, to: Point, bite: Point }
 
 pub spec fn is_sunlit(stitch: Stitch, sun: Point, sky: [Puff]) -> Bool {
   has_clear_line(stitch.from, sun, sky) and has_clear_line(stitch.to, sun, sky)
@@ -36,9 +37,11 @@ fn keep_sunlit(marked: [Stitch], sun: Point, sky: [Puff]) -> List<Stitch> {
 // Spaces stitches evenly along an arc. They don't depend on the sun, so they stay put as it moves.
 fn mark_out(arc: Arc) -> List<Stitch> {
   count = whole(arc.length() / pitch)
+  depth = min(bite_depth, F64(arc.puff.radius) * 0.4)
   List.filled_by(count, i => Stitch {
     from: needle_hole(arc, (F64(i) + gap_share / 2.0) / F64(count)),
     to: needle_hole(arc, (F64(i + 1) - gap_share / 2.0) / F64(count)),
+    bite: arc.puff.rim(arc.angle((F64(i) + 0.65) / F64(count)), outset: -depth).rounded(),
   })
 }
 

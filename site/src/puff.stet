@@ -17,6 +17,10 @@ pub fn Puff.overlaps(self, other: Puff) -> Bool {
   @center.squared_distance(other.center) < reach * reach
 }
 
+pub fn Puff.contains(self, point: Point) -> Bool {
+  @center.squared_distance(point) < @radius * @radius
+}
+
 pub fn Puff.middle(self) -> Vector { Vector.at(@center) }
 
 // The place on the rim at this angle, or a little way outside it.

@@ -5,26 +5,26 @@ fn stitch_counts(sky: [Puff], sun: Point) -> List<Int> {
   compose(sky, sun).map(cloud => cloud.stitches.size)
 }
 
-// This rim has room for 20 stitches, one to each 18 degrees. A sun that's two radii from its center
-// lights 60 degrees to either side, which holds three whole stitches.
+// This rim has room for 30 stitches, one to each 12 degrees. A sun that's two radii from its center
+// lights 60 degrees to either side, which holds five whole stitches.
 const ball = Puff(2000, 1000, 200)
 
 test "only the side that faces the sun is sewn" {
   [cloud] = compose([ball], Point(2400, 1000)) else panic("one cloud")
-  expect cloud.stitches.size == 6
+  expect cloud.stitches.size == 10
   expect cloud.stitches.all(stitch => stitch.from.x > 2100 and stitch.to.x > 2100)
 }
 
 test "a lining runs from its upper end to its lower, whichever side the sun is on" {
   [cloud] = compose([ball], Point(each(1600, 2400), 1000)) else panic("one cloud")
   heights = cloud.stitches.map(stitch => stitch.from.y)
-  expect heights.size == 6 and heights == heights.sorted()
+  expect heights.size == 10 and heights == heights.sorted()
 }
 
 test "a cloud in another's shadow has no lining" {
   sky: List<Puff> = [ball, Puff(1000, 1000, 200)]
-  expect stitch_counts(sky, Point(2400, 1000)) == [6, 0]
-  expect stitch_counts(sky, Point(600, 1000)) == [0, 6]
+  expect stitch_counts(sky, Point(2400, 1000)) == [10, 0]
+  expect stitch_counts(sky, Point(600, 1000)) == [0, 10]
 }
 
 test "a sun behind a cloud sews nothing anywhere" {

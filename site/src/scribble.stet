@@ -6,9 +6,9 @@ import ./stuffing
 import ./vector { Vector, average, whole }
 
 pub table Puffiness | label: Str | radius: F64 {
-  wispy             | "Wispy"    | 85.0
-  fluffy            | "Fluffy"   | 145.0
-  billowy           | "Billowy"  | 220.0
+  wispy             | "Wispy"    | 100.0
+  fluffy            | "Fluffy"   | 165.0
+  billowy           | "Billowy"  | 245.0
 }
 
 // A line is looked at this often, so a quick hand and a slow one make the same cloud.
@@ -24,14 +24,14 @@ pub fn swell(line: [Vector], puffiness: Puffiness, seed: Int, sky: [Puff]) -> Li
   var rng = random.new(seed)
   size = puffiness.radius
   var puffs = puffs_along(evenly_spaced(enlarged_if_dot(line, size)), size, edit rng)
-  puffs.append(stuffing.fill_loops(puffs, size))
+  puffs.append(stuffing.fill_loops(line, puffs, size))
   puffs + stuffing.plug_chinks(puffs, sky)
 }
 
 // A scribble that goes from left to right, and is tallest in the middle.
 pub fn zigzag(middle: Vector, width: F64, height: F64) -> List<Vector> {
-  List.filled_by(9, turn => {
-    share = F64(turn) / 8.0
+  List.filled_by(11, turn => {
+    share = F64(turn) / 10.0
     rise = if turn % 2 == 1 { (share * pi).sin() } else { 0.0 }
     middle.plus(Vector(width * (share - 0.5), height * (0.5 - rise)))
   })

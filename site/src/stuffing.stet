@@ -10,9 +10,12 @@ const chink_reach = 150.0
 // A plug is never so small that it would be a speck, if its cloud drifted apart.
 const least_plug = 55.0
 
-// Puffs that fill whatever these ones enclose. Each reaches about `size` into its neighbors.
-pub fn fill_loops(puffs: [Puff], size: F64) -> List<Puff> {
-  loops = holes_among(puffs).map(corners)
+// Puffs that fill whatever a line's puffs enclose. Each reaches about `size` into its neighbors.
+pub fn fill_loops(line: [Vector], puffs: [Puff], size: F64) -> List<Puff> {
+  var loops = holes_among(puffs).map(corners)
+
+  // A line that ends near its start was meant as a loop, even if its puffs don't quite meet.
+  if line[0].distance(line[line.size - 1]) < 2.0 * size { loops.push(line) }
   enclosed = grid(whole(size * 0.7)).filter(place => loops.any(it => encloses(it, place)))
   roomiest_first = enclosed.map(place => (place, room_at(place, puffs))).sorted_by(it => -it.1)
   var filling = List<Puff>()

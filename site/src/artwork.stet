@@ -1,0 +1,65 @@
+// Draws the picture itself. It's styled by attributes alone, so it can be saved as it stands.
+import ./paint { Paint }
+import ./backdrop
+import ./lining { Stitch }
+import ./paths
+import ./scene { SewnCloud }
+import ./sheet { Point }
+import ./vector { Vector, average }
+
+const shade_depth = 62.0
+
+pub view Artwork(clouds: [SewnCloud], sun: Point) {
+  <svg
+    id="artwork"
+    viewBox="0 0 {sheet.width} {sheet.height}"
+    stroke-linecap="round"
+    stroke-linejoin="round"
+  >
+    <backdrop.Sky sun={sun}/>
+    <backdrop.Shadows puffs={clouds.flat_map(cloud => cloud.puffs)} sun={sun}/>
+    <backdrop.Sun sun={sun}/>
+    <backdrop.Hills sun={sun}/>
+    for number, cloud in clouds key number {
+      <g class="cloud">
+        <Felt number={number} cloud={cloud} sun={sun}/>
+        <Lining stitches={cloud.stitches}/>
+      </g>
+    }
+  </svg>
+}
+
+// The cloud is filled with shade, and then with a lighter copy of itself that leans to the sun.
+view Felt(number: Int, cloud: SewnCloud, sun: Point) {
+  live edge = paths.of_outline(cloud.chains)
+  live middle = average(cloud.puffs.map(puff => puff.middle()))
+  live lean = Vector.polar(@middle.angle_to(Vector.at(sun)), shade_depth).rounded()
+
+  <clipPath id="cloud-{number}"><path d={@edge}/></clipPath>
+  <path d={@edge} fill={Paint.cloud_shade.under(sun)}/>
+  <g clip-path="url(#cloud-{number})">
+    <path d={@edge} fill={Paint.cloud.under(sun)} transform="translate({@lean.x} {@lean.y})"/>
+  </g>
+  <path
+    class="outline"
+    d={@edge}
+    fill="none"
+    stroke={Paint.cloud_line.under(sun)}
+    stroke-width="7"
+  />
+}
+
+// Thread looks like metal when it has a dark edge, a gray body and a bright streak.
+view Lining(stitches: [Stitch]) {
+  live thread = paths.of_stitches(stitches)
+  live binding = paths.of_binding(stitches)
+
+  <g fill="none">
+    <path d={@binding} stroke="#ffffff" stroke-width="96" stroke-opacity="0.1"/>
+    <path d={@binding} stroke="#ffffff" stroke-width="54" stroke-opacity="0.22"/>
+    <path class="binding" d={@binding} stroke="#ffffff" stroke-width="20"/>
+    <path d={@thread} stroke="#5a6483" stroke-width="16" transform="translate(1 3)"/>
+    <path class="lining" d={@thread} stroke="#aab3c6" stroke-width="14"/>
+    <path d={@thread} stroke="#ffffff" stroke-width="6" stroke-dasharray="0 8 22 60"/>
+  </g>
+}

@@ -1,0 +1,41 @@
+// The illustrator's work. Everything else on the sheet is worked out from it.
+import ./puff { Puff }
+import ./scribble
+import ./sheet { Point }
+import ./vector { Vector }
+
+// With more than this, the lining would lag behind the sun.
+pub const max_puffs = 500
+
+pub type Picture { pub readonly puffs: List<Puff>, pub readonly sun: Point }
+  // Nothing can be lost off the edge of the sheet.
+  claim @sun.is_in_sky()
+  claim every each_puff in @puffs { each_puff.center.is_in_sky() }
+  claim @puffs.size <= max_puffs
+
+// The picture that greets a first visit. Its large cloud shades part of another.
+pub fn opening() -> Picture {
+  var picture = Picture { puffs: [], sun: Point(1900, 450) }
+  for seed, (x, y, width, height) in [
+    (2500.0, 1370.0, 1450.0, 400.0),
+    (4080.0, 1900.0, 850.0, 190.0),
+    (3850.0, 720.0, 950.0, 190.0),
+    (800.0, 1300.0, 900.0, 220.0),
+  ] {
+    line = scribble.zigzag(Vector(x, y), width, height)
+    _ = picture.add(scribble.swell(line, :fluffy, seed, picture.puffs))
+  }
+
+  picture
+}
+
+// Returns false if the sky has no room for them.
+pub fn Picture.add(edit self, puffs: [Puff]) -> Bool {
+  require puffs.all(it => it.center.is_in_sky())
+  claim result == (old @puffs.size + puffs.size <= max_puffs)
+  claim @puffs == if result { old @puffs + puffs } else { old @puffs }
+
+  if @puffs.size + puffs.size > max_puffs { return false }
+  @puffs.extend(puffs)
+  true
+}
