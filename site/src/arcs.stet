@@ -6,7 +6,7 @@ import ./vector { Vector }
 // Where three rims cross at one point, rounding can leave an arc of no real length.
 const least_sweep = 1e-6
 
-// Part of a puff's rim, which runs clockwise from `start`. Both angles are in radians.
+// Part of a puff's rim. Its angles are in radians, and a positive sweep runs clockwise.
 pub data Arc { puff: Puff, start: F64, sweep: F64 }
 
 pub fn Arc.angle(self, share: F64) -> F64 { @start + @sweep * share }

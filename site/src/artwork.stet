@@ -40,13 +40,10 @@ view Felt(number: Int, cloud: SewnCloud, sun: Point) {
   <g clip-path="url(#cloud-{number})">
     <path d={@edge} fill={Paint.cloud.under(sun)} transform="translate({@lean.x} {@lean.y})"/>
   </g>
-  <path
-    class="outline"
-    d={@edge}
-    fill="none"
-    stroke={Paint.cloud_line.under(sun)}
-    stroke-width="7"
-  />
+  <g fill="none" stroke={Paint.cloud_line.under(sun)} stroke-width="9">
+    <path class="folds" d={paths.of_folds(cloud.folds)}/>
+    <path class="outline" d={@edge}/>
+  </g>
 }
 
 // Thread looks like metal when it has a dark edge, a gray body and a bright streak.

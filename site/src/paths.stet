@@ -18,6 +18,10 @@ pub fn of_outline(chains: [Chain]) -> Text {
   path
 }
 
+pub fn of_folds(folds: [Arc]) -> Text {
+  folds.map(arc => "M{place(arc.at(0.0))}" + arc_to(arc, place(arc.at(1.0)))).join("")
+}
+
 pub fn of_stitches(stitches: [Stitch]) -> Text {
   stitches.map(stitch => "M{point(stitch.from)}L{point(stitch.bite)}").join("")
 }
@@ -46,8 +50,8 @@ pub fn of_line(places: [Vector]) -> Text { "M" + places.map(place).join("L") }
 // SVG works out an arc's center from its ends, which goes badly near a half or a whole turn. So a
 // long arc is drawn in parts of a quarter turn or less.
 fn arc_to(arc: Arc, end: Str) -> Text {
-  command = "A{arc.puff.radius} {arc.puff.radius} 0 0 1 "
-  parts = whole((arc.sweep / (pi / 2.0)).ceil())
+  command = "A{arc.puff.radius} {arc.puff.radius} 0 0 {Int(arc.sweep > 0.0)} "
+  parts = whole((arc.sweep.abs() / (pi / 2.0)).ceil())
   var path = ""
   for part in 1..parts { path += command + place(arc.at(F64(part) / F64(parts))) }
   path + command + end

@@ -1,5 +1,7 @@
 // Puts the three rules together: from puffs and a sun, it makes the clouds that the page draws.
+import ./arcs { Arc }
 import ./clouds
+import ./folds
 import ./lining { Stitch }
 import ./outline { Chain }
 import ./puff { Puff }
@@ -8,6 +10,7 @@ import ./sheet { Point }
 pub type SewnCloud {
   pub readonly puffs: List<Puff>,
   pub readonly chains: List<Chain>,
+  pub readonly folds: List<Arc>,
   pub readonly stitches: List<Stitch>,
 }
 
@@ -33,5 +36,5 @@ fn sew_cloud(puffs: [Puff], sun: Point, sky: [Puff]) -> SewnCloud {
 
   chains = outline.around(puffs)
   stitches = lining.sew(chains.flat_map(chain => chain.arcs()), sun, sky)
-  SewnCloud { puffs, chains, stitches }
+  SewnCloud { puffs, chains, folds: folds.choose(puffs, chains), stitches }
 }
