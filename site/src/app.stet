@@ -1,11 +1,45 @@
-import ./artwork { Artwork }
-import ./picture
-import ./scene
+import widgets/toasts
+import ./easel { Easel }
+import ./hand
+import ./sewing_box { SewingBox }
+
+// A button that's let go in another window is never reported.
+task let_go_on_leaving {
+  loop {
+    await Window.wait_for(["blur"])
+    hand.let_go()
+  }
+}
 
 view Page() {
-  live shown = picture.opening()
-
-  <main>
-    <Artwork clouds={scene.compose(@shown.puffs, @shown.sun)} sun={@shown.sun}/>
+  <main class="desk light" on.keydown.escape={hand.let_go()}>
+    <h1>"Clouds " <small>"with"</small> " " <span>"Stitched Linings"</span></h1>
+    <div class="book">
+      <div class="leaf"><Easel/></div>
+      <Footnote/>
+    </div>
+    <SewingBox/>
+    <toasts.ToastList/>
   </main>
+}
+
+live hint = if hand.shown.puffs.is_empty() {
+  "Not a cloud in the sky. Scribble where you’d like one."
+} else if hand.shown.is_sun_hidden() {
+  "The sun is behind a cloud, so nothing is sewn. Drag it out by its ring."
+} else {
+  "Scribble a cloud, or drag the sun."
+}
+
+view Footnote() {
+  live stitches = hand.clouds.sum(cloud => cloud.stitches.size)
+
+  <div class="footnote">
+    <p class="hint" role="status">{@hint}</p>
+    <ul class="tally">
+      <li>{hand.clouds.size.with_noun("cloud", "clouds")}</li>
+      <li>{hand.shown.puffs.size.with_noun("puff", "puffs")}</li>
+      <li>{@stitches.with_noun("stitch", "stitches")}</li>
+    </ul>
+  </div>
 }

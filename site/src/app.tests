@@ -1,4 +1,5 @@
 import test_tabs { css, open_tab }
+import ./steps { cloud_count, drawn, hold, settle, stroke, sun_place }
 
 with test_tabs
 
@@ -6,4 +7,79 @@ test "a first visit shows four clouds, each with a lining" {
   tab = open_tab("/")
   expect tab.count(css(".outline")) == 4
   expect tab.count(css(".lining[d^=M]")) == 4
+}
+
+test "a scribble is a pencil line until it's let go, and then a cloud" {
+  tab = open_tab("/")
+  hold(tab, [(300, 400), (600, 300), (900, 400)])
+  expect tab.attribute(css(".pencil"), "d") == "M300 400L600 300L900 400"
+  expect cloud_count(tab) == 4
+  tab.pointer_up()
+  settle()
+  expect tab.count(css(".pencil")) == 0 and cloud_count(tab) == 5
+}
+
+test "a scribble from one cloud to another merges them" {
+  tab = open_tab("/")
+  stroke(tab, [(900, 1300), (2300, 1400)])
+  expect cloud_count(tab) == 3
+}
+
+test "the linings follow the sun while it's dragged, and the outlines stay" {
+  tab = open_tab("/")
+  (outlines, linings) = (drawn(tab, "outline"), drawn(tab, "lining"))
+  hold(tab, [(1950, 500), (1550, 2200)])
+  expect sun_place(tab) == [1500, 2150]
+  expect drawn(tab, "outline") == outlines and drawn(tab, "lining") != linings
+  tab.pointer_up()
+  expect sun_place(tab) == [1500, 2150]
+}
+
+test "the sun can't be dragged off the sheet" {
+  tab = open_tab("/")
+  stroke(tab, [(1900, 450), (-300, 3100)])
+  expect sun_place(tab) == [100, 2350]
+}
+
+test "a sun behind a cloud sews nothing, and can be fetched out again" {
+  tab = open_tab("/")
+  linings = drawn(tab, "lining")
+  stroke(tab, [(1900, 450), (2500, 1400)])
+  expect drawn(tab, "lining") == ["", "", "", ""]
+  expect tab.has_text(css(".hint"), "The sun is behind a cloud")
+  stroke(tab, [(2500, 1400), (1900, 450)])
+  expect drawn(tab, "lining") == linings
+}
+
+test "the arrow keys move the sun" {
+  tab = open_tab("/")
+  for key in ["left", "left", "down", "down", "down", "right", "up"] {
+    tab.press_in(css(".sun-handle"), key)
+  }
+
+  expect sun_place(tab) == [1800, 650]
+}
+
+test "Escape drops a scribble, or puts the sun back" {
+  tab = open_tab("/")
+  hold(tab, [each((300, 400), (1900, 450)), (900, 400)])
+  tab.press("escape")
+  tab.pointer_up()
+  settle()
+  expect cloud_count(tab) == 4 and sun_place(tab) == [1900, 450]
+}
+
+test "a second finger doesn't join in, and an interrupted touch leaves nothing" {
+  tab = open_tab("/")
+  tab.finger_down(css("#sheet"), 300.0, 400.0)
+  tab.finger_move(css("#sheet"), 900.0, 400.0)
+  line = tab.attribute(css(".pencil"), "d")
+  tab.finger_down(css("#sheet"), 1900.0, 450.0, finger: 2)
+  tab.finger_move(css("#sheet"), 2500.0, 450.0, finger: 2)
+  tab.finger_up(finger: 2)
+  expect tab.attribute(css(".pencil"), "d") == line
+  tab.cancel_touch()
+  settle()
+  expect tab.count(css(".pencil")) == 0
+  expect cloud_count(tab) == 4 and sun_place(tab) == [1900, 450]
 }

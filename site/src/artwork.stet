@@ -20,12 +20,14 @@ pub view Artwork(clouds: [SewnCloud], sun: Point) {
     <backdrop.Shadows puffs={clouds.flat_map(cloud => cloud.puffs)} sun={sun}/>
     <backdrop.Sun sun={sun}/>
     <backdrop.Hills sun={sun}/>
-    for number, cloud in clouds key number {
-      <g class="cloud">
-        <Felt number={number} cloud={cloud} sun={sun}/>
-        <Lining stitches={cloud.stitches}/>
-      </g>
-    }
+    <g id="clouds">
+      for number, cloud in clouds key number {
+        <g class="cloud">
+          <Felt number={number} cloud={cloud} sun={sun}/>
+          <Lining stitches={cloud.stitches}/>
+        </g>
+      }
+    </g>
   </svg>
 }
 

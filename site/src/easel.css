@@ -1,0 +1,28 @@
+#sheet {
+  display: block;
+  width: 100%;
+  cursor: crosshair;
+  touch-action: none;
+  -webkit-user-select: none;
+  user-select: none;
+}
+
+#sheet.carrying, #sheet.carrying .handle { cursor: grabbing }
+
+.pencil {
+  fill: none;
+  stroke: #fffdf5;
+  stroke-width: 16;
+  stroke-linecap: round;
+  stroke-linejoin: round;
+}
+
+.handle {
+  fill: transparent;
+  stroke-width: 12;
+  outline: none;
+  cursor: grab;
+}
+
+.sun-handle.eclipsed { fill: #ffd24d55; stroke: #e8a02a }
+.handle:focus-visible { stroke: #1d2440; stroke-width: 16 }

@@ -1,0 +1,35 @@
+.sewing-box {
+  grid-area: box;
+  display: grid;
+  grid-template-columns: repeat(auto-fit, minmax(14rem, 1fr));
+  gap: 1.1rem;
+  align-content: start;
+}
+
+fieldset {
+  display: grid;
+  grid-template-columns: repeat(3, 1fr);
+  gap: 0.4rem;
+  margin: 0;
+  padding: 0;
+  border: 0;
+}
+
+legend { margin: 0 0 0.35rem; padding: 0; font-size: 0.9rem; font-weight: 600 }
+
+.tile {
+  display: grid;
+  justify-items: center;
+  gap: 0.2rem;
+  height: auto;
+  margin: 0;
+  padding: 0.65rem 0 0.55rem;
+  font-size: 0.82rem;
+}
+
+.tile :global(svg) { width: 1.4rem; height: 1.4rem }
+.tile circle { fill: none; stroke: currentColor; stroke-width: 42 }
+
+/* The chosen tile is a patch of felt, with a seam just inside its edge. */
+.tile[aria-pressed="true"] { background: var(--primary); border-color: var(--primary); color: white }
+.tile[aria-pressed="true"]:not(:focus-visible) { outline: 1.5px dashed #ffffffa0; outline-offset: -5px }

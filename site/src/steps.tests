@@ -1,0 +1,36 @@
+// What a person does to the sheet, and ways to read back what it shows.
+import test_tabs { BrowserTab, css, wait }
+
+// Presses at the first place and moves through the rest, without letting go.
+pub fn hold(tab: BrowserTab, places: [(Int, Int)]) {
+  for i, (x, y) in places {
+    tab.point_at(css("#sheet"), F64(x), F64(y))
+    if i == 0 { tab.pointer_down() }
+  }
+}
+
+pub fn stroke(tab: BrowserTab, places: [(Int, Int)]) {
+  hold(tab, places)
+  tab.pointer_up()
+  settle()
+}
+
+pub fn settle() { wait(5s) }
+
+pub fn cloud_count(tab: BrowserTab) -> Int { tab.count(css(".outline")) }
+
+// The data of one of each cloud's paths, such as its "outline".
+pub fn drawn(tab: BrowserTab, part: Str) -> List<Text> {
+  List.filled_by(cloud_count(tab), i => {
+    tab.attribute(css(".cloud:nth-child({i + 1}) .{part}"), "d") else panic("a path has data")
+  })
+}
+
+pub fn numbers_in(text: Str) -> List<Int> {
+  spaced = text.bytes.map(byte => if byte.is_digit() or byte == '-' { byte } else { ' ' })
+  spaced.utf8_lossy().words().list().map(word => word.to_int() else panic("a number"))
+}
+
+pub fn sun_place(tab: BrowserTab) -> List<Int> {
+  numbers_in(tab.attribute(css(".sun"), "transform") else panic("the sun has a place"))
+}
