@@ -18,6 +18,7 @@ body { background: #f6efe2 url(/felt.svg) }
   gap: 1.2rem 1.6rem;
   justify-content: center;
   padding: 1.5rem;
+  background: none;
   color: #2c3350;
 }
 
