@@ -3,9 +3,10 @@ import ./paint { Paint }
 import ./backdrop
 import ./lining { Stitch }
 import ./paths
+import ./puff
 import ./scene { SewnCloud }
 import ./sheet { Point }
-import ./vector { Vector, average }
+import ./vector { Vector }
 
 const shade_depth = 62.0
 
@@ -34,7 +35,7 @@ pub view Artwork(clouds: [SewnCloud], sun: Point) {
 // The cloud is filled with shade, and then with a lighter copy of itself that leans to the sun.
 view Felt(number: Int, cloud: SewnCloud, sun: Point) {
   live edge = paths.of_outline(cloud.chains)
-  live middle = average(cloud.puffs.map(puff => puff.middle()))
+  live middle = puff.middle_of(cloud.puffs)
   live lean = Vector.polar(@middle.angle_to(Vector.at(sun)), shade_depth).rounded()
 
   <clipPath id="cloud-{number}"><path d={@edge}/></clipPath>

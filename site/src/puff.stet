@@ -27,3 +27,19 @@ pub fn Puff.middle(self) -> Vector { Vector.at(@center) }
 pub fn Puff.rim(self, angle: F64, outset: F64 = 0.0) -> Vector {
   @middle().plus(Vector.polar(angle, F64(@radius) + outset))
 }
+
+pub fn middle_of(puffs: [Puff]) -> Vector { vector.average(puffs.map(it => it.middle())) }
+
+// Moves the puffs together, as far as they can go with all of them still in the sky.
+pub fn shifted(puffs: [Puff], by: Vector) -> List<Puff> {
+  claim result.size == puffs.size
+  claim every moved in result { moved.center.is_in_sky() }
+
+  var x = vector.whole(by.x), y = vector.whole(by.y)
+  for one in puffs {
+    x = x.clamp(sheet.margin - one.center.x, sheet.width - sheet.margin - one.center.x)
+    y = y.clamp(sheet.margin - one.center.y, sheet.horizon - one.center.y)
+  }
+
+  puffs.map(it => Puff { ..it, center: sheet.nearest_in_sky(it.center.x + x, it.center.y + y) })
+}

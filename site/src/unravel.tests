@@ -1,0 +1,41 @@
+import ./samples { strewn }
+
+test "a row of twelve puffs parts into three clouds, which keep their order" {
+  row = List.filled_by(12, i => Puff(3000 - 120 * i, 1200, 100))
+  pieces = scatter(row, []) else panic("there's room")
+  expect clouds.gather(pieces.flat_map(it => it.after)).map(it => it.puffs.size) == [4, 4, 4]
+  middles = pieces.map(it => middle_of(it.after).x)
+  expect middles[0] < middle_of(row[8..]).x < middles[1] < middle_of(row[..4]).x < middles[2]
+}
+
+test "twin puffs in a corner still part" {
+  twin = Puff(100, 100, 400)
+  pieces = scatter([twin, twin], []) else panic("there's room")
+  expect clouds.gather(pieces.flat_map(it => it.after)).size == 2
+}
+
+test "a cloud that's walled in has nowhere to go" {
+  twin = Puff(2400, 1200, 100)
+  overcast = List.filled_by(48 * 24, i => Puff(i % 48 * 100, i / 48 * 100, 80))
+  expect scatter([twin, twin], overcast.filter(it => not it.overlaps(twin))) is none
+}
+
+test "a cloud among others becomes several smaller ones, and the others stay as they were" (
+  seed: Int,
+) {
+  sky = strewn(seed, 30)
+  before = clouds.gather(sky)
+  largest = before.max_by(it => it.puffs.size) else panic("there's a cloud")
+  others = sky.filter(it => not largest.puffs.has(it))
+  pieces = scatter(largest.puffs, others) else panic("there's room")
+
+  after = clouds.gather(others + pieces.flat_map(it => it.after))
+  expect after[..before.size - 1] == before.filter(it => it != largest)
+  smaller = after[before.size - 1..]
+  expect smaller.size >= 2 and smaller.sum(it => it.puffs.size) == largest.puffs.size
+  for piece in pieces {
+    for i, moved in piece.after {
+      expect moved.center.is_in_sky() and moved.radius <= piece.before[i].radius
+    }
+  }
+}
