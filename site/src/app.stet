@@ -1,18 +1,31 @@
+import widgets/shortcuts { Command }
 import widgets/toasts
 import ./easel { Easel }
 import ./hand
 import ./sewing_box { SewingBox }
+import ./studio
 
-// A button that's let go in another window is never reported.
-task let_go_on_leaving {
-  loop {
-    await Window.wait_for(["blur"])
-    hand.let_go()
+type Shortcut = undo | redo | let_go
+
+const commands: List<Command<Shortcut>> = [
+  Command { id: :undo, label: "Undo", keys: "mod+z" },
+  Command { id: :redo, label: "Redo", keys: "mod+shift+z" },
+  Command { id: :let_go, label: "Let go", keys: "escape" },
+]
+
+var listener = shortcuts.Listener()
+
+fn press_key(event: KeyEvent) {
+  shortcut = @listener.press(event, commands) else return
+  match shortcut {
+    :undo => studio.step_back()
+    :redo => studio.step_forward()
+    :let_go => hand.let_go()
   }
 }
 
 view Page() {
-  <main class="desk light" on.keydown.escape={hand.let_go()}>
+  <main class="desk light" on.keydown={press_key(event)}>
     <h1>"Clouds " <small>"with"</small> " " <span>"Stitched Linings"</span></h1>
     <div class="book">
       <div class="leaf"><Easel/></div>

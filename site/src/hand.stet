@@ -13,6 +13,21 @@ pub var held: Gesture? = none
 pub live shown = if @held is some(held) { held.applied_to(studio.work) } else { studio.work }
 pub live clouds = scene.compose(@shown.puffs, @shown.sun)
 
+// A button that's let go in another window is never reported.
+task let_go_on_leaving {
+  loop {
+    await Window.wait_for(["blur"])
+    let_go()
+  }
+}
+
+// Undo, or another tab, may take away the very thing that's held.
+task let_go_on_change {
+  restart on studio.work
+
+  let_go()
+}
+
 pub fn press(event: PointerEvent) {
   if event.button != 0 or @held is not none { return }
   place = on_sheet(event)

@@ -1,4 +1,5 @@
 // The illustrator's work. Everything else on the sheet is worked out from it.
+import json { Json }
 import ./puff { Puff }
 import ./scribble
 import ./sheet { Point }
@@ -12,6 +13,8 @@ pub type Picture { pub readonly puffs: List<Puff>, pub readonly sun: Point }
   claim @sun.is_in_sky()
   claim every each_puff in @puffs { each_puff.center.is_in_sky() }
   claim @puffs.size <= max_puffs
+
+pub Picture is Json
 
 // The picture that greets a first visit. Its large cloud shades part of another.
 pub fn opening() -> Picture {
@@ -39,6 +42,8 @@ pub fn Picture.add(edit self, puffs: [Puff]) -> Bool {
   @puffs.extend(puffs)
   true
 }
+
+pub fn Picture.clear(edit self) { @puffs.clear() }
 
 pub fn Picture.move_sun(edit self, by: Vector) { @sun = Vector.at(@sun).plus(by).nearest_in_sky() }
 

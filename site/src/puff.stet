@@ -1,11 +1,12 @@
 // A puff is one of the discs that clouds are made of.
+import json { Json }
 import ./sheet { Coordinate, Point }
 import ./vector { Vector }
 
 pub const max_radius = 400
 
 pub type Radius = Int where 1 <= it <= max_radius
-pub data Puff { center: Point, radius: Radius }
+pub data Puff is Json { center: Point, radius: Radius }
 
 pub fn Puff.new(x: Coordinate, y: Coordinate, radius: Radius) -> Puff {
   Puff { center: Point(x, y), radius }

@@ -24,8 +24,14 @@ legend { margin: 0 0 0.35rem; padding: 0; font-size: 0.9rem; font-weight: 600 }
   height: auto;
   margin: 0;
   padding: 0.65rem 0 0.55rem;
-  font-size: 0.82rem;
+  border: 1px solid #d9cdb6;
+  background: #fffdf8;
+  color: inherit;
+  font-size: 0.85rem;
 }
+
+.tile:enabled:hover { border-color: var(--primary) }
+.tile:disabled { opacity: 0.45 }
 
 .tile :global(svg) { width: 1.4rem; height: 1.4rem }
 .tile circle { fill: none; stroke: currentColor; stroke-width: 42 }

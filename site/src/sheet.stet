@@ -2,6 +2,7 @@
 //
 // A unit is about a quarter of a pixel. That's fine enough to keep every place in whole numbers, so
 // the rules about overlap and shade are exact, and owe nothing to rounding.
+import json { Json }
 
 pub const width = 4800
 pub const height = 3000
@@ -12,7 +13,7 @@ const farthest = 6000
 pub type Coordinate = Int where -farthest <= it <= farthest
 
 // As in SVG, y grows downward, so angles run clockwise.
-pub data Point { x: Coordinate, y: Coordinate }
+pub data Point is Json { x: Coordinate, y: Coordinate }
 
 pub fn Point.new(x: Coordinate, y: Coordinate) -> Point { Point { x, y } }
 

@@ -1,0 +1,63 @@
+import test_tabs { css, open_blank_tab, open_tab }
+import ./steps { cloud_count, drawn, hold, settle, stroke, sun_place }
+
+with test_tabs
+
+test "Undo and Redo go through each change in turn" {
+  tab = open_tab("/")
+  expect tab.is_disabled("Undo") and tab.is_disabled("Redo")
+  stroke(tab, [(300, 400), (900, 400)])
+  outlines = drawn(tab, "outline")
+  stroke(tab, [(1900, 450), (2000, 300), (2500, 300)])
+  tab.click("Clear sky")
+  expect tab.texts(css(".tally li")) == ["0 clouds", "0 puffs", "0 stitches"]
+  expect tab.has_text(css(".hint"), "Not a cloud in the sky")
+
+  tab.click("Undo")
+  expect drawn(tab, "outline") == outlines and sun_place(tab) == [2500, 300]
+  tab.press("ctrl+z")
+  expect sun_place(tab) == [1900, 450]
+  tab.click("Undo")
+  expect cloud_count(tab) == 4 and tab.is_disabled("Undo")
+  tab.press("ctrl+shift+z")
+  expect drawn(tab, "outline") == outlines
+}
+
+test "a press on the sun that goes nowhere isn't a step" {
+  tab = open_tab("/")
+  stroke(tab, [(1900, 450)])
+  expect tab.is_disabled("Undo")
+}
+
+test "Undo in the middle of a drag ends the drag" {
+  tab = open_tab("/")
+  stroke(tab, [(1900, 450), (2500, 450)])
+  hold(tab, [(2500, 450), (2500, 200)])
+  tab.press("ctrl+z")
+  tab.pointer_up()
+  expect sun_place(tab) == [1900, 450] and tab.is_enabled("Redo")
+}
+
+test "the picture is still there after a reload" {
+  tab = open_tab("/")
+  stroke(tab, [(300, 400), (900, 400)])
+  stroke(tab, [(1900, 450), (2500, 300)])
+  linings = drawn(tab, "lining")
+  tab.reload()
+  settle()
+  expect linings.size == 5 and drawn(tab, "lining") == linings
+}
+
+test "another tab's work shows here, and can't be undone from here" {
+  (tab, other) = (open_tab("/"), open_tab("/"))
+  tab.press_in(css(".sun-handle"), "left")
+  other.click("Clear sky")
+  expect cloud_count(tab) == 0 and tab.is_disabled("Undo")
+}
+
+test "a saved picture that breaks the rules gives way to the opening one" {
+  tab = open_blank_tab()
+  tab.store(:local, "picture", `{"puffs":[],"sun":{"x":5900,"y":100}}`)
+  tab.visit("/")
+  expect cloud_count(tab) == 4
+}
