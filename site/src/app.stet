@@ -3,6 +3,7 @@ import widgets/toasts
 import ./easel { Easel }
 import ./hand
 import ./sewing_box { SewingBox }
+import ./stage
 import ./studio
 
 type Shortcut = undo | redo | let_go
@@ -36,22 +37,22 @@ view Page() {
   </main>
 }
 
-live hint = if hand.shown.puffs.is_empty() {
+live hint = if stage.puffs.is_empty() {
   "Not a cloud in the sky. Scribble where you’d like one."
-} else if hand.shown.is_sun_hidden() {
+} else if stage.is_sun_hidden {
   "The sun is behind a cloud, so nothing is sewn. Drag it out by its ring."
 } else {
   "Scribble a cloud, or drag the sun."
 }
 
 view Footnote() {
-  live stitches = hand.clouds.sum(cloud => cloud.stitches.size)
+  live stitches = stage.clouds.sum(cloud => cloud.stitches.size)
 
   <div class="footnote">
     <p class="hint" role="status">{@hint}</p>
     <ul class="tally">
-      <li>{hand.clouds.size.with_noun("cloud", "clouds")}</li>
-      <li>{hand.shown.puffs.size.with_noun("puff", "puffs")}</li>
+      <li>{stage.clouds.size.with_noun("cloud", "clouds")}</li>
+      <li>{stage.puffs.size.with_noun("puff", "puffs")}</li>
       <li>{@stitches.with_noun("stitch", "stitches")}</li>
     </ul>
   </div>

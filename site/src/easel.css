@@ -26,3 +26,9 @@
 
 .sun-handle.eclipsed { fill: #ffd24d55; stroke: #e8a02a }
 .handle:focus-visible { stroke: #1d2440; stroke-width: 16 }
+
+.fading { animation: fade 600ms ease-in forwards }
+@keyframes fade { to { opacity: 0 } }
+
+.needle { fill: #eef1f8; stroke: #5a6483; stroke-width: 5; stroke-linejoin: round }
+.needle .slack { fill: none; stroke: #f4f6fb; stroke-width: 9 }

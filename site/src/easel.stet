@@ -2,8 +2,11 @@
 import ./artwork { Artwork }
 import ./backdrop
 import ./hand
+import ./lining { Stitch }
 import ./paths
+import ./playback
 import ./sheet
+import ./stage
 import ./studio
 import ./vector { Vector }
 
@@ -21,21 +24,39 @@ pub view Easel() {
     on.pointerup={hand.release(event)}
     on.pointercancel={if hand.held?.pointer == event.id { hand.let_go() }}
   >
-    <Artwork clouds={hand.clouds} sun={hand.shown.sun}/>
+    <Artwork clouds={stage.clouds} sun={stage.sun}/>
     if hand.held is some(held) and held.grip == :pencil {
       <path class="pencil" d={paths.of_line(held.trail)}/>
     }
+    if playback.playing is some(playing) and not playing.line.is_empty() {
+      <path class="pencil fading" key={playing.line[0].rounded()} d={paths.of_line(playing.line)}/>
+    }
     <SunHandle/>
+    for number, cloud in stage.clouds key number {
+      if stage.is_being_sewn(cloud) and cloud.stitches.last() is some(stitch) {
+        <Needle stitch={stitch}/>
+      }
+    }
   </svg>
+}
+
+// The needle stands in the newest stitch, and points out from the cloud.
+view Needle(stitch: Stitch) {
+  live angle = Vector.at(stitch.bite).angle_to(Vector.at(stitch.to)).to_degrees()
+
+  <g class="needle" transform="translate({stitch.bite.x} {stitch.bite.y}) rotate({@angle})">
+    <path class="slack" d="M250 0C330 -170 120 -190 40 -20"/>
+    <path d="M0 0L255 -15A15 15 0 0 1 255 15ZM222 0L255 6A6 6 0 0 0 255 -6Z"/>
+  </g>
 }
 
 // This is over the clouds, so the sun can be fetched out from behind one.
 view SunHandle() {
   <circle
     class="handle sun-handle"
-    class.eclipsed={hand.shown.is_sun_hidden()}
-    cx={hand.shown.sun.x}
-    cy={hand.shown.sun.y}
+    class.eclipsed={stage.is_sun_hidden}
+    cx={stage.sun.x}
+    cy={stage.sun.y}
     r={backdrop.sun_radius}
     tabindex="0"
     role="application"

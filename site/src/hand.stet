@@ -2,16 +2,11 @@
 // that's interrupted leaves no trace.
 import ./backdrop
 import ./gesture { Gesture, Grip }
-import ./scene
 import ./sheet
 import ./studio
 import ./vector { Vector }
 
 pub var held: Gesture? = none
-
-// The picture as it looks just now, partway through any gesture.
-pub live shown = if @held is some(held) { held.applied_to(studio.work) } else { studio.work }
-pub live clouds = scene.compose(@shown.puffs, @shown.sun)
 
 // A button that's let go in another window is never reported.
 task let_go_on_leaving {
@@ -51,7 +46,11 @@ pub fn release(event: PointerEvent) {
 pub fn let_go() { @held = none }
 
 fn grip_at(place: Vector) -> Grip {
-  if place.distance(Vector.at(@shown.sun)) <= F64(backdrop.sun_radius) { :sun } else { :pencil }
+  if place.distance(Vector.at(studio.work.sun)) <= F64(backdrop.sun_radius) {
+    :sun
+  } else {
+    :pencil
+  }
 }
 
 // A drag may leave the sheet, and then runs along its edge.

@@ -46,5 +46,3 @@ pub fn Picture.add(edit self, puffs: [Puff]) -> Bool {
 pub fn Picture.clear(edit self) { @puffs.clear() }
 
 pub fn Picture.move_sun(edit self, by: Vector) { @sun = Vector.at(@sun).plus(by).nearest_in_sky() }
-
-pub fn Picture.is_sun_hidden(self) -> Bool { @puffs.any(it => it.contains(@sun)) }

@@ -6,6 +6,7 @@ import ./lining { Stitch }
 import ./outline { Chain }
 import ./puff { Puff }
 import ./sheet { Point }
+import ./vector
 
 pub type SewnCloud {
   pub readonly puffs: List<Puff>,
@@ -37,4 +38,13 @@ fn sew_cloud(puffs: [Puff], sun: Point, sky: [Puff]) -> SewnCloud {
   chains = outline.around(puffs)
   stitches = lining.sew(chains.flat_map(chain => chain.arcs()), sun, sky)
   SewnCloud { puffs, chains, folds: folds.choose(puffs, chains), stitches }
+}
+
+// The cloud with only the first part of its lining.
+pub fn SewnCloud.partly_sewn(take self, share: F64) -> SewnCloud {
+  claim result.stitches.is_prefix_of(old @stitches)
+  claim identical(result, SewnCloud { ..old self, stitches: result.stitches })
+
+  @stitches.truncate(vector.whole((F64(@stitches.size) * share).ceil()))
+  self
 }

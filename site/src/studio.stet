@@ -2,12 +2,13 @@
 import storage
 import extra/undo { History }
 import widgets/toasts
+import ./motion
 import ./picture { Picture }
+import ./playback
 import ./scribble { Puffiness }
 import ./vector { Vector }
 
-// Undo would erase another tab's work, so a change from there ends the history.
-live saved = storage.slot("picture", picture.opening(), on.outside_change: @history.clear())
+live saved = storage.slot("picture", picture.opening(), on.outside_change: start_afresh())
 pub live work = @saved.value
 
 pub var history = History<Picture>.new(max_steps: 200)
@@ -15,20 +16,31 @@ pub var puffiness = Puffiness.fluffy
 
 pub fn choose_puffiness(choice: Puffiness) { @puffiness = choice }
 
+// Undo would erase another tab's work, so a change from there ends the history.
+fn start_afresh() {
+  @history.clear()
+  playback.finish()
+}
+
+fn save(next: Picture) {
+  if next.puffs != @work.puffs { playback.finish() }
+  @saved.set(next)
+}
+
 fn commit(next: Picture) {
   if next == @work { return }
   @history.record(@work)
-  @saved.set(next)
+  save(next)
 }
 
 pub fn step_back() {
   var next = copy @work
-  if @history.undo(edit next) { @saved.set(next) }
+  if @history.undo(edit next) { save(next) }
 }
 
 pub fn step_forward() {
   var next = copy @work
-  if @history.redo(edit next) { @saved.set(next) }
+  if @history.redo(edit next) { save(next) }
 }
 
 pub fn add_scribble(line: [Vector]) {
@@ -39,7 +51,9 @@ pub fn add_scribble(line: [Vector]) {
     return
   }
 
+  swelling = motion.swelling(@work.puffs, puffs, line)
   commit(next)
+  playback.play(swelling)
 }
 
 pub fn move_sun(by: Vector) {

@@ -1,0 +1,13 @@
+test "puffs swell in turn, and are sewn only once they're full" {
+  (still, first, second) = (Puff(0, 0, 50), Puff(500, 0, 161), Puff(700, 0, 100))
+  var playing = swelling([still], [first, second], [])
+  expect playing.puffs() == [still, Puff(500, 0, 1)]
+
+  // Halfway through its time, a puff is seven eighths grown.
+  playing.advance(210.0)
+  expect playing.moving()[0] == Puff(500, 0, 141)
+  playing.advance(400.0)
+  expect playing.puffs() == [still, first, second] and playing.sewn_share() == 0.0
+  playing.advance(500.0)
+  expect playing.sewn_share() == 0.5
+}
