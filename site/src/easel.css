@@ -32,3 +32,10 @@
 
 .needle { fill: #eef1f8; stroke: #5a6483; stroke-width: 5; stroke-linejoin: round }
 .needle .slack { fill: none; stroke: #f4f6fb; stroke-width: 9 }
+
+.thread, .thread-edge { fill: none; stroke-linecap: round; stroke-linejoin: round }
+.thread { stroke: #f1f4fa; stroke-width: 9 }
+.thread-edge { stroke: #66708f; stroke-width: 16 }
+
+.glass { transition: scale 120ms }
+.bead:hover .glass { scale: 1.35 }

@@ -22,7 +22,7 @@ pub view Easel() {
     on.pointerdown={hand.press(event)}
     on.pointermove={hand.drag(event)}
     on.pointerup={hand.release(event)}
-    on.pointercancel={if hand.held?.pointer == event.id { hand.let_go() }}
+    on.pointercancel={hand.cancel(event)}
   >
     <Artwork clouds={stage.clouds} sun={stage.sun}/>
     if hand.held is some(held) and held.grip == :pencil {
@@ -32,12 +32,36 @@ pub view Easel() {
       <path class="pencil fading" key={playing.line[0].rounded()} d={paths.of_line(playing.line)}/>
     }
     <SunHandle/>
+    for number, end in stage.loose_ends { <LooseThread number={number + 1} end={end}/> }
     for number, cloud in stage.clouds key number {
       if stage.is_being_sewn(cloud) and cloud.stitches.last() is some(stitch) {
         <Needle stitch={stitch}/>
       }
     }
   </svg>
+}
+
+view LooseThread(number: Int, end: stage.LooseEnd) {
+  live curve = paths.of_line(end.thread.curve(end.pulled))
+  live bead = end.thread.bead.rounded()
+
+  <path class="thread-edge" d={@curve}/>
+  <path class="thread" d={@curve}/>
+  <g
+    class="handle bead"
+    transform="translate({@bead.x} {@bead.y})"
+    tabindex="0"
+    role="button"
+    aria-label="Pull thread {number}"
+    on.keydown.enter={hand.tug(end.member, end.thread.bead)}
+    on.keydown.space.prevent={hand.tug(end.member, end.thread.bead)}
+  >
+    <circle r={hand.bead_reach}/>
+    <g class="glass">
+      <circle r="33" fill="#e2493f" stroke="#8f2430" stroke-width="6"/>
+      <circle cx="-10" cy="-11" r="9" fill="#ffd9d0" stroke="none"/>
+    </g>
+  </g>
 }
 
 // The needle stands in the newest stitch, and points out from the cloud.

@@ -1,20 +1,31 @@
 // One press of the pointer, from when it goes down until it comes up.
 import ./picture { Picture }
+import ./puff { Puff }
+import ./thread
 import ./vector { Vector }
 
-// What the pointer took hold of.
-pub type Grip = pencil | sun
+// A finger wobbles by about this much in a tap.
+const wobble = 50.0
 
-pub data Gesture { pointer: Int, grip: Grip, trail: List<Vector> } where trail.size > 0
+// What the pointer took hold of. A cloud is known by any one of its puffs.
+pub type Grip = pencil | sun | thread(Puff)
+
+// `pointer` is none while the page pulls a thread on someone's behalf.
+pub data Gesture { pointer: Int?, grip: Grip, trail: List<Vector> } where trail.size > 0
 
 pub fn Gesture.tip(self) -> Vector { @trail[@trail.size - 1] }
 pub fn Gesture.travel(self) -> Vector { @tip().minus(@trail[0]) }
+
+pub fn Gesture.is_tap(self) -> Bool { @trail.all(place => place.distance(@trail[0]) < wobble) }
+
+// How much of a lining this has pulled out, if it holds a thread.
+pub fn Gesture.pulled(self) -> F64 { min(@travel().length() / thread.full_pull, 1.0) }
 
 // The picture with whatever is being carried put down where the pointer is.
 pub fn Gesture.applied_to(self, take work: Picture) -> Picture {
   match @grip {
     :sun => work.move_sun(@travel())
-    :pencil => {}
+    :pencil | :thread(_) => {}
   }
 
   work

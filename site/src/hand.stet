@@ -2,9 +2,19 @@
 // that's interrupted leaves no trace.
 import ./backdrop
 import ./gesture { Gesture, Grip }
+import ./playback
+import ./puff { Puff }
 import ./sheet
+import ./stage
 import ./studio
 import ./vector { Vector }
+
+// A bead can be caught from this many units away, or on a small screen from a fingertip's pixels.
+pub const bead_reach = 100.0
+const fingertip = 20.0
+
+// In units per millisecond.
+const tug_speed = 1.1
 
 pub var held: Gesture? = none
 
@@ -26,31 +36,68 @@ task let_go_on_change {
 pub fn press(event: PointerEvent) {
   if event.button != 0 or @held is not none { return }
   place = on_sheet(event)
-  @held = Gesture { pointer: event.id, grip: grip_at(place), trail: [place] }
+  reach = max(fingertip * F64(sheet.width) / event.width, bead_reach)
+  take_hold(event.id, grip_at(place, reach), place)
 }
 
 pub fn drag(event: PointerEvent) {
-  if edit @held is some(held) and held.pointer == event.id { held.trail.push(on_sheet(event)) }
+  if is_holding(event) { move_to(on_sheet(event)) }
 }
 
 pub fn release(event: PointerEvent) {
-  ended = copy @held else return
-  if ended.pointer != event.id { return }
-  @held = none
+  if not is_holding(event) { return }
+  ended = @held.take() else return
   match ended.grip {
     :pencil => studio.add_scribble(ended.trail)
     :sun => studio.move_sun(ended.travel())
+    :thread(member) => if ended.is_tap() { tug(member, ended.tip()) }
   }
+}
+
+pub fn cancel(event: PointerEvent) {
+  if is_holding(event) { let_go() }
 }
 
 pub fn let_go() { @held = none }
 
-fn grip_at(place: Vector) -> Grip {
-  if place.distance(Vector.at(studio.work.sun)) <= F64(backdrop.sun_radius) {
-    :sun
-  } else {
-    :pencil
+// Pulls a thread all the way out, for a tap or a key.
+pub action tug(member: Puff, bead: Vector) {
+  skip if running
+
+  take_hold(none, :thread(member), bead)
+  heading = member.middle().angle_to(bead)
+  began = await Window.next_frame()
+  loop {
+    now = await Window.next_frame()
+    if @held is none or @held?.pointer is not none { return }
+    move_to(bead.plus(Vector.polar(heading, (now - began) * tug_speed)))
   }
+}
+
+fn is_holding(event: PointerEvent) -> Bool { @held?.pointer == event.id }
+
+fn take_hold(pointer: Int?, grip: Grip, place: Vector) {
+  // A cloud that's still swelling may be about to merge with this one.
+  if grip is :thread(_) { playback.finish() }
+  @held = Gesture { pointer, grip, trail: [place] }
+}
+
+fn move_to(place: Vector) {
+  if edit @held is some(held) { held.trail.push(place) }
+  if @held is some(held) and held.grip is :thread(member) and held.pulled() >= 1.0 {
+    studio.unravel(member)
+    let_go()
+  }
+}
+
+fn grip_at(place: Vector, reach: F64) -> Grip {
+  from_sun = place.distance(Vector.at(stage.sun))
+  nearest = stage.loose_ends.min_by(it => it.thread.bead.distance(place))
+  if nearest is some(end) and end.thread.bead.distance(place) <= min(reach, from_sun) {
+    return :thread(end.member)
+  }
+
+  if from_sun <= max(F64(backdrop.sun_radius), reach) { :sun } else { :pencil }
 }
 
 // A drag may leave the sheet, and then runs along its edge.

@@ -3,11 +3,13 @@
 // It only says where the puffs are at each moment. Every frame's clouds and linings are composed
 // from those in the usual way, so the rules hold all through it.
 import ./puff { Puff }
+import ./unravel { Piece }
 import ./vector { Vector, whole }
 
 // Times are in milliseconds.
 const ripple_time = 380.0
 const swelling_time = 420.0
+const drifting_time = 1700.0
 const sewing_time = 1000.0
 
 data Move { from: Puff, to: Puff, start: F64, end: F64 }
@@ -28,6 +30,17 @@ pub fn swelling(still: [Puff], puffs: [Puff], line: [Vector]) -> Motion {
   })
 
   Motion { still, moves, line }
+}
+
+pub fn drifting(still: [Puff], pieces: [Piece]) -> Motion {
+  var moves = List<Move>()
+  for piece in pieces {
+    for i, from in piece.before {
+      moves.push(Move { from, to: piece.after[i], start: 0.0, end: drifting_time })
+    }
+  }
+
+  Motion { still, moves }
 }
 
 pub fn Motion.advance(edit self, time: F64) { @elapsed += time }

@@ -1,8 +1,10 @@
 // The illustrator's work. Everything else on the sheet is worked out from it.
 import json { Json }
+import ./clouds
 import ./puff { Puff }
 import ./scribble
 import ./sheet { Point }
+import ./unravel { Piece }
 import ./vector { Vector }
 
 // With more than this, the lining would lag behind the sun.
@@ -46,3 +48,31 @@ pub fn Picture.add(edit self, puffs: [Puff]) -> Bool {
 pub fn Picture.clear(edit self) { @puffs.clear() }
 
 pub fn Picture.move_sun(edit self, by: Vector) { @sun = Vector.at(@sun).plus(by).nearest_in_sky() }
+
+// The puffs of the cloud that this one belongs to.
+pub fn Picture.cloud_of(self, member: Puff) -> List<Puff> {
+  clouds.gather(@puffs).first_where(it => it.puffs.has(member))?.puffs else []
+}
+
+// `others` has the puffs of the clouds that stayed as they were.
+pub data Parting { others: List<Puff>, pieces: List<Piece> }
+
+// Parts a cloud into smaller ones. Returns none if it can't part, or if they find no room.
+pub fn Picture.unravel(edit self, member: Puff) -> Parting? {
+  claim @puffs.size == old @puffs.size
+  claim if result is none { identical(self, old self) }
+  claim if result is some(parting) {
+    is_permutation(parting.others + parting.pieces.flat_map(piece => piece.before), old @puffs)
+      and @puffs == parting.others + parting.pieces.flat_map(piece => piece.after)
+      and unravel.have_parted(parting.pieces, parting.others)
+  }
+
+  members = @cloud_of(member)
+  cloud = @puffs.filter(it => members.has(it))
+  others = @puffs.filter(it => not members.has(it))
+  proof permutation_size(others + cloud, @puffs)
+  if not unravel.can_part(cloud) { return none }
+  pieces = try unravel.scatter(cloud, others)
+  @puffs = others + pieces.flat_map(piece => piece.after)
+  Parting { others, pieces }
+}

@@ -1,8 +1,14 @@
 // What the sheet shows at this moment, partway through any gesture or motion.
+import ./gesture { Gesture }
 import ./hand
 import ./playback
+import ./puff { Puff }
 import ./scene { SewnCloud }
 import ./studio
+import ./thread { Thread }
+
+// The thread of the cloud that `member` belongs to.
+pub data LooseEnd { key member: Puff, thread: Thread, pulled: F64 = 0.0 }
 
 live handled = if hand.held is some(held) { held.applied_to(studio.work) } else { studio.work }
 live moving = playback.playing?.moving() else []
@@ -13,10 +19,23 @@ pub live is_sun_hidden = @puffs.any(it => it.contains(@sun))
 
 live composed = scene.compose(@puffs, @sun)
 pub live clouds = @composed.map(cloud => cloud.partly_sewn(sewn_share(cloud)))
+pub live loose_ends = @clouds.filter_map(cloud => loose_end(cloud))
 
 pub fn is_being_sewn(cloud: SewnCloud) -> Bool { cloud.puffs.any(it => @moving.has(it)) }
 
 fn sewn_share(cloud: SewnCloud) -> F64 {
   if playback.playing is some(playing) and is_being_sewn(cloud) { return playing.sewn_share() }
-  1.0
+  1.0 - (pull_on(cloud)?.pulled() else 0.0)
+}
+
+fn pull_on(cloud: SewnCloud) -> Gesture? {
+  held = try hand.held
+  if held.grip is :thread(member) and cloud.puffs.has(member) { held } else { none }
+}
+
+fn loose_end(cloud: SewnCloud) -> LooseEnd? {
+  if is_being_sewn(cloud) { return none }
+  var end = LooseEnd { member: cloud.puffs[0], thread: try thread.hanging_from(cloud) }
+  if pull_on(cloud) is some(pull) { (end.thread.bead, end.pulled) = (pull.tip(), pull.pulled()) }
+  end
 }

@@ -1,5 +1,8 @@
 // What a person does to the sheet, and ways to read back what it shows.
-import test_tabs { BrowserTab, css, wait }
+import json
+import test_tabs { BrowserTab, css, open_blank_tab, wait }
+import ./puff { Puff }
+import ./sheet { Point }
 
 // Presses at the first place and moves through the rest, without letting go.
 pub fn hold(tab: BrowserTab, places: [(Int, Int)]) {
@@ -10,6 +13,7 @@ pub fn hold(tab: BrowserTab, places: [(Int, Int)]) {
 }
 
 pub fn stroke(tab: BrowserTab, places: [(Int, Int)]) {
+  tab.set_frame_rate(8)
   hold(tab, places)
   tab.pointer_up()
   settle()
@@ -33,4 +37,23 @@ pub fn numbers_in(text: Str) -> List<Int> {
 
 pub fn sun_place(tab: BrowserTab) -> List<Int> {
   numbers_in(tab.attribute(css(".sun"), "transform") else panic("the sun has a place"))
+}
+
+pub fn bead_place(tab: BrowserTab, number: Int) -> (Int, Int) {
+  place =
+    numbers_in(tab.attribute("Pull thread {number}", "transform") else panic("a bead has a place"))
+  (place[0], place[1])
+}
+
+// Opens the page on a picture that was saved earlier.
+pub fn open_with(puffs: [Puff], sun: Point) -> BrowserTab {
+  tab = open_blank_tab()
+  saved: List<Puff> = puffs
+  tab.store(
+    :local,
+    "picture",
+    `{"puffs":` + json.encode(saved) + `,"sun":` + json.encode(sun) + "}",
+  )
+  tab.visit("/")
+  tab
 }

@@ -5,6 +5,7 @@ import widgets/toasts
 import ./motion
 import ./picture { Picture }
 import ./playback
+import ./puff { Puff }
 import ./scribble { Puffiness }
 import ./vector { Vector }
 
@@ -54,6 +55,17 @@ pub fn add_scribble(line: [Vector]) {
   swelling = motion.swelling(@work.puffs, puffs, line)
   commit(next)
   playback.play(swelling)
+}
+
+pub fn unravel(member: Puff) {
+  var next = copy @work
+  parting = next.unravel(member) else {
+    toasts.show("That cloud has no room to drift apart. Move or rub out its neighbors first.")
+    return
+  }
+
+  commit(next)
+  playback.play(motion.drifting(parting.others, parting.pieces))
 }
 
 pub fn move_sun(by: Vector) {

@@ -16,12 +16,17 @@ pub data Piece { before: List<Puff>, after: List<Puff> }
 
 pub fn can_part(cloud: [Puff]) -> Bool { cloud.size >= 2 }
 
-spec fn have_parted(pieces: [Piece], others: [Puff]) -> Bool {
+pub spec fn have_parted(pieces: [Piece], others: [Puff]) -> Bool {
   every later in 0..pieces.size {
     pieces[later].after.size == pieces[later].before.size > 0
       and are_apart(others, pieces[later].after)
       and every earlier in 0..later { are_apart(pieces[earlier].after, pieces[later].after) }
   }
+}
+
+spec fn lands_in_sky(pieces: [Piece], count: Int) -> Bool {
+  landed = pieces.flat_map(piece => piece.after)
+  landed.size == count and every one in landed { one.center.is_in_sky() }
 }
 
 // Returns none if it finds no room among the other clouds' puffs.
@@ -32,6 +37,8 @@ pub fn scatter(cloud: [Puff], others: [Puff]) -> List<Piece>? {
       and is_permutation(pieces.flat_map(piece => piece.before), cloud)
       and have_parted(pieces, others)
   }
+
+  claim if result is some(pieces) { lands_in_sky(pieces, cloud.size) }
 
   row = along_its_length(cloud)
   for scale in scales {
@@ -63,13 +70,15 @@ fn settle(row: [Puff], others: [Puff], scale: F64) -> List<Piece>? {
       and have_parted(pieces, others)
   }
 
+  claim if result is some(pieces) { lands_in_sky(pieces, row.size) }
+
   count = ((row.size + 1) / 4).clamp(2, 5)
   var pieces = List<Piece>(), used = 0
   for number in 0..count {
     invariant pieces.size == number and 0 <= used <= row.size - (count - number)
     invariant number < count or used == row.size
     invariant pieces.flat_map(piece => piece.before) == row[..used]
-    invariant have_parted(pieces, others)
+    invariant have_parted(pieces, others) and lands_in_sky(pieces, used)
 
     size = fair_share(row.size - used, count - number)
     before = row[used..used + size]
@@ -110,6 +119,7 @@ fn shrunk(piece: [Puff], scale: F64) -> List<Puff> {
 fn find_room(piece: [Puff], wish: Vector, others: [Puff], settled: [Piece]) -> List<Puff>? {
   claim if result is some(moved) {
     moved.size == piece.size
+      and (every one in moved { one.center.is_in_sky() })
       and are_apart(others, moved)
       and every earlier in settled { are_apart(earlier.after, moved) }
   }

@@ -1,0 +1,68 @@
+import test_tabs { css, open_tab, wait }
+import ./puff { Puff }
+import ./sheet { Point }
+import ./steps { bead_place, cloud_count, drawn, hold, numbers_in, open_with, settle, stroke }
+
+with test_tabs
+
+test "half a pull takes out half of that cloud's stitches, and letting go puts them back" {
+  tab = open_tab("/")
+  linings = drawn(tab, "lining")
+  (x, y) = bead_place(tab, 1)
+  hold(tab, [(x, y), (x, y + 455)])
+  pulled = drawn(tab, "lining")
+  expect numbers_in(pulled[0]).size / 4 == (numbers_in(linings[0]).size / 4).ceil_div(2)
+  expect linings[0].starts_with(pulled[0]) and pulled[1..] == linings[1..]
+  expect bead_place(tab, 1) == (x, y + 455)
+
+  tab.pointer_up()
+  settle()
+  expect drawn(tab, "lining") == linings and tab.is_disabled("Undo")
+}
+
+test "a full pull parts that cloud alone, keeps every puff, and is one step" {
+  tab = open_tab("/")
+  (outlines, puffs) = (drawn(tab, "outline"), tab.texts(css(".tally li"))[1])
+  (x, y) = bead_place(tab, 1)
+  stroke(tab, [(x, y), (x, y + 950), (x - 900, y + 950)])
+  expect cloud_count(tab) > 4 and drawn(tab, "outline")[..3] == outlines[1..]
+  expect tab.texts(css(".tally li"))[1] == puffs
+  tab.click("Undo")
+  expect drawn(tab, "outline") == outlines and tab.is_disabled("Undo")
+}
+
+const pair = [Puff(2000, 1200, 200), Puff(2250, 1200, 200)]
+
+test "a tap on the bead pulls the thread, and single puffs have none to pull" {
+  tab = open_with(pair, Point(2100, 300))
+  expect tab.count(css(".bead")) == 1
+  stroke(tab, [bead_place(tab, 1)])
+  expect tab.count(css(".lining[d^=M]")) == 2 and tab.count(css(".bead")) == 0
+}
+
+test "Enter pulls the thread once, even if it's held down" {
+  tab = open_with(pair, Point(2100, 300))
+  tab.focus("Pull thread 1")
+  tab.key_down("enter")
+  for _ in 0..20 {
+    wait(100ms)
+    tab.key_repeat("enter")
+  }
+
+  expect cloud_count(tab) == 2
+}
+
+test "Escape stops a thread that's pulling itself" {
+  tab = open_with(pair, Point(2100, 300))
+  tab.press_in("Pull thread 1", "space")
+  wait(300ms)
+  expect tab.has_text(css(".hint"), "Keep pulling")
+  tab.press("escape")
+  settle()
+  expect cloud_count(tab) == 1 and tab.is_disabled("Undo")
+}
+
+test "a cloud with no lining has no thread" {
+  tab = open_with(pair, Point(2000, 1200))
+  expect tab.count(css(".bead")) == 0
+}
