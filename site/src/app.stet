@@ -1,14 +1,23 @@
 import widgets/shortcuts { Command }
 import widgets/toasts
+import widgets/tooltips
 import ./easel { Easel }
 import ./hand
 import ./sewing_box { SewingBox }
 import ./stage
 import ./studio
 
-type Shortcut = undo | redo | let_go
+type Shortcut = undo | redo | let_go | pick_up(hand.Tool)
 
-const commands: List<Command<Shortcut>> = [
+const commands = general_commands + tool_commands
+
+const tool_commands = hand.Tool.all.map(tool => Command {
+  id: Shortcut.pick_up(tool),
+  label: tool.label,
+  keys: tool.shortcut,
+})
+
+const general_commands: List<Command<Shortcut>> = [
   Command { id: :undo, label: "Undo", keys: "mod+z" },
   Command { id: :redo, label: "Redo", keys: "mod+shift+z" },
   Command { id: :let_go, label: "Let go", keys: "escape" },
@@ -22,6 +31,7 @@ fn press_key(event: KeyEvent) {
     :undo => studio.step_back()
     :redo => studio.step_forward()
     :let_go => hand.let_go()
+    :pick_up(tool) => hand.pick_up(tool)
   }
 }
 
@@ -34,6 +44,7 @@ view Page() {
     </div>
     <SewingBox/>
     <toasts.ToastList/>
+    <tooltips.Tooltips/>
   </main>
 }
 
@@ -44,7 +55,7 @@ live hint = if stage.puffs.is_empty() {
 } else if hand.held is some(held) and held.grip is :thread(_) {
   "Keep pulling, until the last stitch is out."
 } else {
-  "Scribble a cloud, drag the sun, or pull a loose thread by its red bead."
+  hand.tool.hint
 }
 
 view Footnote() {

@@ -7,6 +7,8 @@
   user-select: none;
 }
 
+#sheet.with-move { cursor: default }
+#sheet.with-rub_out, #sheet.with-rub_out .cloud-handle { cursor: cell }
 #sheet.carrying, #sheet.carrying .handle { cursor: grabbing }
 
 .pencil {

@@ -5,6 +5,7 @@ import ./hand
 import ./lining { Stitch }
 import ./paths
 import ./playback
+import ./scene { SewnCloud }
 import ./sheet
 import ./stage
 import ./studio
@@ -18,7 +19,8 @@ pub view Easel() {
     viewBox="0 0 {sheet.width} {sheet.height}"
     role="group"
     aria-label="The sky"
-    class.carrying={hand.held is some(held) and held.grip != :pencil}
+    class="with-{hand.tool.name}"
+    class.carrying={hand.held is some(held) and held.grip is :sun | :cloud(_) | :thread(_)}
     on.pointerdown={hand.press(event)}
     on.pointermove={hand.drag(event)}
     on.pointerup={hand.release(event)}
@@ -30,6 +32,11 @@ pub view Easel() {
     }
     if playback.playing is some(playing) and not playing.line.is_empty() {
       <path class="pencil fading" key={playing.line[0].rounded()} d={paths.of_line(playing.line)}/>
+    }
+    if hand.tool != :scribble {
+      for number, cloud in stage.clouds key number {
+        <CloudHandle number={number + 1} cloud={cloud}/>
+      }
     }
     <SunHandle/>
     for number, end in stage.loose_ends { <LooseThread number={number + 1} end={end}/> }
@@ -72,6 +79,22 @@ view Needle(stitch: Stitch) {
     <path class="slack" d="M250 0C330 -170 120 -190 40 -20"/>
     <path d="M0 0L255 -15A15 15 0 0 1 255 15ZM222 0L255 6A6 6 0 0 0 255 -6Z"/>
   </g>
+}
+
+view CloudHandle(number: Int, cloud: SewnCloud) {
+  <path
+    class="handle cloud-handle"
+    d={paths.of_outline(cloud.chains)}
+    tabindex="0"
+    role="application"
+    aria-label="Cloud {number}, which the arrow keys move and Delete removes"
+    on.keydown={
+      if take_arrow(event) is some(step) { studio.move_cloud(cloud.puffs[0], step) }
+      if event.key is "Delete" | "Backspace" and not event.repeat {
+        studio.remove_cloud(cloud.puffs[0])
+      }
+    }
+  />
 }
 
 // This is over the clouds, so the sun can be fetched out from behind one.

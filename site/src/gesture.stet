@@ -1,6 +1,7 @@
 // One press of the pointer, from when it goes down until it comes up.
 import ./picture { Picture }
 import ./puff { Puff }
+import ./sunlight
 import ./thread
 import ./vector { Vector }
 
@@ -8,7 +9,7 @@ import ./vector { Vector }
 const wobble = 50.0
 
 // What the pointer took hold of. A cloud is known by any one of its puffs.
-pub type Grip = pencil | sun | thread(Puff)
+pub type Grip = pencil | eraser | sun | cloud(Puff) | thread(Puff)
 
 // `pointer` is none while the page pulls a thread on someone's behalf.
 pub data Gesture { pointer: Int?, grip: Grip, trail: List<Vector> } where trail.size > 0
@@ -21,12 +22,23 @@ pub fn Gesture.is_tap(self) -> Bool { @trail.all(place => place.distance(@trail[
 // How much of a lining this has pulled out, if it holds a thread.
 pub fn Gesture.pulled(self) -> F64 { min(@travel().length() / thread.full_pull, 1.0) }
 
-// The picture with whatever is being carried put down where the pointer is.
+// The picture with whatever has been rubbed out gone, and whatever is being carried put down.
 pub fn Gesture.applied_to(self, take work: Picture) -> Picture {
   match @grip {
+    :eraser => work.remove(work.puffs.filter(it => @crosses(it)))
+    :cloud(member) => work.move_cloud(member, @travel())
     :sun => work.move_sun(@travel())
     :pencil | :thread(_) => {}
   }
 
   work
+}
+
+// A quick hand can pass right over a puff between two events, so this tries the lines between them.
+fn Gesture.crosses(self, target: Puff) -> Bool {
+  for i, place in @trail {
+    if sunlight.blocks(target, @trail[max(i - 1, 0)].rounded(), place.rounded()) { return true }
+  }
+
+  false
 }

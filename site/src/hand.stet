@@ -16,7 +16,16 @@ const fingertip = 20.0
 // In units per millisecond.
 const tug_speed = 1.1
 
+pub table Tool | label: Str | shortcut: Str | hint: Str {
+  scribble     | "Scribble" | "s"           | "Scribble a cloud, drag the sun, or pull a loose thread by its bead."
+  move         | "Move"     | "m"           | "Drag a cloud. Drop it on another, and the two become one."
+  rub_out      | "Rub out"  | "r"           | "Rub over the puffs that you don’t want."
+}
+
+pub var tool = Tool.scribble
 pub var held: Gesture? = none
+
+pub fn pick_up(choice: Tool) { @tool = choice }
 
 // A button that's let go in another window is never reported.
 task let_go_on_leaving {
@@ -37,7 +46,7 @@ pub fn press(event: PointerEvent) {
   if event.button != 0 or @held is not none { return }
   place = on_sheet(event)
   reach = max(fingertip * F64(sheet.width) / event.width, bead_reach)
-  take_hold(event.id, grip_at(place, reach), place)
+  if grip_at(place, reach) is some(grip) { take_hold(event.id, grip, place) }
 }
 
 pub fn drag(event: PointerEvent) {
@@ -49,7 +58,7 @@ pub fn release(event: PointerEvent) {
   ended = @held.take() else return
   match ended.grip {
     :pencil => studio.add_scribble(ended.trail)
-    :sun => studio.move_sun(ended.travel())
+    :eraser | :sun | :cloud(_) => studio.commit(ended.applied_to(studio.work))
     :thread(member) => if ended.is_tap() { tug(member, ended.tip()) }
   }
 }
@@ -77,8 +86,8 @@ pub action tug(member: Puff, bead: Vector) {
 fn is_holding(event: PointerEvent) -> Bool { @held?.pointer == event.id }
 
 fn take_hold(pointer: Int?, grip: Grip, place: Vector) {
-  // A cloud that's still swelling may be about to merge with this one.
-  if grip is :thread(_) { playback.finish() }
+  // These work on the clouds as they'll end up, so those have to be the ones that show.
+  if grip is :eraser | :cloud(_) | :thread(_) { playback.finish() }
   @held = Gesture { pointer, grip, trail: [place] }
 }
 
@@ -90,14 +99,20 @@ fn move_to(place: Vector) {
   }
 }
 
-fn grip_at(place: Vector, reach: F64) -> Grip {
+// The beads and the sun can be taken with any tool.
+fn grip_at(place: Vector, reach: F64) -> Grip? {
   from_sun = place.distance(Vector.at(stage.sun))
   nearest = stage.loose_ends.min_by(it => it.thread.bead.distance(place))
   if nearest is some(end) and end.thread.bead.distance(place) <= min(reach, from_sun) {
     return :thread(end.member)
   }
 
-  if from_sun <= max(F64(backdrop.sun_radius), reach) { :sun } else { :pencil }
+  if from_sun <= max(F64(backdrop.sun_radius), reach) { return :sun }
+  match @tool {
+    :scribble => :pencil
+    :rub_out => :eraser
+    :move => :cloud(try studio.work.puffs.first_where(it => it.contains(place.rounded())))
+  }
 }
 
 // A drag may leave the sheet, and then runs along its edge.

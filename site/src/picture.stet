@@ -54,6 +54,17 @@ pub fn Picture.cloud_of(self, member: Puff) -> List<Puff> {
   clouds.gather(@puffs).first_where(it => it.puffs.has(member))?.puffs else []
 }
 
+// The puffs keep their places in the list, so the clouds keep their order.
+pub fn Picture.move_cloud(edit self, member: Puff, by: Vector) {
+  claim @puffs.size == old @puffs.size
+
+  cloud = @cloud_of(member)
+  moved = puff.shifted(cloud, by)
+  @puffs = @puffs.map(it => if cloud.find(it) is some(i) { moved[i] } else { it })
+}
+
+pub fn Picture.remove(edit self, unwanted: [Puff]) { @puffs.retain(it => not unwanted.has(it)) }
+
 // `others` has the puffs of the clouds that stayed as they were.
 pub data Parting { others: List<Puff>, pieces: List<Piece> }
 

@@ -1,13 +1,37 @@
 // The controls beside the sheet.
 import icons { Icon }
+import ./hand { Tool }
 import ./scribble { Puffiness }
 import ./studio
 
 pub view SewingBox() {
   <div class="sewing-box">
+    <Tools/>
     <PuffChoices/>
     <SecondThoughts/>
   </div>
+}
+
+view Tools() {
+  <fieldset>
+    <legend>"In your hand"</legend>
+    for tool in Tool.all {
+      <button
+        class="tile"
+        aria-pressed={hand.tool == tool}
+        data-tip={tool.label}
+        data-tip-keys={tool.shortcut.upper_ascii()}
+        on.click={hand.pick_up(tool)}
+      >
+        match tool {
+          :scribble => <Icon name={icons.pencil}/>
+          :move => <Icon name={icons.hand}/>
+          :rub_out => <Icon name={icons.eraser}/>
+        }
+        {tool.label}
+      </button>
+    }
+  </fieldset>
 }
 
 view PuffChoices() {
@@ -17,7 +41,10 @@ view PuffChoices() {
       <button
         class="tile"
         aria-pressed={studio.puffiness == choice}
-        on.click={studio.choose_puffiness(choice)}
+        on.click={
+          studio.choose_puffiness(choice)
+          hand.pick_up(:scribble)
+        }
       >
         <svg viewBox="-280 -280 560 560" aria-hidden="true"><circle r={choice.radius}/></svg>
         {choice.label}
@@ -35,7 +62,14 @@ view SecondThoughts() {
     <button class="tile" disabled={not studio.history.can_redo()} on.click={studio.step_forward()}>
       <Icon name={icons.redo_2}/>"Redo"
     </button>
-    <button class="tile" disabled={studio.work.puffs.is_empty()} on.click={studio.clear_sky()}>
+    <button
+      class="tile"
+      disabled={studio.work.puffs.is_empty()}
+      on.click={
+        studio.clear_sky()
+        hand.pick_up(:scribble)
+      }
+    >
       <Icon name={icons.wind}/>"Clear sky"
     </button>
   </fieldset>

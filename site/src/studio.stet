@@ -28,7 +28,7 @@ fn save(next: Picture) {
   @saved.set(next)
 }
 
-fn commit(next: Picture) {
+pub fn commit(next: Picture) {
   if next == @work { return }
   @history.record(@work)
   save(next)
@@ -71,6 +71,18 @@ pub fn unravel(member: Puff) {
 pub fn move_sun(by: Vector) {
   var next = copy @work
   next.move_sun(by)
+  commit(next)
+}
+
+pub fn move_cloud(member: Puff, by: Vector) {
+  var next = copy @work
+  next.move_cloud(member, by)
+  commit(next)
+}
+
+pub fn remove_cloud(member: Puff) {
+  var next = copy @work
+  next.remove(@work.cloud_of(member))
   commit(next)
 }
 

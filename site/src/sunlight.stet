@@ -30,7 +30,7 @@ pub fn is_lit(point: Point, sun: Point, puffs: [Puff]) -> Bool {
 }
 
 // It's enough to try the place on the line that's nearest to the puff's center.
-fn blocks(puff: Puff, from: Point, to: Point) -> Bool {
+pub fn blocks(puff: Puff, from: Point, to: Point) -> Bool {
   claim result == passes_through(puff, from, to)
 
   (line_x, line_y) = (to.x - from.x, to.y - from.y)

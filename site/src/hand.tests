@@ -1,0 +1,69 @@
+import test_tabs { css }
+import ./sheet { Point }
+import ./steps { cloud_count, drawn, hold, open_with, stroke }
+
+with test_tabs
+
+const noon = Point(2400, 200)
+const row: List<Puff> = [Puff(1000, 1200, 200), Puff(1300, 1200, 200), Puff(1600, 1200, 200)]
+const loner = Puff(3000, 1200, 200)
+
+test "a cloud that's dropped on another merges with it, but not one that only passes over" {
+  tab = open_with(row + [loner], noon)
+  tab.click("Move")
+  hold(tab, [(3000, 1200), (1800, 1200)])
+  expect cloud_count(tab) == 1
+  tab.point_at(css("#sheet"), 1800.0, 2000.0)
+  tab.pointer_up()
+  expect drawn(tab, "outline")[1].starts_with("M2000 2000A200 200")
+
+  stroke(tab, [(1800, 2000), (1800, 1300)])
+  expect tab.texts(css(".tally li"))[..2] == ["1 cloud", "4 puffs"]
+}
+
+test "a cloud keeps its shape when it's pushed against the edge" {
+  tab = open_with(row, noon)
+  tab.press("m")
+  outlines = drawn(tab, "outline")
+  stroke(tab, [(1600, 1300), (0, 1300)])
+  stroke(tab, [(100, 1300), (1000, 1300)])
+  expect drawn(tab, "outline") == outlines and tab.is_enabled("Undo")
+}
+
+test "moving or rubbing empty sky changes nothing" {
+  tab = open_with(row, noon)
+  tab.click(each("Move", "Rub out"))
+  stroke(tab, [(3000, 1200), (3500, 1500)])
+  expect cloud_count(tab) == 1 and tab.is_disabled("Undo")
+}
+
+test "a quick rub through a cloud's middle cuts it in two" {
+  tab = open_with(row, noon)
+  tab.click("Rub out")
+  stroke(tab, [(1300, 1900), (1300, 600)])
+  expect tab.texts(css(".tally li"))[..2] == ["2 clouds", "2 puffs"]
+}
+
+test "the keys move a cloud, and remove it" {
+  tab = open_with([loner] + row, noon)
+  tab.click("Move")
+  tab.press_in("Cloud 1, which the arrow keys move and Delete removes", "down")
+  tab.press("right")
+  expect drawn(tab, "outline")[0].starts_with("M3300 1300A")
+  tab.press("delete")
+  expect tab.texts(css(".tally li"))[..2] == ["1 cloud", "3 puffs"]
+}
+
+test "choosing a size of puff picks up the pencil, and smaller puffs come in greater numbers" {
+  tab = open_with([], noon)
+  var counts = List<Int>()
+  for size in ["Wispy", "Billowy"] {
+    tab.click("Rub out")
+    tab.click(size)
+    stroke(tab, [(500, 1200), (4000, 1200)])
+    counts.append(steps.numbers_in(tab.texts(css(".tally li"))[1]))
+    tab.click("Clear sky")
+  }
+
+  expect counts[0] > 2 * counts[1]
+}
