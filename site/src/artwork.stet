@@ -9,8 +9,10 @@ import ./sheet { Point }
 import ./vector { Vector }
 
 const shade_depth = 62.0
+const caption_size = 128
+const caption_width = 4400
 
-pub view Artwork(clouds: [SewnCloud], sun: Point) {
+pub view Artwork(clouds: [SewnCloud], sun: Point, caption: Str, has_shadows: Bool) {
   <svg
     id="artwork"
     viewBox="0 0 {sheet.width} {sheet.height}"
@@ -18,7 +20,9 @@ pub view Artwork(clouds: [SewnCloud], sun: Point) {
     stroke-linejoin="round"
   >
     <backdrop.Sky sun={sun}/>
-    <backdrop.Shadows puffs={clouds.flat_map(cloud => cloud.puffs)} sun={sun}/>
+    if has_shadows {
+      <backdrop.Shadows puffs={clouds.flat_map(cloud => cloud.puffs)} sun={sun}/>
+    }
     <backdrop.Sun sun={sun}/>
     <backdrop.Hills sun={sun}/>
     <g id="clouds">
@@ -29,7 +33,27 @@ pub view Artwork(clouds: [SewnCloud], sun: Point) {
         </g>
       }
     </g>
+    <Caption words={caption}/>
   </svg>
+}
+
+// SVG text doesn't wrap, so a long line is set smaller, by a generous guess at its width.
+view Caption(words: Str) {
+  narrow = words.bytes.count(byte => byte is 'a'..='l' | 'n'..='v' | 'x'..='z' | ' ' | ',' | '.')
+  ems = max(words.char_count() - narrow / 2, 1)
+
+  <text
+    class="caption"
+    x={sheet.width / 2}
+    y="2915"
+    text-anchor="middle"
+    font-family="Iowan Old Style, Palatino Linotype, Palatino, Georgia, serif"
+    font-style="italic"
+    font-size={min(caption_width / ems, caption_size)}
+    fill="#fff6e0"
+  >
+    {words}
+  </text>
 }
 
 // The cloud is filled with shade, and then with a lighter copy of itself that leans to the sun.

@@ -1,6 +1,7 @@
 // The sheet as something to work on: the artwork, with the pencil line and the handles over it.
 import ./artwork { Artwork }
 import ./backdrop
+import ./finishing
 import ./hand
 import ./lining { Stitch }
 import ./paths
@@ -26,7 +27,12 @@ pub view Easel() {
     on.pointerup={hand.release(event)}
     on.pointercancel={hand.cancel(event)}
   >
-    <Artwork clouds={stage.clouds} sun={stage.sun}/>
+    <Artwork
+      clouds={stage.clouds}
+      sun={stage.sun}
+      caption={finishing.caption}
+      has_shadows={finishing.has_shadows}
+    />
     if hand.held is some(held) and held.grip == :pencil {
       <path class="pencil" d={paths.of_line(held.trail)}/>
     }

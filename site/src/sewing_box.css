@@ -39,3 +39,17 @@ legend { margin: 0 0 0.35rem; padding: 0; font-size: 0.9rem; font-weight: 600 }
 /* The chosen tile is a patch of felt, with a seam just inside its edge. */
 .tile[aria-pressed="true"] { background: var(--primary); border-color: var(--primary); color: white }
 .tile[aria-pressed="true"]:not(:focus-visible) { outline: 1.5px dashed #ffffffa0; outline-offset: -5px }
+
+.finishing { display: grid; gap: 0.7rem }
+.finishing > * { margin: 0 }
+.story { font-size: 0.9rem; font-weight: 600 }
+
+.story textarea {
+  min-height: 0;
+  border-color: #b9ab90;
+  background: #fffdf8;
+  color: inherit;
+  font-style: italic;
+  font-weight: 400;
+  resize: none;
+}

@@ -1,5 +1,6 @@
 // The controls beside the sheet.
 import icons { Icon }
+import ./finishing
 import ./hand { Tool }
 import ./scribble { Puffiness }
 import ./studio
@@ -9,6 +10,7 @@ pub view SewingBox() {
     <Tools/>
     <PuffChoices/>
     <SecondThoughts/>
+    <Finishing/>
   </div>
 }
 
@@ -73,4 +75,30 @@ view SecondThoughts() {
       <Icon name={icons.wind}/>"Clear sky"
     </button>
   </fieldset>
+}
+
+view Finishing() {
+  <div class="finishing">
+    <label class="story">
+      "A line of the story"
+      <textarea
+        rows="2"
+        maxlength="90"
+        value={finishing.caption}
+        on.input={finishing.write_caption(value)}
+      ></textarea>
+    </label>
+    <label>
+      <input
+        type="checkbox"
+        role="switch"
+        checked={finishing.has_shadows}
+        on.change={finishing.show_shadows(checked)}
+      />
+      "Show the shadows"
+    </label>
+    <button class="primary" on.click={finishing.download()}>
+      <Icon name={icons.download}/>"Save as SVG"
+    </button>
+  </div>
 }

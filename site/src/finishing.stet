@@ -1,0 +1,29 @@
+// What makes the picture a page of a book: a line of the story, and a file to take away.
+import browser
+import json { Json }
+import storage
+import ./hand
+import ./playback
+
+data Touches is Json {
+  caption: Text = "Every morning, the sun got out her sewing.",
+  has_shadows: Bool = true,
+}
+
+live saved = storage.slot("touches", Touches {})
+pub live caption = @saved.value.caption
+pub live has_shadows = @saved.value.has_shadows
+
+pub fn write_caption(words: Str) { @saved.change(it => it.caption = words) }
+pub fn show_shadows(is_shown: Bool) { @saved.change(it => it.has_shadows = is_shown) }
+
+// The file is the very drawing that's on the page, once that has come to rest.
+pub action download() {
+  skip if running
+
+  hand.let_go()
+  playback.finish()
+  await next_draw()
+  drawing = XMLSerializer().serialize_to_string(document.element("svg#artwork"))
+  Files.download(File([drawing], "stitched-clouds.svg", type: "image/svg+xml"))
+}

@@ -1,0 +1,42 @@
+import test_tabs { css, open_tab }
+import ./steps { drawn, hold, settle }
+
+with test_tabs
+
+test "the story's line and the choice of shadows show in the picture, and are kept" {
+  tab = open_tab("/")
+  linings = drawn(tab, "lining")
+  expect tab.count(css(".shadows")) == 1
+  tab.type("A line of the story", "Mira mended the weather")
+  tab.click("Show the shadows")
+
+  // The line has the tools' shortcuts in it.
+  expect tab.attribute("Scribble", "aria-pressed") == "true"
+  tab.reload()
+  expect tab.texts(css(".caption")) == ["Mira mended the weather"]
+  expect tab.count(css(".shadows")) == 0 and drawn(tab, "lining") == linings
+}
+
+test "the widest line still fits the sheet" {
+  tab = open_tab("/")
+  tab.type("A line of the story", "")
+  tab.paste("A line of the story", "W".repeat(90))
+  expect tab.bounding_box(css(".caption")).width < tab.bounding_box(css("#sheet")).width
+}
+
+test "a file that's saved while a cloud is swelling has it finished, and has no handles" {
+  tab = open_tab("/")
+  tab.type("A line of the story", "<Wind> & co")
+  hold(tab, [(300, 400), (900, 400)])
+  tab.pointer_up()
+  tab.click("Save as SVG")
+  settle()
+
+  [file] = tab.downloads() else panic("one file")
+  svg = file.text()
+  expect file.name == "stitched-clouds.svg"
+  expect svg.starts_with(`<svg xmlns="http://www.w3.org/2000/svg"`)
+  expect (drawn(tab, "outline") + drawn(tab, "lining")).count(it => svg.contains("d=\"{it}\""))
+    == 10
+  expect svg.contains("&lt;Wind&gt; &amp; co") and not svg.contains("handle")
+}
