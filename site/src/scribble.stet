@@ -37,6 +37,16 @@ pub fn zigzag(middle: Vector, width: F64, height: F64) -> List<Vector> {
   })
 }
 
+// A scribble in the roomiest of a few places.
+pub fn at_random(seed: Int, obstacles: [Puff]) -> List<Vector> {
+  var rng = random.new(seed)
+  places = List.filled_by(24, _ => Vector(F64(rng.between(650, 4150)), F64(rng.between(450, 2050))))
+  roomiest =
+    places.max_by(place => stuffing.room_at(place, obstacles)) else panic("there are places")
+  width = F64(rng.between(550, 1000))
+  zigzag(roomiest, width, width / 4.0)
+}
+
 // One puff would look like a ball, so a dot stands for a little scribble.
 fn enlarged_if_dot(line: [Vector], size: F64) -> List<Vector> {
   middle = average(line)

@@ -30,6 +30,7 @@ legend { margin: 0 0 0.35rem; padding: 0; font-size: 0.9rem; font-weight: 600 }
   font-size: 0.85rem;
 }
 
+.tile.strip { display: flex; grid-column: 1 / -1; gap: 0.5rem; padding: 0.4rem }
 .tile:enabled:hover { border-color: var(--primary) }
 .tile:disabled { opacity: 0.45 }
 

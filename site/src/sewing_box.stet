@@ -52,6 +52,9 @@ view PuffChoices() {
         {choice.label}
       </button>
     }
+    <button class="tile strip" on.click={studio.add_random_scribble()}>
+      <Icon name={icons.cloud}/>"Scribble one for me"
+    </button>
   </fieldset>
 }
 

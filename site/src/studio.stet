@@ -45,7 +45,7 @@ pub fn step_forward() {
 }
 
 pub fn add_scribble(line: [Vector]) {
-  puffs = scribble.swell(line, @puffiness, Random.below(1_000_000), @work.puffs)
+  puffs = scribble.swell(line, @puffiness, new_seed(), @work.puffs)
   var next = copy @work
   if not next.add(puffs) {
     toasts.show("The sky is too full for that one. Rub out a cloud to make room.")
@@ -56,6 +56,13 @@ pub fn add_scribble(line: [Vector]) {
   commit(next)
   playback.play(swelling)
 }
+
+pub fn add_random_scribble() {
+  halo = Puff { center: @work.sun, radius: puff.max_radius }
+  add_scribble(scribble.at_random(new_seed(), @work.puffs + [halo]))
+}
+
+fn new_seed() -> Int { Random.below(1_000_000) }
 
 pub fn unravel(member: Puff) {
   var next = copy @work

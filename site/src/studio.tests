@@ -1,4 +1,5 @@
 import test_tabs { css, open_blank_tab, open_tab }
+import ./sheet
 import ./steps { cloud_count, drawn, hold, settle, stroke, sun_place }
 
 with test_tabs
@@ -60,4 +61,18 @@ test "a saved picture that breaks the rules gives way to the opening one" {
   tab.store(:local, "picture", `{"puffs":[],"sun":{"x":5900,"y":100}}`)
   tab.visit("/")
   expect cloud_count(tab) == 4
+}
+
+test "the page scribbles a cloud on request, away from the others and from the sun" {
+  tab = steps.open_with([], sheet.Point(2400, 1200))
+  for _ in 0..3 { tab.click("Scribble one for me") }
+  settle()
+  expect tab.count(css(".lining[d^=M]")) == 3
+}
+
+test "a full sky refuses another cloud, and says why" {
+  tab = steps.open_with(List.filled(499, Puff(500, 500, 100)), sheet.Point(2400, 1200))
+  tab.click("Scribble one for me")
+  expect tab.has_text(css(".toast"), "The sky is too full")
+  expect tab.texts(css(".tally li"))[1] == "499 puffs" and tab.is_disabled("Undo")
 }

@@ -48,7 +48,8 @@ fn plug(hole: Chain) -> Puff? {
 fn holes_among(puffs: [Puff]) -> List<Chain> { outline.around(puffs).filter(it => it.is_hole()) }
 fn corners(chain: Chain) -> List<Vector> { chain.links.map(link => Vector.at(link.from)) }
 
-fn room_at(place: Vector, puffs: [Puff]) -> F64 {
+// How far a place is from the nearest puff. It's negative inside one.
+pub fn room_at(place: Vector, puffs: [Puff]) -> F64 {
   puffs.map(it => it.middle().distance(place) - F64(it.radius)).min() else F64.infinity()
 }
 
