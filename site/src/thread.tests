@@ -66,3 +66,16 @@ test "a cloud with no lining has no thread" {
   tab = open_with(pair, Point(2000, 1200))
   expect tab.count(css(".bead")) == 0
 }
+
+test "a cloud with no room to part is sewn up again, and the page says why" {
+  // The twins take one place in a grid, whose gaps are too small for a piece at any scale.
+  grid = List.filled_by(24 * 12, i => Puff(100 + i % 24 * 200, 100 + i / 24 * 200, 60))
+  twin = Puff(2300, 1100, 100)
+  tab = open_with([twin, twin] + grid.filter(it => not it.overlaps(twin)), Point(2400, 1000))
+  linings = drawn(tab, "lining")
+  tab.set_frame_rate(4)
+  tab.press_in("Pull thread 1", "enter")
+  wait(2s)
+  expect tab.has_text(css(".toast"), "no room to drift apart")
+  expect drawn(tab, "lining") == linings and tab.is_disabled("Undo")
+}

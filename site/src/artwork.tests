@@ -1,0 +1,68 @@
+// These read the paths back from the page, and hold what's really drawn to the rules.
+import test_tabs { BrowserTab, css, open_tab, wait }
+import ./puff { Puff }
+import ./steps { drawn, numbers_in, open_with, sun_place }
+
+with test_tabs
+
+// For each stroke of a path, the points that its commands end at.
+fn strokes_of(path: Str) -> List<List<Point>> {
+  path.split('M').list()[1..].map(one => {
+    one.replace("L", "A").split('A').list().map(command => {
+      numbers = numbers_in(command)
+      Point(numbers[numbers.size - 2], numbers[numbers.size - 1])
+    })
+  })
+}
+
+fn side(from: Point, to: Point, of: Point) -> Int {
+  ((to.x - from.x) * (of.y - from.y) - (to.y - from.y) * (of.x - from.x)).clamp(-1, 1)
+}
+
+fn lines_cross(a: Point, b: Point, c: Point, d: Point) -> Bool {
+  side(a, b, c) * side(a, b, d) < 0 and side(c, d, a) * side(c, d, b) < 0
+}
+
+fn expect_rules_kept(tab: BrowserTab) {
+  [x, y] = sun_place(tab) else panic("the sun has a place")
+  outlines = drawn(tab, "outline").flat_map(it => strokes_of(it))
+  stitches = drawn(tab, "lining").flat_map(it => strokes_of(it))
+  expect stitches.size > 1 and tab.texts(css(".tally li"))[2] == "{stitches.size} stitches"
+  for corners in outlines {
+    expect corners.first() == corners.last()
+
+    // An arc's chord is inside its cloud, so no clear line crosses one.
+    for i in 1..corners.size {
+      expect not stitches.any(it => lines_cross(it[0], Point(x, y), corners[i - 1], corners[i]))
+    }
+  }
+}
+
+test "the drawing keeps the rules while a cloud unravels, and while another swells" {
+  set_time_limit(120s)
+  tab = open_tab("/")
+  tab.set_frame_rate(10)
+  tab.press_in("Pull thread 1", "enter")
+  for moment in 0..16 {
+    if moment == 10 { tab.click("Scribble one for me") }
+    expect_rules_kept(tab)
+    wait(350ms)
+  }
+}
+
+test "the nearer of two clouds is stitched on its sunny side, and shades the other" {
+  tab = open_with([Puff(2000, 1000, 200), Puff(1000, 1000, 200)], Point(2400, 1000))
+  expect tab.texts(css(".tally li")) == ["2 clouds", "2 puffs", "10 stitches"]
+  expect strokes_of(drawn(tab, "outline")[1]) == [
+    [Point(1200, 1000), Point(1000, 1200), Point(800, 1000), Point(1000, 800), Point(1200, 1000)],
+  ]
+
+  // The first comes up 201 from the center at -58.8 degrees, and bites 158 from it at -52.2.
+  [near, far] = drawn(tab, "lining") else panic("two clouds")
+  expect strokes_of(near)[0] == [Point(2104, 828), Point(2097, 875)] and far == ""
+  expect strokes_of(drawn(tab, "binding")[0]).map(it => it[0]) == strokes_of(near).map(it => it[0])
+}
+
+test "each of the opening clouds has a few inner curves" {
+  expect drawn(open_tab("/"), "folds").count(it => 1 <= strokes_of(it).size <= 4) == 4
+}

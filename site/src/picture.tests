@@ -1,0 +1,31 @@
+import ./scene
+
+type Change = scribble(u8) | unravel(u8) | move(u8, Point) | remove(u8)
+
+test "through any run of changes, each puff is in exactly one cloud" (changes: List<Change>) {
+  var work = opening()
+  for change in changes {
+    match change {
+      :scribble(seed) =>
+        _ = work.add(scribble.swell(scribble.at_random(seed, []), :fluffy, seed, work.puffs))
+      _ if work.puffs.is_empty() => continue
+      :unravel(choice) => _ = work.unravel(pick(work, choice))
+      :move(choice, by) => work.move_cloud(pick(work, choice), Vector.at(by))
+      :remove(choice) => work.remove([pick(work, choice)])
+    }
+  }
+
+  shown = scene.compose(work.puffs, work.sun)
+  expect shown.sum(cloud => cloud.puffs.size) == work.puffs.size
+  expect work.puffs.all(it => shown.count(cloud => cloud.puffs.has(it)) == 1)
+  expect json.try_decode<Picture>(json.encode(work)) == work
+}
+
+fn pick(work: Picture, choice: Int) -> Puff { work.puffs[choice % work.puffs.size] }
+
+test "a puff that has gone names no cloud, so nothing moves or parts" {
+  var work = opening()
+  work.move_cloud(Puff(100, 100, 1), Vector(500.0, 0.0))
+  expect work.unravel(Puff(100, 100, 1)) is none
+  expect work == opening()
+}
