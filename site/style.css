@@ -44,6 +44,10 @@ h1 span { display: inline-block; padding-bottom: 0.4rem; border-bottom: 2px dash
 
 @media (min-width: 801px) {
   body { display: grid; align-content: center; min-height: 100dvh }
+  .book { position: sticky; top: 1rem; align-self: start }
+
+  /* If a longer hint wrapped and moved the sheet, it would move under the pointer. */
+  .footnote { align-content: start; height: 2lh }
 }
 
 @media (max-width: 800px) {

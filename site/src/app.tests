@@ -11,8 +11,8 @@ test "a first visit shows four clouds, each with a lining" {
 
 test "a scribble is a pencil line until it's let go, and then a cloud" {
   tab = open_tab("/")
-  hold(tab, [(300, 400), (600, 300), (900, 400)])
-  expect tab.attribute(css(".pencil"), "d") == "M300 400L600 300L900 400"
+  hold(tab, [(300, 200), (600, 100), (900, 200)])
+  expect tab.attribute(css(".pencil"), "d") == "M300 200L600 100L900 200"
   expect cloud_count(tab) == 4
   tab.pointer_up()
   settle()
@@ -21,7 +21,7 @@ test "a scribble is a pencil line until it's let go, and then a cloud" {
 
 test "a scribble from one cloud to another merges them" {
   tab = open_tab("/")
-  stroke(tab, [(900, 1300), (2300, 1400)])
+  stroke(tab, [(800, 1700), (2300, 1400)])
   expect cloud_count(tab) == 3
 }
 
@@ -62,7 +62,7 @@ test "the arrow keys move the sun" {
 
 test "Escape drops a scribble, or puts the sun back" {
   tab = open_tab("/")
-  hold(tab, [each((300, 400), (1900, 450)), (900, 400)])
+  hold(tab, [each((300, 200), (1900, 450)), (900, 200)])
   tab.press("escape")
   tab.pointer_up()
   settle()
@@ -82,4 +82,24 @@ test "a second finger doesn't join in, and an interrupted touch leaves nothing" 
   settle()
   expect tab.count(css(".pencil")) == 0
   expect cloud_count(tab) == 4 and sun_place(tab) == [1900, 450]
+}
+
+test "the whole sheet shows on a phone or a laptop, and stays put as the hint changes" {
+  tab = open_tab("/")
+  for (width, height) in [(360, 740), (844, 390), (1000, 900), (1366, 680)] {
+    tab.resize(width, height)
+    tab.press("s")
+    box = tab.bounding_box(css("#sheet"))
+    expect not tab.overflows_horizontally(css("html"))
+    expect box.y >= 0.0 and box.y + box.height <= F64(height)
+    tab.press("r")
+    expect tab.bounding_box(css("#sheet")) == box
+  }
+}
+
+test "the page stands up to someone who presses things at random" {
+  set_time_limit(120s)
+  tab = open_tab("/")
+  tab.set_frame_rate(8)
+  tab.run_random_steps(60)
 }

@@ -27,7 +27,7 @@ test "the widest line still fits the sheet" {
 test "a file that's saved while a cloud is swelling has it finished, and has no handles" {
   tab = open_tab("/")
   tab.type("A line of the story", "<Wind> & co")
-  hold(tab, [(300, 400), (900, 400)])
+  hold(tab, [(300, 200), (900, 200)])
   tab.pointer_up()
   tab.click("Save as SVG")
   settle()

@@ -20,7 +20,7 @@ pub fn choose(puffs: [Puff], chains: [Chain]) -> List<Arc> {
   crowns = puffs.map(crown).filter(arc => is_deep(arc, [0.0, 0.5, 1.0], puffs))
   var chosen = List<Arc>()
   for arc in (creases + crowns).sorted_by(it => -it.puff.radius) {
-    if chosen.all(other => other.at(0.5).distance(arc.at(0.5)) > least_spacing) { chosen.push(arc) }
+    if chosen.all(other => are_well_spaced(arc, other)) { chosen.push(arc) }
   }
 
   chosen.truncate(puffs.size / puffs_per_fold)
@@ -52,4 +52,8 @@ fn is_deep(arc: Arc, shares: [F64], puffs: [Puff]) -> Bool {
     place = arc.at(share)
     puffs.any(other => other.middle().distance(place) < F64(other.radius) - least_depth)
   })
+}
+
+fn are_well_spaced(one: Arc, other: Arc) -> Bool {
+  [0.5, 1.0].all(share => one.at(share).distance(other.at(share)) > least_spacing)
 }

@@ -25,7 +25,7 @@ pub fn opening() -> Picture {
     (2500.0, 1370.0, 1450.0, 400.0),
     (4080.0, 1900.0, 850.0, 190.0),
     (3850.0, 720.0, 950.0, 190.0),
-    (800.0, 1300.0, 900.0, 220.0),
+    (760.0, 1720.0, 900.0, 220.0),
   ] {
     line = scribble.zigzag(Vector(x, y), width, height)
     _ = picture.add(scribble.swell(line, :fluffy, seed, picture.puffs))

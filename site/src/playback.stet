@@ -19,4 +19,4 @@ pub action play(change: Motion) {
 
 pub fn finish() { @playing = none }
 
-pub fn prefers_stillness() -> Bool { Window.matches_media("(prefers-reduced-motion: reduce)") }
+fn prefers_stillness() -> Bool { Window.matches_media("(prefers-reduced-motion: reduce)") }

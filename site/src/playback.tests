@@ -5,7 +5,7 @@ with test_tabs
 
 test "a new cloud swells bare, and then a needle sews its lining" {
   tab = open_tab("/")
-  hold(tab, [(300, 400), (900, 400)])
+  hold(tab, [(300, 200), (900, 200)])
   tab.pointer_up()
   wait(200ms)
   expect drawn(tab, "lining").map(it => it.is_empty())[..5] == [false, false, false, false, true]
@@ -21,7 +21,7 @@ test "a new cloud swells bare, and then a needle sews its lining" {
 test "Undo while a cloud is swelling takes it away at once" {
   tab = open_tab("/")
   outlines = drawn(tab, "outline")
-  hold(tab, [(300, 400), (900, 400)])
+  hold(tab, [(300, 200), (900, 200)])
   tab.pointer_up()
   wait(200ms)
   tab.click("Undo")
@@ -33,7 +33,7 @@ test "Undo while a cloud is swelling takes it away at once" {
 test "for someone who prefers less motion, a cloud arrives finished" {
   tab = open_tab("/")
   tab.set_reduced_motion(true)
-  hold(tab, [(300, 400), (900, 400)])
+  hold(tab, [(300, 200), (900, 200)])
   tab.pointer_up()
   expect tab.count(css(".lining[d^=M]")) == 5
 }

@@ -7,7 +7,7 @@ with test_tabs
 test "Undo and Redo go through each change in turn" {
   tab = open_tab("/")
   expect tab.is_disabled("Undo") and tab.is_disabled("Redo")
-  stroke(tab, [(300, 400), (900, 400)])
+  stroke(tab, [(300, 200), (900, 200)])
   outlines = drawn(tab, "outline")
   stroke(tab, [(1900, 450), (2000, 300), (2500, 300)])
   tab.click("Clear sky")
@@ -41,7 +41,7 @@ test "Undo in the middle of a drag ends the drag" {
 
 test "the picture is still there after a reload" {
   tab = open_tab("/")
-  stroke(tab, [(300, 400), (900, 400)])
+  stroke(tab, [(300, 200), (900, 200)])
   stroke(tab, [(1900, 450), (2500, 300)])
   linings = drawn(tab, "lining")
   tab.reload()

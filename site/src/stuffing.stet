@@ -10,7 +10,7 @@ const chink_reach = 150.0
 // A plug is never so small that it would be a speck, if its cloud drifted apart.
 const least_plug = 55.0
 
-// Puffs that fill whatever a line's puffs enclose. Each reaches about `size` into its neighbors.
+// Puffs that fill whatever a line's puffs enclose. Each reaches nearly `size` into its neighbors.
 pub fn fill_loops(line: [Vector], puffs: [Puff], size: F64) -> List<Puff> {
   var loops = holes_among(puffs).map(corners)
 
@@ -23,7 +23,7 @@ pub fn fill_loops(line: [Vector], puffs: [Puff], size: F64) -> List<Puff> {
     if room <= 0.0 or room_at(place, filling) <= 0.0 { continue }
     filling.push(Puff {
       center: place.nearest_in_sky(),
-      radius: min(whole(room + size), max_radius),
+      radius: min(whole(room + 0.8 * size), max_radius),
     })
   }
 

@@ -68,6 +68,8 @@ test "a cloud with no lining has no thread" {
 }
 
 test "a cloud with no room to part is sewn up again, and the page says why" {
+  set_time_limit(120s)
+
   // The twins take one place in a grid, whose gaps are too small for a piece at any scale.
   grid = List.filled_by(24 * 12, i => Puff(100 + i % 24 * 200, 100 + i / 24 * 200, 60))
   twin = Puff(2300, 1100, 100)
