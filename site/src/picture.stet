@@ -49,6 +49,9 @@ pub fn Picture.clear(edit self) { @puffs.clear() }
 
 pub fn Picture.move_sun(edit self, by: Vector) { @sun = Vector.at(@sun).plus(by).nearest_in_sky() }
 
+// When the page chooses a cloud's place, it keeps out of this disc.
+pub fn Picture.halo(self) -> Puff { Puff { center: @sun, radius: 350 } }
+
 // The puffs of the cloud that this one belongs to.
 pub fn Picture.cloud_of(self, member: Puff) -> List<Puff> {
   clouds.gather(@puffs).first_where(it => it.puffs.has(member))?.puffs else []
@@ -83,7 +86,7 @@ pub fn Picture.unravel(edit self, member: Puff) -> Parting? {
   others = @puffs.filter(it => not members.has(it))
   proof permutation_size(others + cloud, @puffs)
   if not unravel.can_part(cloud) { return none }
-  pieces = try unravel.scatter(cloud, others)
+  pieces = try unravel.scatter(cloud, others + [@halo()])
   @puffs = others + pieces.flat_map(piece => piece.after)
   Parting { others, pieces }
 }

@@ -29,3 +29,10 @@ test "a puff that has gone names no cloud, so nothing moves or parts" {
   expect work.unravel(Puff(100, 100, 1)) is none
   expect work == opening()
 }
+
+test "an unraveled cloud's pieces keep off the sun" (x: u8) {
+  var work = opening()
+  work.move_sun(Vector(F64(x) * 10.0 - 600.0, 900.0))
+  parting = work.unravel(work.puffs[0]) else panic("there's room")
+  expect not parting.pieces.flat_map(it => it.after).any(it => it.contains(work.sun))
+}

@@ -58,8 +58,7 @@ pub fn add_scribble(line: [Vector]) {
 }
 
 pub fn add_random_scribble() {
-  halo = Puff { center: @work.sun, radius: puff.max_radius }
-  add_scribble(scribble.at_random(new_seed(), @work.puffs + [halo]))
+  add_scribble(scribble.at_random(new_seed(), @work.puffs + [@work.halo()]))
 }
 
 fn new_seed() -> Int { Random.below(1_000_000) }

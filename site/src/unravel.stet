@@ -1,15 +1,15 @@
 // Works out where an unraveled cloud's pieces drift to.
 import math { tau }
 import ./clouds { are_apart }
+import ./heap { heaped }
 import ./puff { Puff, middle_of, shifted }
-import ./vector { Vector, whole }
+import ./vector { Vector }
 
 // A piece comes to rest with at least this much sky between it and anything else.
 const breathing_room = 70
 
 // The pieces shrink by the first of these at which they all find room.
 const scales = [0.92, 0.7, 0.5]
-const least_radius = 45
 
 // `after` has the same puffs as `before`, in the same order, once they've drifted.
 pub data Piece { before: List<Puff>, after: List<Puff> }
@@ -83,7 +83,7 @@ fn settle(row: [Puff], others: [Puff], scale: F64) -> List<Piece>? {
     size = fair_share(row.size - used, count - number)
     before = row[used..used + size]
     wish = drift_of(before, middle_of(row), number)
-    after = try find_room(shrunk(before, scale), wish, others, pieces)
+    after = try find_room(heaped(before, scale), wish, others, pieces)
     pieces.push(Piece { before, after })
     used += size
   }
@@ -103,16 +103,6 @@ fn drift_of(piece: [Puff], origin: Vector, number: Int) -> Vector {
   middle = middle_of(piece)
   outward = Vector.polar(origin.angle_to(middle), 130.0 + 0.35 * origin.distance(middle))
   outward.plus(Vector(0.0, if number % 2 == 0 { 110.0 } else { -150.0 }))
-}
-
-fn shrunk(piece: [Puff], scale: F64) -> List<Puff> {
-  claim result.size == piece.size
-
-  middle = middle_of(piece)
-  piece.map(it => Puff {
-    center: middle.toward(it.middle(), scale).rounded(),
-    radius: max(whole(F64(it.radius) * scale), min(it.radius, least_radius)),
-  })
 }
 
 // Tries the wished-for drift, and then wider and wider rings around it.
