@@ -54,5 +54,5 @@ fn is_free(disc: Disc, larger: [Disc]) -> Bool {
 // Spreading sideways counts least, and sagging below the largest disc counts most.
 fn sticking_out(disc: Disc, largest: Disc) -> F64 {
   sag = disc.at.y + 0.8 * (disc.radius - largest.radius)
-  Vector(disc.at.x, sag * if sag > 0.0 { 4.0 } else { 1.6 }).length()
+  Vector(disc.at.x, sag * if sag > 0.0 { 10.0 } else { 1.6 }).length()
 }

@@ -36,3 +36,15 @@ test "an unraveled cloud's pieces keep off the sun" (x: u8) {
   parting = work.unravel(work.puffs[0]) else panic("there's room")
   expect not parting.pieces.flat_map(it => it.after).any(it => it.contains(work.sun))
 }
+
+test "a scribble over the whole sky is one cloud, which can still be unraveled" {
+  set_time_limit(120s)
+  var work = opening()
+  work.clear()
+  line =
+    List.filled_by(32, i => Vector(100.0 + 148.0 * F64(i), if i % 2 == 0 { 100.0 } else { 2300.0 }))
+  expect work.add(scribble.swell(line, :fluffy, 1, []))
+  expect clouds.gather(work.puffs).size == 1
+  expect work.unravel(work.puffs[0]) is not none
+  expect clouds.gather(work.puffs).size == 5
+}

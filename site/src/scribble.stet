@@ -24,6 +24,7 @@ pub fn swell(line: [Vector], puffiness: Puffiness, seed: Int, sky: [Puff]) -> Li
   var rng = random.new(seed)
   size = puffiness.radius
   var puffs = puffs_along(evenly_spaced(enlarged_if_dot(line, size)), size, edit rng)
+  puffs.append(stuffing.fill_bays(puffs, size))
   puffs.append(stuffing.fill_loops(line, puffs, size))
   puffs + stuffing.plug_chinks(puffs, sky)
 }

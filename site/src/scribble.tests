@@ -42,3 +42,10 @@ test "a hole elsewhere in the sky is left alone" {
   ]
   expect swell([Vector(3000.0, 1000.0)], :fluffy, 1, ring).all(it => it.center.x > 2000)
 }
+
+test "the bay between two strokes of a tall zigzag is filled" {
+  line = [
+    Vector(1000.0, 1800.0), Vector(1000.0, 600.0), Vector(1400.0, 600.0), Vector(1400.0, 1800.0),
+  ]
+  expect clearance(Vector(1200.0, 1500.0), swell(line, :fluffy, each(0..10), [])) < 0.0
+}

@@ -30,6 +30,22 @@ pub fn fill_loops(line: [Vector], puffs: [Puff], size: F64) -> List<Puff> {
   filling
 }
 
+// Puffs for the narrow bays between the strokes of a zigzag, which would otherwise look like legs.
+pub fn fill_bays(puffs: [Puff], size: F64) -> List<Puff> {
+  var filling = List<Puff>()
+  for later, one in puffs {
+    for other in puffs[..later] {
+      gap = room_at(one.middle(), [other]) - F64(one.radius)
+      if gap <= 0.0 or gap > 1.6 * size { continue }
+      place = one.rim(one.middle().angle_to(other.middle()), outset: gap / 2.0)
+      if min(room_at(place, puffs), room_at(place, filling)) < 0.1 * size { continue }
+      filling.push(Puff { center: place.nearest_in_sky(), radius: whole(gap / 2.0 + 0.55 * size) })
+    }
+  }
+
+  filling
+}
+
 // A puff for each small hole that the new puffs leave, among themselves or against the old ones.
 pub fn plug_chinks(puffs: [Puff], sky: [Puff]) -> List<Puff> {
   holes_among(puffs + sky)
