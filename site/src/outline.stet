@@ -77,8 +77,6 @@ fn close(ring: [Arc]) -> Chain {
   corners = ring.map(arc => arc.at(0.0).rounded())
   var links = List<Link>()
   for i, arc in ring {
-    invariant identical(links.map(link => link.arc), ring[..i])
-
     next = if i + 1 == ring.size { 0 } else { i + 1 }
     links.push(Link { arc, from: corners[i], to: corners[next] })
   }

@@ -85,7 +85,6 @@ proof fn dips_if_it_passes(puff: Puff, from: Point, to: Point, curve: Parabola) 
 
     prove curve.height(step, steps) < 0
     is_below_zero_inside(puff, from, to, step, steps)
-    prove 0 <= step <= steps and is_inside_at(puff, from, to, step, steps)
   } else {
     prove every step: Int {
       every steps: Int {

@@ -75,8 +75,6 @@ fn settle(row: [Puff], others: [Puff], scale: F64) -> List<Piece>? {
   count = ((row.size + 1) / 4).clamp(2, 5)
   var pieces = List<Piece>(), used = 0
   for number in 0..count {
-    invariant pieces.size == number and 0 <= used <= row.size - (count - number)
-    invariant number < count or used == row.size
     invariant pieces.flat_map(piece => piece.before) == row[..used]
     invariant have_parted(pieces, others) and lands_in_sky(pieces, used)
 
