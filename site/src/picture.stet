@@ -78,6 +78,7 @@ pub fn Picture.unravel(edit self, member: Puff) -> Parting? {
   claim if result is some(parting) {
     is_permutation(parting.others + parting.pieces.flat_map(piece => piece.before), old @puffs)
       and @puffs == parting.others + parting.pieces.flat_map(piece => piece.after)
+      and parting.pieces.size >= 2
       and unravel.have_parted(parting.pieces, parting.others)
   }
 

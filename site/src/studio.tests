@@ -76,3 +76,12 @@ test "a full sky refuses another cloud, and says why" {
   expect tab.has_text(css(".toast"), "The sky is too full")
   expect tab.texts(css(".tally li"))[1] == "499 puffs" and tab.is_disabled("Undo")
 }
+
+test "someone can go on drawing when the browser's storage is full" {
+  tab = open_tab("/")
+  tab.set_storage_full(true)
+  tab.click("Clear sky")
+  tab.click("Scribble one for me")
+  settle()
+  expect cloud_count(tab) == 1
+}
