@@ -1,3 +1,5 @@
+import ./picture
+
 test "puffs swell in turn, and are sewn only once they're full" {
   (still, first, second) = (Puff(0, 0, 50), Puff(500, 0, 161), Puff(700, 0, 100))
   var playing = swelling([still], [first, second], [])
@@ -10,4 +12,14 @@ test "puffs swell in turn, and are sewn only once they're full" {
   expect playing.puffs() == [still, first, second] and playing.sewn_share() == 0.0
   playing.advance(500.0)
   expect playing.sewn_share() == 0.5
+}
+
+test "a drift starts from the old picture, and ends at the new one" {
+  var work = picture.opening()
+  before = copy work.puffs
+  parting = work.unravel(before[0]) else panic("there's room")
+  var playing = drifting(parting.others, parting.pieces)
+  expect Set.of(playing.puffs()) == Set.of(before)
+  playing.advance(1700.0)
+  expect playing.puffs() == work.puffs
 }

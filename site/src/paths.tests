@@ -12,3 +12,8 @@ test "a shadow starts where the rays graze its puff, and points away from the su
 test "a sun behind a cloud leaves the whole sky in shadow" {
   expect of_shadows([Puff(500, 0, 300)], Point(500, 0)) == "M0 0H4800V3000H0Z"
 }
+
+test "a fold bends the way that it sweeps" {
+  folds = [1.0, -1.0].map(sweep => Arc { puff: Puff(0, 0, 100), start: 0.0, sweep })
+  expect of_folds(folds) == "M100 0A100 100 0 0 1 54 84M100 0A100 100 0 0 0 54 -84"
+}

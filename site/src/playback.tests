@@ -37,3 +37,13 @@ test "for someone who prefers less motion, a cloud arrives finished" {
   tab.pointer_up()
   expect tab.count(css(".lining[d^=M]")) == 5
 }
+
+test "rubbing out shows at once, even while another cloud is swelling" {
+  tab = open_tab("/")
+  hold(tab, [(300, 200), (900, 200)])
+  tab.pointer_up()
+  largest = drawn(tab, "outline")[0]
+  tab.press("r")
+  hold(tab, [(2500, 1400)])
+  expect not drawn(tab, "outline").has(largest)
+}
