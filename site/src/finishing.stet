@@ -25,5 +25,19 @@ pub action download() {
   playback.finish()
   await next_draw()
   drawing = XMLSerializer().serialize_to_string(document.element("svg#artwork"))
-  Files.download(File([drawing], "stitched-clouds.svg", type: "image/svg+xml"))
+  Files.download(File([with_plain_colors(drawing)], "stitched-clouds.svg", type: "image/svg+xml"))
 }
+
+// The page writes a color as #rrggbbaa, which a drawing program that reads SVG 1.1 doesn't know.
+fn with_plain_colors(svg: Str) -> Text {
+  svg.split('"')
+    .list()
+    .map(part => {
+      is_opaque_color = part.size == 9 and part.starts_with("#") and part.ends_with("ff")
+      if is_opaque_color { part.first_bytes(7) } else { part }
+    })
+    .join("\"")
+}
+
+expect with_plain_colors(`<g fill="#2f74b5ff" stroke="#ffffff">`)
+  == `<g fill="#2f74b5" stroke="#ffffff">`

@@ -35,6 +35,7 @@ test "a file that's saved while a cloud is swelling has it finished, and has no 
   [file] = tab.downloads() else panic("one file")
   svg = file.text()
   expect file.name == "stitched-clouds.svg"
+  expect svg.contains(`stop-color="#2f74b5"`)
   expect svg.starts_with(`<svg xmlns="http://www.w3.org/2000/svg"`)
   expect (drawn(tab, "outline") + drawn(tab, "lining")).count(it => svg.contains("d=\"{it}\""))
     == 10
