@@ -54,6 +54,16 @@ test "the keys move a cloud, and remove it" {
   expect tab.texts(css(".tally li"))[..2] == ["1 cloud", "3 puffs"]
 }
 
+test "the keys work on the cloud that has the focus, and not on the oldest" {
+  tab = open_with(row + [loner], noon)
+  oldest = drawn(tab, "outline")[0]
+  tab.click("Move")
+  tab.press_in("Cloud 2, which the arrow keys move and Delete removes", "down")
+  expect drawn(tab, "outline")[1].starts_with("M3200 1300A")
+  tab.press("delete")
+  expect drawn(tab, "outline") == [oldest]
+}
+
 test "choosing a size of puff picks up the pencil, and smaller puffs come in greater numbers" {
   tab = open_with([], noon)
   var counts = List<Int>()

@@ -8,12 +8,14 @@ with test_tabs
 test "half a pull takes out half of that cloud's stitches, and letting go puts them back" {
   tab = open_tab("/")
   linings = drawn(tab, "lining")
-  (x, y) = bead_place(tab, 1)
+  at = each(0, 2)
+  (x, y) = bead_place(tab, at + 1)
   hold(tab, [(x, y), (x, y + 455)])
   pulled = drawn(tab, "lining")
-  expect numbers_in(pulled[0]).size / 4 == (numbers_in(linings[0]).size / 4).ceil_div(2)
-  expect linings[0].starts_with(pulled[0]) and pulled[1..] == linings[1..]
-  expect bead_place(tab, 1) == (x, y + 455)
+  expect numbers_in(pulled[at]).size / 4 == (numbers_in(linings[at]).size / 4).ceil_div(2)
+  expect linings[at].starts_with(pulled[at])
+  expect pulled[..at] == linings[..at] and pulled[at + 1..] == linings[at + 1..]
+  expect bead_place(tab, at + 1) == (x, y + 455)
 
   tab.pointer_up()
   settle()
@@ -29,6 +31,30 @@ test "a full pull parts that cloud alone, keeps every puff, and is one step" {
   expect tab.texts(css(".tally li"))[1] == puffs
   tab.click("Undo")
   expect drawn(tab, "outline") == outlines and tab.is_disabled("Undo")
+}
+
+type Way = drag | tap | enter | space
+
+test "a thread parts its own cloud and no other, however it's pulled" {
+  // The clouds' puffs are interleaved, so a cloud's number isn't its place in the picture.
+  sky = [800, 1050, 2300, 3800, 2550, 4050].map(x => Puff(x, 1200, 200))
+  tab = open_with(sky, Point(2400, 200))
+  tab.set_frame_rate(8)
+  var others = drawn(tab, "outline")
+  number = each(2, 3)
+  pulled = others.remove(number - 1)
+  (x, y) = bead_place(tab, number)
+  expect (x - numbers_in(pulled)[0]).abs() < 750
+
+  match each(Way.drag, Way.tap, Way.enter, Way.space) {
+    :drag => stroke(tab, [(x, y), (x, y + 950)])
+    :tap => stroke(tab, [(x, y)])
+    :enter => tab.press_in("Pull thread {number}", "enter")
+    :space => tab.press_in("Pull thread {number}", "space")
+  }
+
+  settle()
+  expect cloud_count(tab) == 4 and drawn(tab, "outline")[..2] == others
 }
 
 const pair = [Puff(2000, 1200, 200), Puff(2250, 1200, 200)]
