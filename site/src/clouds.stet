@@ -25,11 +25,18 @@ pub spec fn are_all_apart(clouds: [Cloud]) -> Bool {
   }
 }
 
+// These puffs of the sky are joined to each other, and to none of the rest.
+pub spec fn is_whole_cloud(cloud: [Puff], sky: [Puff]) -> Bool {
+  is_joined(cloud) and (every puff in cloud { sky.has(puff) }) and every other in sky {
+    cloud.has(other) or every puff in cloud { not puff.overlaps(other) }
+  }
+}
+
 // The clouds come in the order of their oldest puffs.
 pub fn gather(puffs: [Puff]) -> List<Cloud> {
   // No puff is lost, doubled or made up.
   claim is_permutation(result.flat_map(cloud => cloud.puffs), puffs)
-  claim every cloud in result { is_joined(cloud.puffs) }
+  claim every cloud in result { is_whole_cloud(cloud.puffs, puffs) }
   claim are_all_apart(result)
 
   // Every puff has a cloud, and no puff has two.
@@ -53,7 +60,23 @@ pub fn gather(puffs: [Puff]) -> List<Cloud> {
     clouds.push(take_cloud(edit loose))
   }
 
+  prove every i in 0..clouds.size { is_whole_cloud(clouds[i].puffs, puffs) } by {
+    is_whole_if_apart(clouds, i, puffs)
+  }
+
   clouds
+}
+
+proof fn is_whole_if_apart(clouds: [Cloud], i: Int, sky: [Puff]) {
+  require 0 <= i < clouds.size, is_joined(clouds[i].puffs), are_all_apart(clouds)
+  require is_permutation(clouds.flat_map(cloud => cloud.puffs), sky)
+  claim is_whole_cloud(clouds[i].puffs, sky)
+
+  prove every puff in clouds[i].puffs { clouds.flat_map(cloud => cloud.puffs).has(puff) }
+  prove every j in 0..clouds.size { j == i or are_apart(clouds[i].puffs, clouds[j].puffs) }
+  prove every other in sky {
+    any cloud in clouds { cloud.puffs.has(other) }
+  }
 }
 
 // Takes out the first puff, and all that are joined to it.

@@ -54,12 +54,21 @@ pub fn Picture.halo(self) -> Puff { Puff { center: @sun, radius: 350 } }
 
 // The puffs of the cloud that this one belongs to.
 pub fn Picture.cloud_of(self, member: Puff) -> List<Puff> {
+  claim if @puffs.has(member) {
+    result.has(member) and clouds.is_whole_cloud(result, @puffs)
+  } else {
+    result.is_empty()
+  }
+
   clouds.gather(@puffs).first_where(it => it.puffs.has(member))?.puffs else []
 }
 
 // The puffs keep their places in the list, so the clouds keep their order.
 pub fn Picture.move_cloud(edit self, member: Puff, by: Vector) {
-  claim @puffs.size == old @puffs.size
+  claim @puffs.size == old @puffs.size and @sun == old @sun
+  claim every i, stayed in old @puffs {
+    if not (old self).cloud_of(member).has(stayed) { @puffs[i] == stayed }
+  }
 
   cloud = @cloud_of(member)
   moved = puff.shifted(cloud, by)
@@ -81,6 +90,14 @@ pub fn Picture.unravel(edit self, member: Puff) -> Parting? {
       and parting.pieces.size >= 2
       and unravel.have_parted(parting.pieces, parting.others)
   }
+
+  // It's the member's cloud that parts. The other clouds and the sun stay as they were.
+  claim if result is some(parting) {
+    pulled = (old self).cloud_of(member)
+    pulled.has(member) and parting.others == (old @puffs).filter(it => not pulled.has(it))
+  }
+
+  claim @sun == old @sun
 
   members = @cloud_of(member)
   cloud = @puffs.filter(it => members.has(it))
