@@ -1,6 +1,7 @@
 // These read the paths back from the page, and hold what's really drawn to the rules.
 import test_tabs { BrowserTab, css, open_tab, wait }
 import ./puff { Puff }
+import ./samples
 import ./steps { drawn, numbers_in, open_with, sun_place }
 
 with test_tabs
@@ -61,6 +62,20 @@ test "the nearer of two clouds is stitched on its sunny side, and shades the oth
   [near, far] = drawn(tab, "lining") else panic("two clouds")
   expect strokes_of(near)[0] == [Point(2104, 828), Point(2097, 875)] and far == ""
   expect strokes_of(drawn(tab, "binding")[0]).map(it => it[0]) == strokes_of(near).map(it => it[0])
+}
+
+test "a hole is drawn open, with an outline and a lining of its own" {
+  sun = Point(2400, 1200)
+  tab = open_with(samples.wreath, sun)
+  expect_rules_kept(tab)
+  expect tab.texts(css(".tally li")) == ["1 cloud", "8 puffs", "52 stitches"]
+
+  // SVG leaves a hole unfilled when its stroke goes round the other way.
+  [outline] = drawn(tab, "outline") else panic("one cloud")
+  expect strokes_of(outline).map(it => side(it[0], it[1], sun)).sorted() == [-1, 1]
+  for felt in [".cloud > clipPath > path", ".cloud > path", ".cloud > [clip-path] > path"] {
+    expect tab.attribute(css(felt), "d") == outline
+  }
 }
 
 test "each of the opening clouds has a few inner curves" {

@@ -26,9 +26,18 @@ pub fn Chain.area(self) -> F64 {
 pub fn Chain.is_hole(self) -> Bool { @area() < 0.0 }
 
 // One chain goes round the outside of a cloud, and there's another for each hole in it.
-pub fn around(puffs: [Puff]) -> List<Chain> { link_up(arcs.exposed(puffs)) }
+pub fn around(puffs: [Puff]) -> List<Chain> {
+  claim is_outline_of(result, puffs)
 
-spec fn arcs_of(chains: [Chain]) -> [Arc] {
+  link_up(arcs.exposed(puffs))
+}
+
+// Every exposed arc is in exactly one of the chains, and they have no other.
+pub spec fn is_outline_of(chains: [Chain], puffs: [Puff]) -> Bool {
+  is_permutation(arcs_of(chains), arcs.exposed(puffs))
+}
+
+pub spec fn arcs_of(chains: [Chain]) -> [Arc] {
   chains.flat_map(chain => chain.links.map(link => link.arc))
 }
 

@@ -12,6 +12,12 @@ pub fn strewn(seed: Int, count: Size) -> List<Puff> {
   )
 }
 
+// Eight puffs round a hole, whose middle is at (2400, 1200).
+pub const wreath: List<Puff> = [
+  Puff(2000, 800, 250), Puff(2400, 800, 250), Puff(2800, 800, 250), Puff(2800, 1200, 250),
+  Puff(2800, 1600, 250), Puff(2400, 1600, 250), Puff(2000, 1600, 250), Puff(2000, 1200, 250),
+]
+
 // How far a place is outside the nearest puff. It's negative inside one.
 pub fn clearance(place: Vector, puffs: [Puff]) -> F64 {
   puffs.map(puff => puff.middle().distance(place) - F64(puff.radius)).min() else F64.infinity()

@@ -23,6 +23,9 @@ pub fn compose(sky: [Puff], sun: Point) -> List<SewnCloud> {
     every earlier in 0..later { clouds.are_apart(result[earlier].puffs, result[later].puffs) }
   }
 
+  // Each cloud has its whole outline, holes and all. A Chain is always closed.
+  claim every cloud in result { outline.is_outline_of(cloud.chains, cloud.puffs) }
+
   // No puff of any cloud comes between a stitch and the sun.
   claim every cloud in result {
     every stitch in cloud.stitches { lining.is_sunlit(stitch, sun, sky) }
@@ -33,6 +36,7 @@ pub fn compose(sky: [Puff], sun: Point) -> List<SewnCloud> {
 
 fn sew_cloud(puffs: [Puff], sun: Point, sky: [Puff]) -> SewnCloud {
   claim result.puffs == puffs
+  claim outline.is_outline_of(result.chains, puffs)
   claim every stitch in result.stitches { lining.is_sunlit(stitch, sun, sky) }
 
   chains = outline.around(puffs)

@@ -1,4 +1,4 @@
-import ./samples { clearance, strewn }
+import ./samples { clearance, strewn, wreath }
 import ./vector { Vector }
 
 fn stitch_counts(sky: [Puff], sun: Point) -> List<Int> {
@@ -29,6 +29,18 @@ test "a cloud in another's shadow has no lining" {
 
 test "a sun behind a cloud sews nothing anywhere" {
   expect stitch_counts([ball, Puff(1000, 1000, 200)], Point(1900, 1000)) == [0, 0]
+}
+
+test "a sun in a hole has that hole sewn all round, and none of the outside" {
+  sun = Point(2400, 1200)
+  [cloud] = compose(wreath, sun) else panic("one cloud")
+  expect cloud.chains.map(chain => chain.is_hole()).sorted() == [false, true]
+  expect cloud.stitches.all(stitch => stitch.from.squared_distance(sun) < 330 * 330)
+
+  // A side's arc is 464 long, which holds eleven stitches, and a corner's 71 holds two.
+  counts =
+    wreath.map(puff => cloud.stitches.count(it => clearance(Vector.at(it.from), [puff]) < 2.0))
+  expect counts == [2, 11, 2, 11, 2, 11, 2, 11]
 }
 
 // This walks to the sun in strides that are too short to cross into a puff.
