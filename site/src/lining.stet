@@ -17,25 +17,30 @@ pub spec fn is_sunlit(stitch: Stitch, sun: Point, sky: [Puff]) -> Bool {
   has_clear_line(stitch.from, sun, sky) and has_clear_line(stitch.to, sun, sky)
 }
 
+// Of the stitches that these edges have room for, it has each sunlit one once, and no other.
+pub spec fn is_lining_of(stitches: [Stitch], edges: [Arc], sun: Point, sky: [Puff]) -> Bool {
+  is_permutation(stitches, edges.flat_map(mark_out).filter(it => is_sunlit(it, sun, sky)))
+}
+
 // The stitches along these edges, in the order that they're sewn. `sky` has the puffs of every
 // cloud, including this one, which shades its own far side.
 pub fn sew(edges: [Arc], sun: Point, sky: [Puff]) -> List<Stitch> {
   claim every stitch in result { is_sunlit(stitch, sun, sky) }
+  claim is_lining_of(result, edges, sun, sky)
 
   in_sewing_order(keep_sunlit(edges.flat_map(mark_out), sun, sky))
 }
 
 fn keep_sunlit(marked: [Stitch], sun: Point, sky: [Puff]) -> List<Stitch> {
-  claim every stitch in result { is_sunlit(stitch, sun, sky) }
-  claim every stitch in marked {
-    if is_sunlit(stitch, sun, sky) { result.has(stitch) }
-  }
+  claim result == marked.filter(it => is_sunlit(it, sun, sky))
 
   marked.filter(stitch => is_lit(stitch.from, sun, sky) and is_lit(stitch.to, sun, sky))
 }
 
 // Spaces stitches evenly along an arc. They don't depend on the sun, so they stay put as it moves.
 fn mark_out(arc: Arc) -> List<Stitch> {
+  claim result.size == whole(arc.length() / pitch)
+
   count = whole(arc.length() / pitch)
   depth = min(bite_depth, F64(arc.puff.radius) * 0.4)
   List.filled_by(count, i => Stitch {

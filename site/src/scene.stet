@@ -31,6 +31,11 @@ pub fn compose(sky: [Puff], sun: Point) -> List<SewnCloud> {
     every stitch in cloud.stitches { lining.is_sunlit(stitch, sun, sky) }
   }
 
+  // No sunlit stitch is left out, on any of the chains.
+  claim every cloud in result {
+    lining.is_lining_of(cloud.stitches, outline.arcs_of(cloud.chains), sun, sky)
+  }
+
   clouds.gather(sky).map(cloud => sew_cloud(cloud.puffs, sun, sky))
 }
 
@@ -38,6 +43,7 @@ fn sew_cloud(puffs: [Puff], sun: Point, sky: [Puff]) -> SewnCloud {
   claim result.puffs == puffs
   claim outline.is_outline_of(result.chains, puffs)
   claim every stitch in result.stitches { lining.is_sunlit(stitch, sun, sky) }
+  claim lining.is_lining_of(result.stitches, outline.arcs_of(result.chains), sun, sky)
 
   chains = outline.around(puffs)
   stitches = lining.sew(chains.flat_map(chain => chain.arcs()), sun, sky)
@@ -47,6 +53,7 @@ fn sew_cloud(puffs: [Puff], sun: Point, sky: [Puff]) -> SewnCloud {
 // The cloud with only the first part of its lining.
 pub fn SewnCloud.partly_sewn(take self, share: F64) -> SewnCloud {
   claim result.stitches.is_prefix_of(old @stitches)
+  claim if share == 1.0 { result.stitches == old @stitches }
   claim identical(result, SewnCloud { ..old self, stitches: result.stitches })
 
   @stitches.truncate(vector.whole((F64(@stitches.size) * share).ceil()))

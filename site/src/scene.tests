@@ -1,3 +1,4 @@
+import math { tau }
 import ./samples { clearance, strewn, wreath }
 import ./vector { Vector }
 
@@ -68,4 +69,44 @@ test "every stitch is on its cloud's edge, with open sky all the way to the sun"
       }
     }
   }
+}
+
+// This looks only at the puffs' rims, so it owes nothing to the arcs or to how they're marked out.
+// A stitch takes under 63 of an edge, so one is due wherever a rim is lit for 66 to either side.
+fn expect_sunlit_edges_sewn(sky: [Puff], sun: Point) {
+  stitches = compose(sky, sun).flat_map(cloud => cloud.stitches)
+  holes = stitches.flat_map(it => [Vector.at(it.from), Vector.at(it.to)])
+  for puff in sky {
+    steps = vector.whole((tau * F64(puff.radius) / 3.0).floor())
+    rim = List.filled_by(steps, step => puff.rim(tau * F64(step) / F64(steps)))
+    is_lit = rim.map(place => is_well_lit(place, puff, sun, sky))
+    for step, place in rim {
+      is_due = List.filled_by(45, i => is_lit[(step + i - 22).floor_mod(steps)]).all(it => it)
+      if is_due { expect holes.any(hole => hole.distance(place) < 27.0) }
+    }
+  }
+}
+
+// The place faces the sun, and would see it even if the other puffs were a little larger.
+fn is_well_lit(place: Vector, own: Puff, sun: Point, sky: [Puff]) -> Bool {
+  (ray, outward) = (Vector.at(sun).minus(place), place.minus(own.middle()))
+  dot(ray, outward) > 0.0 and sky.all(other => {
+    share = dot(other.middle().minus(place), ray) / dot(ray, ray)
+    nearest = place.plus(ray.times(share.clamp(0.0, 1.0)))
+    other == own or nearest.distance(other.middle()) > F64(other.radius) + 4.0
+  })
+}
+
+fn dot(one: Vector, other: Vector) -> F64 { one.x * other.x + one.y * other.y }
+
+test "no sunlit stretch of edge is left without silver" (seed: Int, sun: Point) {
+  expect_sunlit_edges_sewn(strewn(seed, 16), sun)
+}
+
+test "a cloud of some ninety arcs is sewn from end to end" {
+  row = List.filled_by(45, i => Puff(200 + 100 * i, 2000, 120))
+  sun = Point(2400, 100)
+  expect_sunlit_edges_sewn(row, sun)
+  [cloud] = compose(row, sun) else panic("one cloud")
+  expect row.all(puff => cloud.stitches.any(it => (it.from.x - puff.center.x).abs() < 50))
 }
