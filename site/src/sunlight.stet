@@ -4,7 +4,7 @@ import ./sheet { Point }
 
 // Whether the place that's `step / steps` of the way along a line is inside the puff. Both sides
 // are scaled by `steps`, to stay in whole numbers.
-spec fn is_inside_at(puff: Puff, from: Point, to: Point, step: Int, steps: Int) -> Bool {
+pub spec fn is_inside_at(puff: Puff, from: Point, to: Point, step: Int, steps: Int) -> Bool {
   x = (from.x - puff.center.x) * steps + (to.x - from.x) * step
   y = (from.y - puff.center.y) * steps + (to.y - from.y) * step
   x * x + y * y < puff.radius * puff.radius * steps * steps
@@ -95,6 +95,17 @@ proof fn dips_if_it_passes(puff: Puff, from: Point, to: Point, curve: Parabola) 
       if 0 <= step <= steps { stays_above_zero(curve, step, steps) }
     }
   }
+}
+
+// `passes_through` only speaks of fractions whose parts fit an Int. This covers the finer ones too.
+pub proof fn is_outside_all_along(puff: Puff, from: Point, to: Point, step: Int, steps: Int) {
+  require not passes_through(puff, from, to), 0 <= step <= steps
+  claim not is_inside_at(puff, from, to, step, steps)
+
+  curve = parabola_of(puff, from, to)
+  dips_if_it_passes(puff, from, to, curve)
+  is_below_zero_inside(puff, from, to, step, steps)
+  stays_above_zero(curve, step, steps)
 }
 
 proof fn is_below_zero_inside(puff: Puff, from: Point, to: Point, step: Int, steps: Int) {

@@ -1,0 +1,66 @@
+// Whether the sun can reach the whole of a short line, and not just its ends.
+//
+// The light that falls on a line fills a triangle, whose corners are the line's ends and the sun.
+import ./puff { Puff }
+import ./sheet { Point }
+import ./sunlight { blocks, passes_through }
+
+part proofs/beam
+
+// This is what shade on a line means: some place in that triangle is inside the puff.
+pub spec fn shades(puff: Puff, from: Point, to: Point, sun: Point) -> Bool {
+  any weights: Weights { is_inside_at(puff, from, to, sun, weights) }
+}
+
+// Each place in a triangle is a weighted average of its corners.
+spec data Weights { a: Int, b: Int, c: Int }
+
+// Both sides are scaled by the total weight, to stay in whole numbers.
+spec fn is_inside_at(puff: Puff, a: Point, b: Point, c: Point, at: Weights) -> Bool {
+  total = at.a + at.b + at.c
+  x = (a.x - puff.center.x) * at.a + (b.x - puff.center.x) * at.b + (c.x - puff.center.x) * at.c
+  y = (a.y - puff.center.y) * at.a + (b.y - puff.center.y) * at.b + (c.y - puff.center.y) * at.c
+  at.a >= 0
+    and at.b >= 0
+    and at.c >= 0
+    and x * x + y * y < puff.radius * puff.radius * total * total
+}
+
+// No puff shades any part of the path that joins these points.
+pub spec fn is_clear_all_along(path: [Point], sun: Point, puffs: [Puff]) -> Bool {
+  every i in 1..path.size {
+    every puff in puffs { not shades(puff, path[i - 1], path[i], sun) }
+  }
+}
+
+pub fn lights_all_of(path: [Point], sun: Point, puffs: [Puff]) -> Bool {
+  claim result == is_clear_all_along(path, sun, puffs)
+
+  for i in 1..path.size {
+    if puffs.any(puff => is_cut_by(puff, path[i - 1], path[i], sun)) { return false }
+  }
+
+  true
+}
+
+// A puff that reaches into a triangle either crosses a side, or has its center within.
+fn is_cut_by(puff: Puff, from: Point, to: Point, sun: Point) -> Bool {
+  claim result == shades(puff, from, to, sun)
+
+  proof shades_if_it_crosses_or_is_within(puff, from, to, sun)
+
+  blocks(puff, from, to)
+    or blocks(puff, to, sun)
+    or blocks(puff, sun, from)
+    or is_within(puff.center, from, to, sun)
+}
+
+fn is_within(place: Point, a: Point, b: Point, c: Point) -> Bool {
+  (bc, ca, ab) = (turn(place, b, c), turn(place, c, a), turn(place, a, b))
+  bc + ca + ab != 0 and ((bc >= 0 and ca >= 0 and ab >= 0) or (bc <= 0 and ca <= 0 and ab <= 0))
+}
+
+// Twice the area between three points. Its sign says which way round they go.
+fn turn(place: Point, from: Point, to: Point) -> Int {
+  (from.x - place.x) * (to.y - place.y) - (from.y - place.y) * (to.x - place.x)
+}
