@@ -1,5 +1,6 @@
 // Sews stitches along the edges that the sun can reach.
 import ./arcs { Arc }
+import ./beam
 import ./puff { Puff }
 import ./sheet { Point }
 import ./sunlight { has_clear_line, is_lit }
@@ -11,10 +12,13 @@ const gap_share = 0.2
 const bite_depth = 42.0
 
 // A stitch binds the edge between `from` and `to`, and its needle goes through the felt at `bite`.
-pub data Stitch { from: Point, to: Point, bite: Point }
+// The edge is curved, and `bends` has the points by which a path follows it round.
+pub data Stitch { from: Point, bends: List<Point>, to: Point, bite: Point }
 
 pub spec fn is_sunlit(stitch: Stitch, sun: Point, sky: [Puff]) -> Bool {
-  has_clear_line(stitch.from, sun, sky) and has_clear_line(stitch.to, sun, sky)
+  has_clear_line(stitch.from, sun, sky)
+    and has_clear_line(stitch.to, sun, sky)
+    and beam.is_clear_all_along([stitch.from] + stitch.bends + [stitch.to], sun, sky)
 }
 
 // Of the stitches that these edges have room for, it has each sunlit one once, and no other.
@@ -34,7 +38,12 @@ pub fn sew(edges: [Arc], sun: Point, sky: [Puff]) -> List<Stitch> {
 fn keep_sunlit(marked: [Stitch], sun: Point, sky: [Puff]) -> List<Stitch> {
   claim result == marked.filter(it => is_sunlit(it, sun, sky))
 
-  marked.filter(stitch => is_lit(stitch.from, sun, sky) and is_lit(stitch.to, sun, sky))
+  // The ends are quick to try, and they rule out nearly every stitch that's in shade.
+  marked.filter(
+    stitch => is_lit(stitch.from, sun, sky)
+      and is_lit(stitch.to, sun, sky)
+      and beam.lights_all_of([stitch.from] + stitch.bends + [stitch.to], sun, sky)
+  )
 }
 
 // Spaces stitches evenly along an arc. They don't depend on the sun, so they stay put as it moves.
@@ -43,11 +52,23 @@ fn mark_out(arc: Arc) -> List<Stitch> {
 
   count = whole(arc.length() / pitch)
   depth = min(bite_depth, F64(arc.puff.radius) * 0.4)
-  List.filled_by(count, i => Stitch {
-    from: needle_hole(arc, (F64(i) + gap_share / 2.0) / F64(count)),
-    to: needle_hole(arc, (F64(i + 1) - gap_share / 2.0) / F64(count)),
-    bite: arc.puff.rim(arc.angle((F64(i) + 0.65) / F64(count)), outset: -depth).rounded(),
+  List.filled_by(count, i => {
+    start = (F64(i) + gap_share / 2.0) / F64(count)
+    end = (F64(i + 1) - gap_share / 2.0) / F64(count)
+    Stitch {
+      from: needle_hole(arc, start),
+      bends: bends_between(arc, start, end),
+      to: needle_hole(arc, end),
+      bite: arc.puff.rim(arc.angle((F64(i) + 0.65) / F64(count)), outset: -depth).rounded(),
+    }
   })
+}
+
+// With this many, no line of the path sags by over a quarter of a unit, so none cuts its own puff.
+fn bends_between(arc: Arc, start: F64, end: F64) -> List<Point> {
+  widest_turn = (2.0 / F64(arc.puff.radius + 1)).sqrt()
+  lines = max(whole((arc.sweep * (end - start) / widest_turn).ceil()), 1)
+  List.filled_by(lines - 1, i => needle_hole(arc, start + (end - start) * F64(i + 1) / F64(lines)))
 }
 
 // A hole is one unit outside the rim, so that rounding can't sink it into its own puff's shade.

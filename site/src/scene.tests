@@ -44,6 +44,18 @@ test "a sun in a hole has that hole sewn all round, and none of the outside" {
   expect counts == [2, 11, 2, 11, 2, 11, 2, 11]
 }
 
+test "no stitch is sewn across a shadow that's narrower than itself" {
+  sun = Point(4000, 1200)
+  unshaded = compose([ball], sun)[0].stitches
+  expect unshaded.count(it => it.from == Point(2201, 1004)) == 1
+  shaded = compose([ball, Puff(2260, 1026, each(1, 8))], sun)[0].stitches
+  expect shaded == unshaded.filter(it => it.from != Point(2201, 1004))
+}
+
+test "a speck's one stitch would go round its dark side, so it has none" {
+  expect stitch_counts([Puff(2000, 1000, 8)], Point(4000, 1000)) == [0]
+}
+
 // This walks to the sun in strides that are too short to cross into a puff.
 fn can_walk_to(sun: Vector, from: Vector, sky: [Puff]) -> Bool {
   var place = from
@@ -67,6 +79,23 @@ test "every stitch is on its cloud's edge, with open sky all the way to the sun"
         expect 0.0 <= clearance(hole, cloud.puffs) < 2.0
         expect can_walk_to(Vector.at(sun), hole, sky)
       }
+    }
+  }
+}
+
+test "among specks, the middle of every stitch sees the sun too" (seed: Int, sun: Point) {
+  specks = strewn(seed, 60).map(it => Puff { ..it, radius: 2 + it.radius % 10 })
+  for stitch in compose([ball] + specks, sun)[0].stitches {
+    ends = [Vector.at(stitch.from), Vector.at(stitch.to)]
+    if ends.any(end => clearance(end, [ball]) > 2.0) { continue }
+    for share in [0.2, 0.4, 0.6, 0.8] {
+      place = ball.rim(ball.middle().angle_to(ends[0].toward(ends[1], share)), outset: 1.0)
+
+      // This place isn't rounded as the stitch's path is, so it may be up to a unit from that.
+      expect can_walk_to(Vector.at(sun), place, specks.map(it => Puff {
+        ..it,
+        radius: it.radius - 1,
+      }))
     }
   }
 }
