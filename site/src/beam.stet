@@ -1,8 +1,8 @@
 // Whether the sun can reach the whole of a short line, and not just its ends.
 //
 // The light that falls on a line fills a triangle, whose corners are the line's ends and the sun.
-import ./puff { Puff }
-import ./sheet { Point }
+import ./puff { Puff, Radius }
+import ./sheet { Coordinate, Point }
 import ./sunlight { blocks, passes_through }
 
 part proofs/beam
@@ -48,11 +48,29 @@ fn is_cut_by(puff: Puff, from: Point, to: Point, sun: Point) -> Bool {
   claim result == shades(puff, from, to, sun)
 
   proof shades_if_it_crosses_or_is_within(puff, from, to, sun)
+  proof misses_if_beside(puff, from, to, sun)
 
+  if is_beside(puff, from, to, sun) { return false }
   blocks(puff, from, to)
     or blocks(puff, to, sun)
     or blocks(puff, sun, from)
     or is_within(puff.center, from, to, sun)
+}
+
+// Most puffs are outside the box that holds the triangle, which is much quicker to see.
+fn is_beside(puff: Puff, a: Point, b: Point, c: Point) -> Bool {
+  is_beyond(puff.center.x, puff.radius, a.x, b.x, c.x)
+    or is_beyond(puff.center.y, puff.radius, a.y, b.y, c.y)
+}
+
+fn is_beyond(
+  middle: Coordinate,
+  reach: Radius,
+  a: Coordinate,
+  b: Coordinate,
+  c: Coordinate,
+) -> Bool {
+  middle + reach <= min(a, min(b, c)) or middle - reach >= max(a, max(b, c))
 }
 
 fn is_within(place: Point, a: Point, b: Point, c: Point) -> Bool {

@@ -171,3 +171,53 @@ proof fn is_outside_if_nearer_is(
   prove radius * radius * (steps * steps - scale * total * scale * total) >= 0
   prove scale * scale * (x * x + y * y - radius * radius * total * total) >= 0
 }
+
+proof fn misses_if_beside(puff: Puff, a: Point, b: Point, c: Point) {
+  claim if is_beside(puff, a, b, c) { not shades(puff, a, b, c) }
+
+  if is_beside(puff, a, b, c) {
+    prove every at: Weights { not is_inside_at(puff, a, b, c, at) } by {
+      if at.a >= 0 and at.b >= 0 and at.c >= 0 {
+        average_is_beyond(
+          puff.radius,
+          a.x - puff.center.x,
+          b.x - puff.center.x,
+          c.x - puff.center.x,
+          at,
+        )
+        average_is_beyond(
+          puff.radius,
+          a.y - puff.center.y,
+          b.y - puff.center.y,
+          c.y - puff.center.y,
+          at,
+        )
+      }
+    }
+  }
+}
+
+proof fn average_is_beyond(reach: Int, a: Int, b: Int, c: Int, at: Weights) {
+  require reach >= 0, at.a >= 0, at.b >= 0, at.c >= 0
+
+  spec sum = a * at.a + b * at.b + c * at.c
+  spec total = at.a + at.b + at.c
+  claim sum * sum >= 0
+  claim if min(a, min(b, c)) >= reach or max(a, max(b, c)) <= -reach {
+    sum * sum >= reach * reach * total * total
+  }
+
+  prove reach * total >= 0
+  if min(a, min(b, c)) >= reach {
+    prove (a - reach) * at.a >= 0 and (b - reach) * at.b >= 0 and (c - reach) * at.c >= 0
+    squares_keep_order(reach * total, sum)
+  } else if max(a, max(b, c)) <= -reach {
+    prove (a + reach) * at.a <= 0 and (b + reach) * at.b <= 0 and (c + reach) * at.c <= 0
+    squares_keep_order(reach * total, -sum)
+  }
+}
+
+proof fn squares_keep_order(less: Int, more: Int) {
+  require 0 <= less <= more
+  claim less * less <= more * more
+}
