@@ -2,7 +2,7 @@
 //
 // A puff never records its cloud. The clouds are gathered afresh from where the puffs are, so no
 // merge or split can leave a puff in two clouds, or in none.
-import ./puff { Puff }
+import ./puff { Puff, has_same_shape }
 
 pub data Cloud { puffs: List<Puff> }
 
@@ -10,6 +10,18 @@ pub data Cloud { puffs: List<Puff> }
 pub spec fn is_joined(puffs: [Puff]) -> Bool {
   puffs.size > 0 and every later in 1..puffs.size {
     any earlier in 0..later { puffs[earlier].overlaps(puffs[later]) }
+  }
+}
+
+pub proof fn stays_joined(before: [Puff], after: [Puff]) {
+  require is_joined(before), has_same_shape(before, after)
+  claim is_joined(after)
+
+  prove every i in 0..before.size {
+    every j in 0..before.size { after[i].overlaps(after[j]) == before[i].overlaps(before[j]) }
+  } by {
+    prove after[i].center.x - after[j].center.x == before[i].center.x - before[j].center.x
+    prove after[i].center.y - after[j].center.y == before[i].center.y - before[j].center.y
   }
 }
 

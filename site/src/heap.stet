@@ -1,6 +1,7 @@
 // Heaps puffs into the shape of a cloud. A piece that's cut from a large cloud is only a slice, and
 // this gives it a humped back and a flat belly of its own.
 import math { tau }
+import ./clouds { is_joined }
 import ./puff { Puff, middle_of }
 import ./vector { Vector, average, whole }
 
@@ -9,24 +10,31 @@ const directions = 24
 
 data Disc { at: Vector, radius: F64 }
 
-// The same puffs in the same order, shrunk by `scale` and heaped about their old middle.
+// The same puffs in the same order, shrunk by `scale` and heaped about their old middle. Each rests
+// on an earlier one, so the heap looks best if the largest come first.
 pub fn heaped(puffs: [Puff], scale: F64) -> List<Puff> {
-  claim result.size == puffs.size
+  require not puffs.is_empty()
+  claim result.size == puffs.size and is_joined(result)
+  claim every one in result { one.center.is_in_sky() }
 
   radii = puffs.map(it => max(whole(F64(it.radius) * scale), min(it.radius, least_radius)))
   var discs = List<Disc>()
-  var places = List.filled(puffs.size, Vector(0.0, 0.0))
-  for i in List.filled_by(puffs.size, it => it).sorted_by(it => -radii[it]) {
-    disc = nestled(F64(radii[i]), discs)
-    places[i] = disc.at
-    discs.push(disc)
+  for radius in radii { discs.push(nestled(F64(radius), discs)) }
+
+  offset = middle_of(puffs).minus(average(discs.map(it => it.at)))
+  var heap = List<Puff>()
+  for i, radius in radii {
+    invariant heap.size == i and (i == 0 or is_joined(heap))
+    invariant every one in heap { one.center.is_in_sky() }
+
+    var next = Puff { center: discs[i].at.plus(offset).nearest_in_sky(), radius }
+
+    // Rounding can shake a speck loose.
+    if i > 0 and not heap.any(it => it.overlaps(next)) { next.center = heap[0].center }
+    heap.push(next)
   }
 
-  offset = middle_of(puffs).minus(average(places))
-  List.filled_by(puffs.size, i => Puff {
-    center: places[i].plus(offset).nearest_in_sky(),
-    radius: radii[i],
-  })
+  heap
 }
 
 // Tries places all round the larger discs, and takes the free one that sticks out least.

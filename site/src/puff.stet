@@ -31,13 +31,30 @@ pub fn Puff.rim(self, angle: F64, outset: F64 = 0.0) -> Vector {
 
 pub fn middle_of(puffs: [Puff]) -> Vector { vector.average(puffs.map(it => it.middle())) }
 
+// Every puff has kept its size, and has moved just as the first one has.
+pub spec fn has_same_shape(before: [Puff], after: [Puff]) -> Bool {
+  after.size == before.size and every i in 0..before.size {
+    after[i].radius == before[i].radius
+      and after[i].center.x - before[i].center.x == after[0].center.x - before[0].center.x
+      and after[i].center.y - before[i].center.y == after[0].center.y - before[0].center.y
+  }
+}
+
 // Moves the puffs together, as far as they can go with all of them still in the sky.
 pub fn shifted(puffs: [Puff], by: Vector) -> List<Puff> {
   claim result.size == puffs.size
   claim every moved in result { moved.center.is_in_sky() }
+  claim if puffs.all(it => it.center.is_in_sky()) { has_same_shape(puffs, result) }
 
   var x = vector.whole(by.x), y = vector.whole(by.y)
-  for one in puffs {
+  for i, one in puffs {
+    invariant if puffs.all(it => it.center.is_in_sky()) {
+      every earlier in puffs[..i] {
+        sheet.margin <= earlier.center.x + x <= sheet.width - sheet.margin
+          and sheet.margin <= earlier.center.y + y <= sheet.horizon
+      }
+    }
+
     x = x.clamp(sheet.margin - one.center.x, sheet.width - sheet.margin - one.center.x)
     y = y.clamp(sheet.margin - one.center.y, sheet.horizon - one.center.y)
   }

@@ -1,6 +1,6 @@
 // Works out where an unraveled cloud's pieces drift to.
 import math { tau }
-import ./clouds { are_apart }
+import ./clouds { are_apart, is_joined }
 import ./heap { heaped }
 import ./puff { Puff, middle_of, shifted }
 import ./vector { Vector }
@@ -16,9 +16,11 @@ pub data Piece { before: List<Puff>, after: List<Puff> }
 
 pub fn can_part(cloud: [Puff]) -> Bool { cloud.size >= 2 }
 
+// Each piece is one cloud, and no part of any other.
 pub spec fn have_parted(pieces: [Piece], others: [Puff]) -> Bool {
   every later in 0..pieces.size {
     pieces[later].after.size == pieces[later].before.size > 0
+      and is_joined(pieces[later].after)
       and are_apart(others, pieces[later].after)
       and every earlier in 0..later { are_apart(pieces[earlier].after, pieces[later].after) }
   }
@@ -66,7 +68,7 @@ fn settle(row: [Puff], others: [Puff], scale: F64) -> List<Piece>? {
   require can_part(row)
   claim if result is some(pieces) {
     pieces.size >= 2
-      and pieces.flat_map(piece => piece.before) == row
+      and is_permutation(pieces.flat_map(piece => piece.before), row)
       and have_parted(pieces, others)
   }
 
@@ -75,11 +77,11 @@ fn settle(row: [Puff], others: [Puff], scale: F64) -> List<Piece>? {
   count = ((row.size + 1) / 4).clamp(2, 5)
   var pieces = List<Piece>(), used = 0
   for number in 0..count {
-    invariant pieces.flat_map(piece => piece.before) == row[..used]
+    invariant is_permutation(pieces.flat_map(piece => piece.before), row[..used])
     invariant have_parted(pieces, others) and lands_in_sky(pieces, used)
 
     size = fair_share(row.size - used, count - number)
-    before = row[used..used + size]
+    before = row[used..used + size].sorted_by(it => -it.radius)
     wish = drift_of(before, middle_of(row), number)
     after = try find_room(heaped(before, scale), wish, others, pieces)
     pieces.push(Piece { before, after })
@@ -105,8 +107,10 @@ fn drift_of(piece: [Puff], origin: Vector, number: Int) -> Vector {
 
 // Tries the wished-for drift, and then wider and wider rings around it.
 fn find_room(piece: [Puff], wish: Vector, others: [Puff], settled: [Piece]) -> List<Puff>? {
+  proved require is_joined(piece) and every one in piece { one.center.is_in_sky() }
   claim if result is some(moved) {
     moved.size == piece.size
+      and is_joined(moved)
       and (every one in moved { one.center.is_in_sky() })
       and are_apart(others, moved)
       and every earlier in settled { are_apart(earlier.after, moved) }
@@ -117,6 +121,7 @@ fn find_room(piece: [Puff], wish: Vector, others: [Puff], settled: [Piece]) -> L
     for turn in 0..turns {
       detour = Vector.polar(tau * F64(turn) / F64(turns), 90.0 * F64(ring))
       moved = shifted(piece, wish.plus(detour))
+      proof clouds.stays_joined(piece, moved)
       if has_room(others, moved) and settled.all(it => has_room(it.after, moved)) { return moved }
     }
   }

@@ -1,3 +1,4 @@
+import random
 import ./samples { strewn }
 
 test "a row of twelve puffs parts into three clouds, which keep their order" {
@@ -12,6 +13,11 @@ test "twin puffs in a corner still part" {
   twin = Puff(100, 100, 400)
   pieces = scatter([twin, twin], []) else panic("there's room")
   expect clouds.gather(pieces.flat_map(it => it.after)).size == 2
+}
+
+test "rounding doesn't break up a piece that's made of specks" {
+  pieces = scatter(List.filled(4, Puff(2400, 1200, 1)), []) else panic("there's room")
+  expect clouds.gather(pieces.flat_map(it => it.after)).map(it => it.puffs.size) == [2, 2]
 }
 
 test "a cloud that's walled in has nowhere to go" {
@@ -38,4 +44,14 @@ test "a cloud among others becomes several smaller ones, and the others stay as 
       expect moved.center.is_in_sky() and moved.radius <= piece.before[i].radius
     }
   }
+}
+
+test "each piece is one cloud, even of specks, or of large puffs in a corner" (seed: Int) {
+  var rng = random.new(seed)
+  largest = each(1, 3, 400)
+  (x, y) = each((2400, 1200), (100, 100))
+  cloud = List.filled_by(rng.between(2, 12), i => Puff(x + i, y, 1 + rng.below(largest)))
+  pieces = scatter(cloud, []) else panic("there's room")
+  expect clouds.gather(pieces.flat_map(it => it.after)).map(it => it.puffs.size)
+    == pieces.map(it => it.before.size)
 }
