@@ -3,6 +3,8 @@ import json { Json }
 import ./sheet { Coordinate, Point }
 import ./vector { Vector }
 
+part proofs/puff
+
 pub const max_radius = 400
 
 pub type Radius = Int where 1 <= it <= max_radius
@@ -16,6 +18,26 @@ pub fn Puff.new(x: Coordinate, y: Coordinate, radius: Radius) -> Puff {
 pub fn Puff.overlaps(self, other: Puff) -> Bool {
   reach = @radius + other.radius
   @center.squared_distance(other.center) < reach * reach
+}
+
+// The claims about clouds share `overlaps` with the code, so this holds it to what it means.
+pub proof fn overlap_is_a_shared_place(one: Puff, other: Puff) {
+  claim one.overlaps(other) == any place: Place { place.is_inside(one) and place.is_inside(other) }
+
+  if one.overlaps(other) { share_a_place_between(one, other) }
+  prove every place: Place {
+    if place.is_inside(one) and place.is_inside(other) { one.overlaps(other) }
+  } by {
+    overlap_at(place, one, other)
+  }
+}
+
+// The place at (x / scale, y / scale), which may lie between the sheet's whole units.
+spec data Place { x: Int, y: Int, scale: Int }
+
+spec fn Place.is_inside(self, disc: Puff) -> Bool {
+  (across, down) = (@x - disc.center.x * @scale, @y - disc.center.y * @scale)
+  @scale > 0 and across * across + down * down < disc.radius * @scale * disc.radius * @scale
 }
 
 pub fn Puff.contains(self, point: Point) -> Bool {
