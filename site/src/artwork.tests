@@ -2,7 +2,7 @@
 import test_tabs { BrowserTab, css, open_tab, wait }
 import ./puff { Puff }
 import ./samples
-import ./steps { drawn, numbers_in, open_with, sun_place }
+import ./steps { drawn, hold, numbers_in, open_with, sun_place }
 
 with test_tabs
 
@@ -48,6 +48,40 @@ test "the drawing keeps the rules while a cloud unravels, and while another swel
     if moment == 10 { tab.click("Scribble one for me") }
     expect_rules_kept(tab)
     wait(350ms)
+  }
+}
+
+// What's proved of `compose` only helps if the page gives it the right sky, and draws its answer.
+fn expect_drawing_of(tab: BrowserTab, sky: [Puff], sun: Point) {
+  composed = scene.compose(sky, sun)
+  expect sun_place(tab) == [Int(sun.x), Int(sun.y)]
+  expect drawn(tab, "binding").map(it => strokes_of(it).flatten())
+    == composed.map(cloud => cloud.stitches.flat_map(it => [it.from, it.to]))
+  expect drawn(tab, "lining").map(it => strokes_of(it).flatten())
+    == composed.map(cloud => cloud.stitches.flat_map(it => [it.from, it.bite]))
+  for i, path in drawn(tab, "outline") {
+    strokes = strokes_of(path)
+    expect strokes.size == composed[i].chains.size
+    for j, chain in composed[i].chains { expect chain.links.all(link => strokes[j].has(link.to)) }
+  }
+}
+
+test "every arc and stitch is drawn, even while the sun, a cloud or the eraser is held" {
+  row = List.filled_by(45, i => Puff(200 + 100 * i, 2000, 120))
+  (loner, sun) = (Puff(2400, 1200, 200), Point(2400, 200))
+  tab = open_with(row + [loner], sun)
+  expect_drawing_of(tab, row + [loner], sun)
+
+  for (tool, from, shown, light) in [
+    ("Scribble", (2400, 200), row + [loner], Point(1000, 1200)),
+    ("Move", (2400, 1200), row + [Puff(1000, 1200, 200)], sun),
+    ("Rub out", (2400, 1200), row, sun),
+  ] {
+    tab.click(tool)
+    hold(tab, [from, (1000, 1200)])
+    expect_drawing_of(tab, shown, light)
+    tab.press("escape")
+    tab.pointer_up()
   }
 }
 

@@ -14,12 +14,16 @@ test "puffs swell in turn, and are sewn only once they're full" {
   expect playing.sewn_share() == 0.5
 }
 
-test "a drift starts from the old picture, and ends at the new one" {
+test "a drift starts from the old picture, keeps every puff, and ends at the new one" {
   var work = picture.opening()
   before = copy work.puffs
   parting = work.unravel(before[0]) else panic("there's room")
   var playing = drifting(parting.others, parting.pieces)
   expect Set.of(playing.puffs()) == Set.of(before)
-  playing.advance(1700.0)
+  for _ in 0..17 {
+    playing.advance(100.0)
+    expect playing.puffs().size == before.size
+  }
+
   expect playing.puffs() == work.puffs
 }
