@@ -1,4 +1,5 @@
 import math { pi, tau }
+import random
 import ./clouds
 import ./samples { clearance, strewn }
 import ./vector { Vector }
@@ -60,4 +61,19 @@ test "the outline is the cloud's whole edge, and nothing else" (seed: Int) {
 
 test "ties and tangents leave no loose ends" (spots: List<(Step, Step, Reach)>) {
   expect_true_outline(spots.map(((x, y, reach)) => Puff(x * 50, y * 50, reach * 50)))
+}
+
+test "specks on a large rim, as when puffs begin to swell, leave no loose ends" (seed: Int) {
+  var rng = random.new(seed)
+  large = Puff(0, 0, rng.between(100, 400))
+  specks = List.filled_by(20, _ => Puff {
+    center: large.rim(0.1 * rng.float() - 0.05, outset: F64(rng.between(-4, 4))).rounded(),
+    radius: rng.between(1, 5),
+  })
+
+  expect_true_outline([large] + specks)
+}
+
+test "a full sky's outline is whole too" {
+  expect_true_outline(strewn(1, 500).map(it => Puff { ..it, radius: it.radius / 3 }))
 }
