@@ -16,8 +16,11 @@ pub fn Chain.arcs(self) -> List<Arc> { @links.map(link => link.arc) }
 
 // The area inside the chain. It's negative for a hole, whose chain goes round the other way.
 pub fn Chain.area(self) -> F64 {
+  // From a far origin, a hairline gap between two arcs could outweigh a pinhole's whole area.
+  origin = @links[0].arc.at(0.0)
   @links.sum(link => {
-    (from, to, sweep) = (link.arc.at(0.0), link.arc.at(1.0), link.arc.sweep)
+    (from, to) = (link.arc.at(0.0).minus(origin), link.arc.at(1.0).minus(origin))
+    sweep = link.arc.sweep
     bulge = F64(link.arc.puff.radius).powi(2) * (sweep - sweep.sin())
     (from.x * to.y - to.x * from.y + bulge) / 2.0
   })

@@ -52,6 +52,13 @@ test "a ring of puffs has a chain round its hole too" {
   expect chains.count(chain => chain.is_hole()) == 1
 }
 
+test "a pinhole is still a hole when one of its four sides is too short to count" {
+  chains =
+    around([Puff(2114, 712, 58), Puff(1988, 776, 118), Puff(2251, 885, 185), Puff(2119, 923, 154)])
+  expect chains.any(chain => chain.links.size == 3 and chain.area().is_near(-0.047, 0.005))
+  expect chains.count(chain => not chain.is_hole()) == 1
+}
+
 test "the outline is the cloud's whole edge, and nothing else" (seed: Int) {
   for cloud in clouds.gather(strewn(seed, 30)) {
     expect_true_outline(cloud.puffs)
