@@ -85,17 +85,15 @@ test "every stitch is on its cloud's edge, with open sky all the way to the sun"
 
 test "among specks, the middle of every stitch sees the sun too" (seed: Int, sun: Point) {
   specks = strewn(seed, 60).map(it => Puff { ..it, radius: 2 + it.radius % 10 })
-  for stitch in compose([ball] + specks, sun)[0].stitches {
-    ends = [Vector.at(stitch.from), Vector.at(stitch.to)]
-    if ends.any(end => clearance(end, [ball]) > 2.0) { continue }
-    for share in [0.2, 0.4, 0.6, 0.8] {
-      place = ball.rim(ball.middle().angle_to(ends[0].toward(ends[1], share)), outset: 1.0)
 
-      // This place isn't rounded as the stitch's path is, so it may be up to a unit from that.
-      expect can_walk_to(Vector.at(sun), place, specks.map(it => Puff {
-        ..it,
-        radius: it.radius - 1,
-      }))
+  // The places that this tries aren't rounded as a stitch's path is, so they may be a unit from it.
+  cores = specks.map(it => Puff { ..it, radius: it.radius - 1 })
+  for stitch in compose([ball] + specks, sun)[0].stitches {
+    // A speck on the ball's rim has stitches of its own, which don't bite so deep.
+    if clearance(Vector.at(stitch.bite), [ball]) > -40.0 { continue }
+    for share in [0.2, 0.4, 0.6, 0.8] {
+      angle = ball.middle().angle_to(Vector.at(stitch.from).toward(Vector.at(stitch.to), share))
+      expect can_walk_to(Vector.at(sun), ball.rim(angle, outset: 1.0), cores)
     }
   }
 }
