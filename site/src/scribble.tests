@@ -49,3 +49,10 @@ test "the bay between two strokes of a tall zigzag is filled" {
   ]
   expect clearance(Vector(1200.0, 1500.0), swell(line, :fluffy, each(0..10), [])) < 0.0
 }
+
+test "a long, thin slit between two strokes is filled" {
+  line = [(1796, 471), (376, 990), (267, 780), (680, 310), (1823, 100)].map(
+    ((x, y)) => Vector(F64(x), F64(y))
+  )
+  expect is_one_solid_cloud(swell(line, :billowy, 1_290_216_297_103, []))
+}

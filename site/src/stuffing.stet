@@ -4,8 +4,9 @@ import ./puff { Puff, max_radius }
 import ./sheet
 import ./vector { Vector, average, whole }
 
-// A hole that reaches no farther than this from its middle wasn't meant.
+// A hole against an older cloud wasn't meant if it reaches no farther than this from its middle.
 const chink_reach = 150.0
+const plug_overlap = 10.0
 
 // A plug is never so small that it would be a speck, if its cloud drifted apart.
 const least_plug = 55.0
@@ -46,19 +47,23 @@ pub fn fill_bays(puffs: [Puff], size: F64) -> List<Puff> {
   filling
 }
 
-// A puff for each small hole that the new puffs leave, among themselves or against the old ones.
+// A puff for each hole that the new puffs leave among themselves, or small one against the old.
 pub fn plug_chinks(puffs: [Puff], sky: [Puff]) -> List<Puff> {
   holes_among(puffs + sky)
     .filter(hole => hole.links.any(link => puffs.has(link.arc.puff)))
-    .filter_map(plug)
+    .filter_map(hole => {
+      // A long slit can be too thin for the grid in `fill_loops` to find.
+      is_own = hole.links.all(link => puffs.has(link.arc.puff))
+      plug(hole, if is_own { F64(max_radius) - plug_overlap } else { chink_reach })
+    })
 }
 
 // A hole's sides bulge inward, so a puff that covers its corners covers it all.
-fn plug(hole: Chain) -> Puff? {
+fn plug(hole: Chain, longest_reach: F64) -> Puff? {
   center = average(corners(hole)).nearest_in_sky()
   reach = try corners(hole).map(corner => corner.distance(Vector.at(center))).max()
-  if reach > chink_reach { return none }
-  Puff { center, radius: whole(max(reach + 10.0, least_plug)) }
+  if reach > longest_reach { return none }
+  Puff { center, radius: whole(max(reach + plug_overlap, least_plug)) }
 }
 
 fn holes_among(puffs: [Puff]) -> List<Chain> { outline.around(puffs).filter(it => it.is_hole()) }
