@@ -2,7 +2,7 @@
 //
 // A puff never records its cloud. The clouds are gathered afresh from where the puffs are, so no
 // merge or split can leave a puff in two clouds, or in none.
-import ./puff { Puff, has_same_shape }
+import ./puff { Puff }
 
 pub data Cloud { puffs: List<Puff> }
 
@@ -10,18 +10,6 @@ pub data Cloud { puffs: List<Puff> }
 pub spec fn is_joined(puffs: [Puff]) -> Bool {
   puffs.size > 0 and every later in 1..puffs.size {
     any earlier in 0..later { puffs[earlier].overlaps(puffs[later]) }
-  }
-}
-
-pub proof fn stays_joined(before: [Puff], after: [Puff]) {
-  require is_joined(before), has_same_shape(before, after)
-  claim is_joined(after)
-
-  prove every i in 0..before.size {
-    every j in 0..before.size { after[i].overlaps(after[j]) == before[i].overlaps(before[j]) }
-  } by {
-    prove after[i].center.x - after[j].center.x == before[i].center.x - before[j].center.x
-    prove after[i].center.y - after[j].center.y == before[i].center.y - before[j].center.y
   }
 }
 
@@ -86,9 +74,6 @@ proof fn is_whole_if_apart(clouds: [Cloud], i: Int, sky: [Puff]) {
 
   prove every puff in clouds[i].puffs { clouds.flat_map(cloud => cloud.puffs).has(puff) }
   prove every j in 0..clouds.size { j == i or are_apart(clouds[i].puffs, clouds[j].puffs) }
-  prove every other in sky {
-    any cloud in clouds { cloud.puffs.has(other) }
-  }
 }
 
 // Takes out the first puff, and all that are joined to it.

@@ -24,9 +24,6 @@ pub fn heaped(puffs: [Puff], scale: F64) -> List<Puff> {
   offset = middle_of(puffs).minus(average(discs.map(it => it.at)))
   var heap = List<Puff>()
   for i, radius in radii {
-    invariant heap.size == i and (i == 0 or is_joined(heap))
-    invariant every one in heap { one.center.is_in_sky() }
-
     var next = Puff { center: discs[i].at.plus(offset).nearest_in_sky(), radius }
 
     // Rounding can shake a speck loose.

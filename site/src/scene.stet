@@ -36,7 +36,10 @@ pub fn compose(sky: [Puff], sun: Point) -> List<SewnCloud> {
     lining.is_lining_of(cloud.stitches, outline.arcs_of(cloud.chains), sun, sky)
   }
 
-  clouds.gather(sky).map(cloud => sew_cloud(cloud.puffs, sun, sky))
+  gathered = clouds.gather(sky)
+  sewn = gathered.map(cloud => sew_cloud(cloud.puffs, sun, sky))
+  proof flat_map_same(sewn, cloud => cloud.puffs, gathered, cloud => cloud.puffs)
+  sewn
 }
 
 fn sew_cloud(puffs: [Puff], sun: Point, sky: [Puff]) -> SewnCloud {

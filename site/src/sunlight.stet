@@ -119,6 +119,8 @@ proof fn stays_above_zero(curve: Parabola, step: Int, steps: Int) {
   claim curve.height(step, steps) >= 0
 
   (span, along, outside) = (curve.span, curve.along, curve.outside)
+
+  // The parabola is lowest at the line's start, at its end, or between them.
   if along <= 0 {
     prove span * step * step >= 0 and along * step * steps <= 0 and outside * steps * steps >= 0
   } else if along >= span {

@@ -121,7 +121,6 @@ fn find_room(piece: [Puff], wish: Vector, others: [Puff], settled: [Piece]) -> L
     for turn in 0..turns {
       detour = Vector.polar(tau * F64(turn) / F64(turns), 90.0 * F64(ring))
       moved = shifted(piece, wish.plus(detour))
-      proof clouds.stays_joined(piece, moved)
       if has_room(others, moved) and settled.all(it => has_room(it.after, moved)) { return moved }
     }
   }

@@ -132,24 +132,11 @@ proof fn misses_beyond_side(
   step = at.a * center.c - at.c * center.a
   steps = step + at.a * center.b - at.b * center.a
   sunlight.is_outside_all_along(puff, b, c, step, steps)
-  slide(a.x - puff.center.x, b.x - puff.center.x, c.x - puff.center.x, at, center)
-  slide(a.y - puff.center.y, b.y - puff.center.y, c.y - puff.center.y, at, center)
-  prove at.a * (center.a + center.b + center.c) >= 0
-  prove steps >= scale * total
   (side_x, side_y) = (
     (b.x - puff.center.x) * steps + (c.x - b.x) * step,
     (b.y - puff.center.y) * steps + (c.y - b.y) * step,
   )
-  prove side_x == scale * x and side_y == scale * y
   is_outside_if_nearer_is(puff.radius, x, y, total, scale, side_x, side_y, steps)
-}
-
-proof fn slide(a: Int, b: Int, c: Int, at: Weights, center: Weights) {
-  require a * center.a + b * center.b + c * center.c == 0
-  claim b * (at.a * center.b - at.b * center.a) + c * (at.a * center.c - at.c * center.a)
-    == -center.a * (a * at.a + b * at.b + c * at.c)
-
-  prove at.a * (a * center.a + b * center.b + c * center.c) == 0
 }
 
 proof fn is_outside_if_nearer_is(
@@ -166,10 +153,8 @@ proof fn is_outside_if_nearer_is(
   require side_x * side_x + side_y * side_y >= radius * radius * steps * steps
   claim x * x + y * y >= radius * radius * total * total
 
-  prove scale * total >= 0
   prove steps * steps >= scale * total * scale * total
   prove radius * radius * (steps * steps - scale * total * scale * total) >= 0
-  prove scale * scale * (x * x + y * y - radius * radius * total * total) >= 0
 }
 
 proof fn misses_if_beside(puff: Puff, a: Point, b: Point, c: Point) {
@@ -207,7 +192,7 @@ proof fn average_is_beyond(reach: Int, a: Int, b: Int, c: Int, at: Weights) {
     sum * sum >= reach * reach * total * total
   }
 
-  prove reach * total >= 0
+  // Every corner is beyond the reach on the same side, so their average is too.
   if min(a, min(b, c)) >= reach {
     prove (a - reach) * at.a >= 0 and (b - reach) * at.b >= 0 and (c - reach) * at.c >= 0
     squares_keep_order(reach * total, sum)

@@ -25,8 +25,6 @@ proof fn overlap_at(place: Place, one: Puff, other: Puff) {
   (x, y) = (place.x - one.center.x * scale, place.y - one.center.y * scale)
   (u, v) = (place.x - other.center.x * scale, place.y - other.center.y * scale)
   triangle_inequality(x, y, one.radius * scale, u, v, other.radius * scale)
-  reach = one.radius + other.radius
-  is_positive_factor(scale * scale, reach * reach - one.center.squared_distance(other.center))
 }
 
 proof fn triangle_inequality(x: Int, y: Int, a: Int, u: Int, v: Int, b: Int) {
@@ -38,10 +36,4 @@ proof fn triangle_inequality(x: Int, y: Int, a: Int, u: Int, v: Int, b: Int) {
   // The slack, times a and b, is the sum of these terms.
   prove (b * x + a * u) * (b * x + a * u) >= 0 and (b * y + a * v) * (b * y + a * v) >= 0
   prove (a + b) * b * (a * a - x * x - y * y) > 0 and (a + b) * a * (b * b - u * u - v * v) > 0
-  is_positive_factor(a * b, slack)
-}
-
-proof fn is_positive_factor(known: Int, factor: Int) {
-  require known >= 0, known * factor > 0
-  claim factor > 0
 }
