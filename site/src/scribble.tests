@@ -1,5 +1,5 @@
 import ./outline
-import ./samples { clearance }
+import ./samples { clearance, wreath }
 import ./sheet
 
 fn is_one_solid_cloud(puffs: [Puff]) -> Bool { outline.around(puffs).size == 1 }
@@ -55,4 +55,11 @@ test "a long, thin slit between two strokes is filled" {
     ((x, y)) => Vector(F64(x), F64(y))
   )
   expect is_one_solid_cloud(swell(line, :billowy, 1_290_216_297_103, []))
+}
+
+test "a scribble that closes a wide bay in an older cloud leaves the hole open" {
+  bay = wreath.filter(it => it.center != sheet.Point(2400, 800))
+  puffs = swell([Vector(2100.0, 900.0), Vector(2700.0, 900.0)], :wispy, 1, bay)
+  expect outline.around(bay + puffs).count(it => it.is_hole()) == 1
+  expect clearance(Vector(2400.0, 1200.0), puffs) > 0.0
 }

@@ -9,6 +9,12 @@ test "a row of twelve puffs parts into three clouds, which keep their order" {
   expect middles[0] < middle_of(row[8..]).x < middles[1] < middle_of(row[..4]).x < middles[2]
 }
 
+test "each piece is heaped about its largest puff" {
+  row = List.filled_by(6, i => Puff(2000 + 120 * i, 1200, [100, 200, 150][i % 3]))
+  pieces = scatter(row, []) else panic("there's room")
+  expect pieces.flat_map(it => it.after).map(it => it.radius) == [184, 138, 92, 184, 138, 92]
+}
+
 test "twin puffs in a corner still part" {
   twin = Puff(100, 100, 400)
   pieces = scatter([twin, twin], []) else panic("there's room")
