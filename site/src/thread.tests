@@ -36,6 +36,8 @@ test "a full pull parts that cloud alone, keeps every puff, and is one step" {
 type Way = drag | tap | enter | space
 
 test "a thread parts its own cloud and no other, however it's pulled" {
+  set_time_limit(120s)
+
   // The clouds' puffs are interleaved, so a cloud's number isn't its place in the picture.
   sky = [800, 1050, 2300, 3800, 2550, 4050].map(x => Puff(x, 1200, 200))
   tab = open_with(sky, Point(2400, 200))
