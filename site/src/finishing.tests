@@ -1,4 +1,4 @@
-import test_tabs { css, open_tab }
+import test_tabs { BrowserTab, css, open_tab }
 import ./steps { drawn, hold, settle }
 
 with test_tabs
@@ -40,4 +40,15 @@ test "a file that's saved while a cloud is swelling has it finished, and has no 
   expect (drawn(tab, "outline") + drawn(tab, "lining")).count(it => svg.contains("d=\"{it}\""))
     == 10
   expect svg.contains("&lt;Wind&gt; &amp; co") and not svg.contains("handle")
+}
+
+fn saved_file(tab: BrowserTab) -> Text {
+  tab.click("Save as SVG")
+  settle()
+  tab.downloads().last()?.text() else panic("a file is saved")
+}
+
+test "the shadows in a saved file are cut off at the sheet's edge" {
+  (before_shadows, _) = saved_file(open_tab("/")).cut_text(`class="shadows"`)
+  expect before_shadows.contains("clip-path=")
 }
