@@ -115,3 +115,11 @@ test "a hole is drawn open, with an outline and a lining of its own" {
 test "each of the opening clouds has a few inner curves" {
   expect drawn(open_tab("/"), "folds").count(it => 1 <= strokes_of(it).size <= 4) == 4
 }
+
+// By itself, an SVG file shows whatever lies outside its viewBox, if the window has room.
+test "all that's drawn is cut to the sheet" {
+  tab = open_tab("/")
+  expect tab.count(css("#artwork > :not(clipPath#page):not([clip-path='url(#page)'])")) == 0
+  expect tab.count(css("#page > *")) == 1
+  expect tab.count(css("#page > rect[width='4800'][height='3000']:not([x]):not([y])")) == 1
+}
