@@ -19,21 +19,25 @@ pub view Artwork(clouds: [SewnCloud], sun: Point, caption: Str, has_shadows: Boo
     stroke-linecap="round"
     stroke-linejoin="round"
   >
-    <backdrop.Sky sun={sun}/>
-    if has_shadows {
-      <backdrop.Shadows puffs={clouds.flat_map(cloud => cloud.puffs)} sun={sun}/>
-    }
-    <backdrop.Sun sun={sun}/>
-    <backdrop.Hills sun={sun}/>
-    <g id="clouds">
-      for number, cloud in clouds key number {
-        <g class="cloud">
-          <Felt number={number} cloud={cloud} sun={sun}/>
-          <Lining stitches={cloud.stitches}/>
-        </g>
+    // By itself, an SVG file would show whatever hangs over the sheet's edges.
+    <clipPath id="page"><rect width={sheet.width} height={sheet.height}/></clipPath>
+    <g clip-path="url(#page)">
+      <backdrop.Sky sun={sun}/>
+      if has_shadows {
+        <backdrop.Shadows puffs={clouds.flat_map(cloud => cloud.puffs)} sun={sun}/>
       }
+      <backdrop.Sun sun={sun}/>
+      <backdrop.Hills sun={sun}/>
+      <g id="clouds">
+        for number, cloud in clouds key number {
+          <g class="cloud">
+            <Felt number={number} cloud={cloud} sun={sun}/>
+            <Lining stitches={cloud.stitches}/>
+          </g>
+        }
+      </g>
+      <Caption words={caption}/>
     </g>
-    <Caption words={caption}/>
   </svg>
 }
 
