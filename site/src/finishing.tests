@@ -52,3 +52,22 @@ test "the shadows in a saved file are cut off at the sheet's edge" {
   (before_shadows, _) = saved_file(open_tab("/")).cut_text(`class="shadows"`)
   expect before_shadows.contains("clip-path=")
 }
+
+fn saved_caption(tab: BrowserTab) -> Text {
+  svg = saved_file(tab)
+  (before_end, _) = svg.cut_text("</text>")
+  before_end.cut_last('>').1 else panic("a caption has a tag")
+}
+
+test "a line break from a word processor is saved as a space" {
+  tab = open_tab("/")
+  tab.type("A line of the story", "")
+  tab.paste("A line of the story", "Up went\u{b}the sun")
+  expect saved_caption(tab) == "Up went the sun"
+}
+
+test "words that look like a color are saved as they were written" {
+  tab = open_tab("/")
+  tab.type("A line of the story", `She chose "#c0c0c0ff" thread`)
+  expect saved_caption(tab) == `She chose "#c0c0c0ff" thread`
+}
