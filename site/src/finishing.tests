@@ -1,5 +1,7 @@
+import json
 import test_tabs { BrowserTab, css, open_tab }
 import ./steps { drawn, hold, settle }
+import ./sheet
 
 with test_tabs
 
@@ -70,4 +72,26 @@ test "words that look like a color are saved as they were written" {
   tab = open_tab("/")
   tab.type("A line of the story", `She chose "#c0c0c0ff" thread`)
   expect saved_caption(tab) == `She chose "#c0c0c0ff" thread`
+}
+
+// This is the rule for a character in XML 1.0, less the tab and the line breaks, which some drawing
+// programs drop.
+fn is_safe_in_svg(letter: Char) -> Bool {
+  letter is ' '..='\u{d7ff}' | '\u{e000}'..='\u{fffd}' | '\u{10000}'..='\u{10ffff}'
+}
+
+test "any line is saved as it was written, with a space for whatever SVG can't hold" (typed: Text) {
+  set_time_limit(120s)
+  controls = List.filled_by(32, code => u8(code)).utf8_lossy()
+  words = "{typed}{controls}\u{fffe}\u{ffff}\u{200f}" + `<a fill="#102030ff"> &lt; "#102030ff`
+  tab = steps.open_with([], sheet.Point(2400, 200))
+  tab.store(:local, "touches", json.encode(Touches { caption: words }))
+
+  var expected = ""
+  for letter in words.chars {
+    expected.push_char(if is_safe_in_svg(letter) { letter } else { ' ' })
+  }
+
+  found = saved_caption(tab).replace("&lt;", "<").replace("&gt;", ">").replace("&amp;", "&")
+  expect found == expected
 }
