@@ -56,8 +56,18 @@ view Caption(words: Str) {
     font-size={min(caption_width / ems, caption_size)}
     fill="#fff6e0"
   >
-    {words}
+    {as_one_line(words)}
   </text>
+}
+
+// A file with a control character in it isn't XML, and pasted text may have one for a line break.
+fn as_one_line(words: Str) -> Text {
+  var line = ""
+  for letter in words.chars {
+    line.push_char(if letter < ' ' or letter is '\u{fffe}' | '\u{ffff}' { ' ' } else { letter })
+  }
+
+  line
 }
 
 // The cloud is filled with shade, and then with a lighter copy of itself that leans to the sun.

@@ -30,7 +30,17 @@ pub action download() {
 
 // The page writes a color as #rrggbbaa, which a drawing program that reads SVG 1.1 doesn't know.
 fn with_plain_colors(svg: Str) -> Text {
-  svg.split('"')
+  svg.split('<')
+    .list()
+    .map(part => {
+      (tag, words) = part.cut('>')
+      if words is some(text) { "{tag_with_plain_colors(tag)}>{text}" } else { part }
+    })
+    .join("<")
+}
+
+fn tag_with_plain_colors(tag: Str) -> Text {
+  tag.split('"')
     .list()
     .map(part => {
       is_opaque_color = part.size == 9 and part.starts_with("#") and part.ends_with("ff")

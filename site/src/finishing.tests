@@ -80,18 +80,24 @@ fn is_safe_in_svg(letter: Char) -> Bool {
   letter is ' '..='\u{d7ff}' | '\u{e000}'..='\u{fffd}' | '\u{10000}'..='\u{10ffff}'
 }
 
-test "any line is saved as it was written, with a space for whatever SVG can't hold" (typed: Text) {
-  set_time_limit(120s)
-  controls = List.filled_by(32, code => u8(code)).utf8_lossy()
-  words = "{typed}{controls}\u{fffe}\u{ffff}\u{200f}" + `<a fill="#102030ff"> &lt; "#102030ff`
-  tab = steps.open_with([], sheet.Point(2400, 200))
-  tab.store(:local, "touches", json.encode(Touches { caption: words }))
-
-  var expected = ""
-  for letter in words.chars {
-    expected.push_char(if is_safe_in_svg(letter) { letter } else { ' ' })
+test "each character is saved as it was written, or as a space if SVG can't hold it" {
+  var words = `<a fill="#102030ff"> &lt; "#102030ff`, expected = copy words
+  for start in [0, 0x2000, 0xd780, 0xff80, 0x1f300] {
+    for code in start..start + 0x100 {
+      letter = Char.of(u32(code)) else continue
+      words.push_char(letter)
+      expected.push_char(if is_safe_in_svg(letter) { letter } else { ' ' })
+    }
   }
 
+  tab = steps.open_with([], sheet.Point(2400, 200))
+  tab.store(:local, "touches", json.encode(Touches { caption: words }))
   found = saved_caption(tab).replace("&lt;", "<").replace("&gt;", ">").replace("&amp;", "&")
   expect found == expected
+}
+
+test "making colors plain changes nothing outside a tag" (typed: Text) {
+  words = typed.replace("<", "&lt;").replace(">", "&gt;") + `"#102030ff"`
+  expect with_plain_colors(`<text fill="#102030ff">` + words + "</text>")
+    == `<text fill="#102030">` + words + "</text>"
 }
