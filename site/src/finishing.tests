@@ -26,6 +26,13 @@ test "the widest line still fits the sheet" {
   expect tab.bounding_box(css(".caption")).width < tab.bounding_box(css("#sheet")).width
 }
 
+test "a row of little suns fits the sheet" {
+  tab = open_tab("/")
+  tab.type("A line of the story", "")
+  tab.paste("A line of the story", "🌞".repeat(40))
+  expect tab.bounding_box(css(".caption")).width < tab.bounding_box(css("#sheet")).width
+}
+
 test "a file that's saved while a cloud is swelling has it finished, and has no handles" {
   tab = open_tab("/")
   tab.type("A line of the story", "<Wind> & co")
