@@ -33,6 +33,19 @@ test "a row of little suns fits the sheet" {
   expect tab.bounding_box(css(".caption")).width < tab.bounding_box(css("#sheet")).width
 }
 
+test "a line in any script fits the sheet, whatever its length" {
+  set_time_limit(120s)
+  tab = open_tab("/")
+  sheet_width = tab.bounding_box(css("#sheet")).width
+  for letter in ["o", "m", "@", "Æ", "Щ", "Ω", "ش", "—", "雲", "⛅", "🐑"] {
+    for count in [36, 45, 90] {
+      tab.store(:local, "touches", json.encode(Touches { caption: letter.repeat(count) }))
+      expect tab.texts(css(".caption")) == [letter.repeat(count)]
+      expect tab.bounding_box(css(".caption")).width < sheet_width
+    }
+  }
+}
+
 test "a file that's saved while a cloud is swelling has it finished, and has no handles" {
   tab = open_tab("/")
   tab.type("A line of the story", "<Wind> & co")
