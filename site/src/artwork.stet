@@ -44,7 +44,8 @@ pub view Artwork(clouds: [SewnCloud], sun: Point, caption: Str, has_shadows: Boo
 // SVG text doesn't wrap, so a long line is set smaller, by a generous guess at its width.
 view Caption(words: Str) {
   narrow = words.bytes.count(byte => byte is 'a'..='l' | 'n'..='v' | 'x'..='z' | ' ' | ',' | '.')
-  ems = max(words.char_count() - narrow / 2, 1)
+  emoji = words.chars.list().count(is_emoji)
+  ems = max(words.char_count() - narrow / 2 + emoji / 4, 1)
 
   <text
     class="caption"
@@ -59,6 +60,9 @@ view Caption(words: Str) {
     {as_one_line(words)}
   </text>
 }
+
+// An emoji is a quarter wider than the widest letter.
+fn is_emoji(sign: Char) -> Bool { sign is '\u{2190}'..='\u{2bff}' | '\u{1f000}'..='\u{1faff}' }
 
 // A file with a control character in it isn't XML, and pasted text may have one for a line break.
 fn as_one_line(words: Str) -> Text {
