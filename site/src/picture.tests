@@ -48,3 +48,41 @@ test "a scribble over the whole sky is one cloud, which can still be unraveled" 
   expect work.unravel(work.puffs[0]) is not none
   expect clouds.gather(work.puffs).size == 5
 }
+
+// The same scribble, made again and again in an empty sky.
+fn gone_over(line: [Vector], times: Int, puffiness: scribble.Puffiness, seed: Int) -> Picture {
+  var work = opening()
+  work.clear()
+  for time in 0..times {
+    _ = work.add(scribble.swell(line, puffiness, seed + time, work.puffs))
+  }
+
+  work
+}
+
+test "a cloud that was tapped three times parts into smaller ones" {
+  var work = gone_over([Vector(2400.0, 1400.0)], 3, :fluffy, 0)
+  whole_area = area_of(work.puffs)
+  parting = work.unravel(work.puffs[0]) else panic("there's room")
+  for piece in parting.pieces { expect area_of(piece.after) < whole_area }
+}
+
+// Adds up the lengths that the puffs cover on rows of the sheet, so it owes nothing to the outline.
+fn area_of(puffs: [Puff]) -> F64 {
+  pitch = 8
+  var area = 0.0
+  for y in -puff.max_radius..sheet.height by pitch {
+    chords = puffs.filter(it => (it.center.y - y).abs() < it.radius).map(it => {
+      half = F64(it.radius * it.radius - (it.center.y - y) * (it.center.y - y)).sqrt()
+      (F64(it.center.x) - half, F64(it.center.x) + half)
+    })
+
+    var reached = -F64.infinity()
+    for (from, to) in chords.sorted_by(it => it.0) {
+      area += max(to - max(from, reached), 0.0) * F64(pitch)
+      reached = max(reached, to)
+    }
+  }
+
+  area
+}
