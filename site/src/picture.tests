@@ -1,3 +1,4 @@
+import random
 import ./scene
 
 type Change = scribble(u8) | unravel(u8) | move(u8, Point) | remove(u8)
@@ -62,6 +63,34 @@ fn gone_over(line: [Vector], times: Int, puffiness: scribble.Puffiness, seed: In
 
 test "a cloud that was tapped three times parts into smaller ones" {
   var work = gone_over([Vector(2400.0, 1400.0)], 3, :fluffy, 0)
+  whole_area = area_of(work.puffs)
+  parting = work.unravel(work.puffs[0]) else panic("there's room")
+  for piece in parting.pieces { expect area_of(piece.after) < whole_area }
+}
+
+test "however thickly a cloud was drawn, each piece covers less sky, and so does each of theirs" (
+  seed: u32,
+  puffiness: scribble.Puffiness,
+) {
+  set_time_limit(120s)
+  var rng = random.new(seed)
+  middle = Vector(F64(rng.below(sheet.width)), F64(rng.between(900, sheet.height)))
+  line = scribble.zigzag(middle, F64(rng.below(700)), F64(rng.below(250)))
+  var work = gone_over(line, rng.between(1, 10), puffiness, seed)
+  for _ in 0..2 {
+    cloud = work.cloud_of(work.puffs[0])
+    if cloud.size < 2 { return }
+    parting = work.unravel(cloud[0]) else panic("there's room")
+    whole_area = area_of(cloud)
+    for piece in parting.pieces { expect area_of(piece.after) < whole_area }
+  }
+}
+
+test "a full sky's puffs, all in one little cloud, part into littler ones" {
+  set_time_limit(120s)
+  var work = opening()
+  work.clear()
+  expect work.add(List.filled_by(max_puffs, i => Puff(2400 + i % 20 * 10, 1400 + i / 20, 90)))
   whole_area = area_of(work.puffs)
   parting = work.unravel(work.puffs[0]) else panic("there's room")
   for piece in parting.pieces { expect area_of(piece.after) < whole_area }
