@@ -2,29 +2,50 @@
 // this gives it a humped back and a flat belly of its own.
 import math { tau }
 import ./clouds { is_joined }
+import ./outline
 import ./puff { Puff, middle_of }
 import ./vector { Vector, average, whole }
 
 const least_radius = 45
 const directions = 24
 
+// By this, a heap is little more than one puff of the least radius.
+const tightest_squeeze = 0.02
+
 data Disc { at: Vector, radius: F64 }
 
 // The same puffs in the same order, shrunk by `scale` and heaped about their old middle. Each rests
 // on an earlier one, so the heap looks best if the largest come first.
-pub fn heaped(puffs: [Puff], scale: F64) -> List<Puff> {
+pub fn heaped(puffs: [Puff], scale: F64, most_area: F64 = F64.infinity()) -> List<Puff> {
   require not puffs.is_empty()
   claim result.size == puffs.size and is_joined(result)
   claim every one in result { one.center.is_in_sky() }
 
-  radii = puffs.map(it => max(whole(F64(it.radius) * scale), min(it.radius, least_radius)))
   var discs = List<Disc>()
-  for radius in radii { discs.push(nestled(F64(radius), discs)) }
+  for one in puffs { discs.push(nestled(F64(shrunk(one, scale)), discs)) }
 
-  offset = middle_of(puffs).minus(average(discs.map(it => it.at)))
+  // Puffs that lay hidden under others take more room in a heap, so it may have to shrink further.
+  var squeeze = 1.0
+  loop {
+    heap = laid_out(puffs, discs.map(it => it.at.times(squeeze)), scale * squeeze)
+    if outline.area_of(heap) <= most_area or squeeze < tightest_squeeze { return heap }
+    squeeze *= 0.9
+  }
+}
+
+fn shrunk(one: Puff, scale: F64) -> Int {
+  max(whole(F64(one.radius) * scale), min(one.radius, least_radius))
+}
+
+fn laid_out(puffs: [Puff], places: [Vector], scale: F64) -> List<Puff> {
+  require not puffs.is_empty()
+  claim result.size == puffs.size and is_joined(result)
+  claim every one in result { one.center.is_in_sky() }
+
+  offset = middle_of(puffs).minus(average(places))
   var heap = List<Puff>()
-  for i, radius in radii {
-    var next = Puff { center: discs[i].at.plus(offset).nearest_in_sky(), radius }
+  for i, one in puffs {
+    var next = Puff { center: places[i].plus(offset).nearest_in_sky(), radius: shrunk(one, scale) }
 
     // Rounding can shake a speck loose.
     if i > 0 and not heap.any(it => it.overlaps(next)) { next.center = heap[0].center }

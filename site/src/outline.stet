@@ -35,6 +35,9 @@ pub fn around(puffs: [Puff]) -> List<Chain> {
   link_up(arcs.exposed(puffs))
 }
 
+// How much sky the puffs cover between them.
+pub fn area_of(puffs: [Puff]) -> F64 { around(puffs).sum(chain => chain.area()) }
+
 // Every exposed arc is in exactly one of the chains, and they have no other.
 pub spec fn is_outline_of(chains: [Chain], puffs: [Puff]) -> Bool {
   is_permutation(arcs_of(chains), arcs.exposed(puffs))

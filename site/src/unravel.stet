@@ -2,6 +2,7 @@
 import math { tau }
 import ./clouds { are_apart, is_joined }
 import ./heap { heaped }
+import ./outline
 import ./puff { Puff, middle_of, shifted }
 import ./vector { Vector }
 
@@ -75,6 +76,9 @@ fn settle(row: [Puff], others: [Puff], scale: F64) -> List<Piece>? {
   claim if result is some(pieces) { lands_in_sky(pieces, row.size) }
 
   count = ((row.size + 1) / 4).clamp(2, 5)
+
+  // No piece covers as much sky as the cloud did, or over twice its share.
+  most_area = outline.area_of(row) * scale * scale * 2.0 / F64(count)
   var pieces = List<Piece>(), used = 0
   for number in 0..count {
     invariant is_permutation(pieces.flat_map(piece => piece.before), row[..used])
@@ -83,7 +87,7 @@ fn settle(row: [Puff], others: [Puff], scale: F64) -> List<Piece>? {
     size = fair_share(row.size - used, count - number)
     before = row[used..used + size].sorted_by(it => -it.radius)
     wish = drift_of(before, middle_of(row), number)
-    after = try find_room(heaped(before, scale), wish, others, pieces)
+    after = try find_room(heaped(before, scale, most_area), wish, others, pieces)
     pieces.push(Piece { before, after })
     used += size
   }
