@@ -115,3 +115,19 @@ fn area_of(puffs: [Puff]) -> F64 {
 
   area
 }
+
+fn box(left: Int, top: Int, width: Int, height: Int) -> List<Vector> {
+  [(0, 0), (width, 0), (width, height), (0, height), (0, 0)].map(
+    ((x, y)) => Vector(F64(left + x), F64(top + y))
+  )
+}
+
+fn expect_lone_cloud_to_part(take work: Picture, sun: Point) {
+  work.move_sun(Vector.at(sun).minus(Vector.at(work.sun)))
+  expect clouds.gather(work.puffs).size == 1
+  expect work.unravel(work.puffs[0]) is not none
+}
+
+test "a wide bank of cloud that has the sky to itself can be unraveled" {
+  expect_lone_cloud_to_part(gone_over(box(725, 307, 3683, 1549), 3, :billowy, 0), Point(4399, 2350))
+}
