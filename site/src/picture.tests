@@ -131,3 +131,15 @@ fn expect_lone_cloud_to_part(take work: Picture, sun: Point) {
 test "a wide bank of cloud that has the sky to itself can be unraveled" {
   expect_lone_cloud_to_part(gone_over(box(725, 307, 3683, 1549), 3, :billowy, 0), Point(4399, 2350))
 }
+
+test "a cloud that has the sky to itself always finds room, wherever the sun is" (
+  seed: u32,
+  puffiness: scribble.Puffiness,
+) {
+  set_time_limit(120s)
+  var rng = random.new(seed)
+  (width, height) = (rng.between(2500, sheet.width), rng.between(1000, sheet.horizon))
+  line = box(rng.between(0, sheet.width - width), rng.between(0, 2700 - height), width, height)
+  work = gone_over(line, rng.between(1, 3), puffiness, seed)
+  expect_lone_cloud_to_part(work, Point(rng.below(sheet.width), rng.below(sheet.horizon)))
+}
