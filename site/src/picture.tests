@@ -132,6 +132,11 @@ test "a wide bank of cloud that has the sky to itself can be unraveled" {
   expect_lone_cloud_to_part(gone_over(box(725, 307, 3683, 1549), 3, :billowy, 0), Point(4399, 2350))
 }
 
+test "a piece that's hemmed into a corner by the sun looks farther afield" {
+  work = gone_over(box(715, 1068, 3994, 1163), 2, :fluffy, 23813)
+  expect_lone_cloud_to_part(work, Point(4347, 1170))
+}
+
 test "a cloud that has the sky to itself always finds room, wherever the sun is" (
   seed: u32,
   puffiness: scribble.Puffiness,

@@ -9,8 +9,16 @@ import ./vector { Vector }
 // A piece comes to rest with at least this much sky between it and anything else.
 const breathing_room = 70
 
-// The pieces shrink by the first of these at which they all find room.
-const scales = [0.92, 0.7, 0.5]
+// How much the pieces shrink, and in how many rings round its wished-for place each looks for room.
+data Attempt { scale: F64, rings: Int = 14 }
+
+// The first of these at which they all find room is used. The last reaches right across the sky.
+const attempts = [
+  Attempt { scale: 0.92 },
+  Attempt { scale: 0.7 },
+  Attempt { scale: 0.5 },
+  Attempt { scale: 0.35, rings: 60 },
+]
 
 // `after` has the same puffs as `before`, in the same order, once they've drifted.
 pub data Piece { before: List<Puff>, after: List<Puff> }
@@ -44,8 +52,8 @@ pub fn scatter(cloud: [Puff], others: [Puff]) -> List<Piece>? {
   claim if result is some(pieces) { lands_in_sky(pieces, cloud.size) }
 
   row = along_its_length(cloud)
-  for scale in scales {
-    if settle(row, others, scale) is some(pieces) { return pieces }
+  for attempt in attempts {
+    if settle(row, others, attempt) is some(pieces) { return pieces }
   }
 
   none
@@ -65,7 +73,7 @@ fn along_its_length(cloud: [Puff]) -> List<Puff> {
 }
 
 // Cuts a row of puffs into pieces, and finds each a place that the earlier ones have left free.
-fn settle(row: [Puff], others: [Puff], scale: F64) -> List<Piece>? {
+fn settle(row: [Puff], others: [Puff], attempt: Attempt) -> List<Piece>? {
   require can_part(row)
   claim if result is some(pieces) {
     pieces.size >= 2
@@ -78,7 +86,7 @@ fn settle(row: [Puff], others: [Puff], scale: F64) -> List<Piece>? {
   count = ((row.size + 1) / 4).clamp(2, 5)
 
   // No piece covers as much sky as the cloud did, or over twice its share.
-  most_area = outline.area_of(row) * scale * scale * 2.0 / F64(count)
+  most_area = outline.area_of(row) * attempt.scale.powi(2) * 2.0 / F64(count)
   var pieces = List<Piece>(), used = 0
   for number in 0..count {
     invariant is_permutation(pieces.flat_map(piece => piece.before), row[..used])
@@ -87,7 +95,8 @@ fn settle(row: [Puff], others: [Puff], scale: F64) -> List<Piece>? {
     size = fair_share(row.size - used, count - number)
     before = row[used..used + size].sorted_by(it => -it.radius)
     wish = drift_of(before, middle_of(row), number)
-    after = try find_room(heaped(before, scale, most_area), wish, others, pieces)
+    piece = heaped(before, attempt.scale, most_area)
+    after = try find_room(piece, wish, attempt.rings, others, pieces)
     pieces.push(Piece { before, after })
     used += size
   }
@@ -110,7 +119,13 @@ fn drift_of(piece: [Puff], origin: Vector, number: Int) -> Vector {
 }
 
 // Tries the wished-for drift, and then wider and wider rings around it.
-fn find_room(piece: [Puff], wish: Vector, others: [Puff], settled: [Piece]) -> List<Puff>? {
+fn find_room(
+  piece: [Puff],
+  wish: Vector,
+  rings: Int,
+  others: [Puff],
+  settled: [Piece],
+) -> List<Puff>? {
   proved require is_joined(piece) and every one in piece { one.center.is_in_sky() }
   claim if result is some(moved) {
     moved.size == piece.size
@@ -120,7 +135,7 @@ fn find_room(piece: [Puff], wish: Vector, others: [Puff], settled: [Piece]) -> L
       and every earlier in settled { are_apart(earlier.after, moved) }
   }
 
-  for ring in 0..14 {
+  for ring in 0..rings {
     turns = if ring == 0 { 1 } else { 12 }
     for turn in 0..turns {
       detour = Vector.polar(tau * F64(turn) / F64(turns), 90.0 * F64(ring))
