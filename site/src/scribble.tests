@@ -51,10 +51,28 @@ test "the bay between two strokes of a tall zigzag is filled" {
 }
 
 test "a long, thin slit between two strokes is filled" {
-  line = [(1796, 471), (376, 990), (267, 780), (680, 310), (1823, 100)].map(
-    ((x, y)) => Vector(F64(x), F64(y))
-  )
+  line = line_through([(1796, 471), (376, 990), (267, 780), (680, 310), (1823, 100)])
   expect is_one_solid_cloud(swell(line, :billowy, 1_290_216_297_103, []))
+}
+
+fn line_through(places: [(Int, Int)]) -> List<Vector> {
+  places.map(((x, y)) => Vector(F64(x), F64(y)))
+}
+
+test "a slit that's too long for any one puff is filled" {
+  line = line_through([
+    (2498, 1722), (1878, 2092), (689, 213), (1830, 2602), (2648, 2798), (4595, 2799), (3212, 1800),
+    (4275, 241), (2359, 137), (306, 1390),
+  ])
+  expect is_one_solid_cloud(swell(line, :billowy, 1, []))
+}
+
+test "a pinhole with hardly any area is filled too" {
+  line = line_through([
+    (4307, 2626), (644, 902), (1871, 1014), (1026, 730), (3653, 2019), (3292, 765), (1488, 218),
+    (3323, 1591), (4119, 795), (2253, 525), (1801, 2082),
+  ])
+  expect is_one_solid_cloud(swell(line, :wispy, 1312, []))
 }
 
 test "a scribble that closes a wide bay in an older cloud leaves the hole open" {
