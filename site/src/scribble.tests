@@ -25,6 +25,16 @@ test "any scribble swells into one solid cloud that covers it" (seed: Int, puffi
   expect line.all(place => clearance(place, puffs) < puffiness.radius)
 }
 
+test "a scribble all over the sheet, hills and all, is solid too" (seed: Int) {
+  set_time_limit(120s)
+  var rng = random.new(seed)
+  line = List.filled_by(
+    rng.between(6, 14),
+    _ => Vector(F64(rng.between(0, sheet.width)), F64(rng.between(0, sheet.height))),
+  )
+  for puffiness in Puffiness.all { expect is_one_solid_cloud(swell(line, puffiness, seed, [])) }
+}
+
 test "a loop is filled in, whatever its size" {
   puffs = swell(circle(each(250.0, 500.0, 1050.0)), each(Puffiness.wispy, Puffiness.billowy), 1, [])
   expect is_one_solid_cloud(puffs)
