@@ -26,7 +26,8 @@ pub fn Chain.area(self) -> F64 {
   })
 }
 
-pub fn Chain.is_hole(self) -> Bool { @area() < 0.0 }
+// Rounding can give a pinhole's area either sign, but an outer edge holds a puff's area at least.
+pub fn Chain.is_hole(self) -> Bool { @area() < 1.0 }
 
 // One chain goes round the outside of a cloud, and there's another for each hole in it.
 pub fn around(puffs: [Puff]) -> List<Chain> {

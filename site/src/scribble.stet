@@ -26,7 +26,7 @@ pub fn swell(line: [Vector], puffiness: Puffiness, seed: Int, sky: [Puff]) -> Li
   var puffs = puffs_along(evenly_spaced(enlarged_if_dot(line, size)), size, edit rng)
   puffs.append(stuffing.fill_bays(puffs, size))
   puffs.append(stuffing.fill_loops(line, puffs, size))
-  puffs + stuffing.plug_chinks(puffs, sky)
+  puffs + stuffing.plug_chinks(puffs, sky, size)
 }
 
 // A scribble that goes from left to right, and is tallest in the middle.

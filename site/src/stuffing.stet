@@ -47,15 +47,26 @@ pub fn fill_bays(puffs: [Puff], size: F64) -> List<Puff> {
   filling
 }
 
-// A puff for each hole that the new puffs leave among themselves, or small one against the old.
-pub fn plug_chinks(puffs: [Puff], sky: [Puff]) -> List<Puff> {
-  holes_among(puffs + sky)
-    .filter(hole => hole.links.any(link => puffs.has(link.arc.puff)))
-    .filter_map(hole => {
-      // A long slit can be too thin for the grid in `fill_loops` to find.
-      is_own = hole.links.all(link => puffs.has(link.arc.puff))
-      plug(hole, if is_own { F64(max_radius) - plug_overlap } else { chink_reach })
-    })
+// Puffs for each hole that the new puffs leave among themselves, or small one against the old.
+pub fn plug_chinks(puffs: [Puff], sky: [Puff], size: F64) -> List<Puff> {
+  var plugs = List<Puff>()
+  loop {
+    fresh = puffs + plugs
+    more = holes_among(fresh + sky).filter_map(hole => next_plug(hole, fresh, size))
+    if more.is_empty() { return plugs }
+    plugs.append(more)
+  }
+}
+
+fn next_plug(hole: Chain, fresh: [Puff], size: F64) -> Puff? {
+  fresh_sides = hole.links.count(link => fresh.has(link.arc.puff))
+  if fresh_sides == 0 { return none }
+  if fresh_sides < hole.links.size { return plug(hole, chink_reach) }
+
+  // A slit can be too thin for the grid in `fill_loops` to find, and too long for one plug. Then
+  // it's filled from a corner, a puff at a time.
+  plug(hole, F64(max_radius) - plug_overlap)
+    else Puff { center: corners(hole)[0].nearest_in_sky(), radius: whole(0.8 * size) }
 }
 
 // A hole's sides bulge inward, so a puff that covers its corners covers it all.
