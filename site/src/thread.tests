@@ -109,3 +109,8 @@ test "a cloud with no room to part is sewn up again, and the page says why" {
   expect tab.has_text(css(".toast"), "no room to drift apart")
   expect drawn(tab, "lining") == linings and tab.is_disabled("Undo")
 }
+
+test "the bead of a cloud that sits on the hills still shows" {
+  tab = open_with([Puff(600, 2350, 400), Puff(600, 2350, 100)], Point(4700, 2350))
+  expect bead_place(tab, 1).1 < sheet.height - 33
+}
