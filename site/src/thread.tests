@@ -114,3 +114,14 @@ test "the bead of a cloud that sits on the hills still shows" {
   tab = open_with([Puff(600, 2350, 400), Puff(600, 2350, 100)], Point(4700, 2350))
   expect bead_place(tab, 1).1 < sheet.height - 33
 }
+
+test "a bead shows whole, by any edge of the sheet and under any sun" (sun: Point) {
+  for x in [sheet.margin, 2400, sheet.width - sheet.margin] {
+    for y in [sheet.margin, sheet.horizon] {
+      twins = List.filled(2, Puff(x, y, puff.max_radius))
+      cloud = scene.compose(twins, sheet.nearest_in_sky(sun.x, sun.y))[0]
+      bead = (hanging_from(cloud) else continue).bead.rounded()
+      expect 40 <= bead.x <= sheet.width - 40 and 40 <= bead.y <= sheet.height - 40
+    }
+  }
+}
