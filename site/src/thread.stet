@@ -28,7 +28,10 @@ pub fn hanging_from(cloud: SewnCloud) -> Thread? {
 }
 
 fn within_reach(place: Vector) -> Vector {
-  Vector(place.x.clamp(edge_margin, F64(sheet.width) - edge_margin), max(place.y, edge_margin))
+  Vector(
+    place.x.clamp(edge_margin, F64(sheet.width) - edge_margin),
+    place.y.clamp(edge_margin, F64(sheet.height) - edge_margin),
+  )
 }
 
 // Places along the thread. It has a curl while it's slack. As it's pulled, that straightens out,
