@@ -80,6 +80,15 @@ test "Enter pulls the thread once, even if it's held down" {
   expect cloud_count(tab) == 2
 }
 
+test "a scribble that's begun while a thread is pulling itself isn't lost" {
+  tab = open_with(pair, Point(2100, 300))
+  hold(tab, [bead_place(tab, 1)])
+  tab.pointer_up()
+  wait(400ms)
+  stroke(tab, [(3500, 2000), (4300, 2000)])
+  expect cloud_count(tab) == 3
+}
+
 test "Escape stops a thread that's pulling itself" {
   tab = open_with(pair, Point(2100, 300))
   tab.press_in("Pull thread 1", "space")
