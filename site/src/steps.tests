@@ -46,8 +46,8 @@ pub fn bead_place(tab: BrowserTab, number: Int) -> (Int, Int) {
 }
 
 // Opens the page on a picture that was saved earlier.
-pub fn open_with(puffs: [Puff], sun: Point) -> BrowserTab {
-  tab = open_blank_tab()
+pub fn open_with(puffs: [Puff], sun: Point, browser: Str = "tab") -> BrowserTab {
+  tab = open_blank_tab(browser: browser)
   saved: List<Puff> = puffs
   tab.store(
     :local,

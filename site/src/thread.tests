@@ -89,6 +89,73 @@ test "a scribble that's begun while a thread is pulling itself isn't lost" {
   expect cloud_count(tab) == 3
 }
 
+type Next =
+  | scribble
+  | ask_for_one
+  | drag_sun
+  | nudge_sun
+  | move
+  | rub_out
+  | tap_bead
+  | enter_on_bead
+  | undo
+
+// What's saved after a pull on the first cloud's thread, a pause, and one more thing.
+fn after_pull(pause: Duration, next: Next, browser: Str) -> Text? {
+  sky = pair[..] + [Puff(4000, 1800, 200), Puff(4250, 1800, 200)]
+  tab = open_with(sky, Point(3200, 200), browser: browser)
+  tab.set_frame_rate(8)
+  tab.press(if next == :move { "m" } else if next == :rub_out { "r" } else { "s" })
+
+  // This gives Undo an earlier step to take by mistake.
+  tab.press_in(css(".sun-handle"), "up")
+  bead = bead_place(tab, 2)
+  tab.press_in("Pull thread 1", "enter")
+  wait(pause)
+  match next {
+    :scribble => stroke(tab, [(300, 2200), (900, 2200)])
+    :ask_for_one => tab.click("Scribble one for me")
+    :undo => tab.press("ctrl+z")
+    :drag_sun => stroke(tab, [(3200, 100), (3600, 200)])
+    :nudge_sun => tab.press_in(css(".sun-handle"), "right")
+    :move | :rub_out => stroke(tab, [(4300, 1850), (4300, 2050)])
+    :tap_bead => stroke(tab, [bead])
+    :enter_on_bead => tab.press_in(css(".bead[transform='translate({bead.0} {bead.1})']"), "enter")
+  }
+
+  settle()
+
+  // A new cloud's puffs are chosen at random.
+  if next is :scribble | :ask_for_one { return "{cloud_count(tab)} clouds" }
+  tab.stored(:local, "picture")
+}
+
+test "whatever follows a pull does the same, whether or not it waits for the thread" {
+  set_time_limit(120s)
+  next = each(Next.all)
+  expect after_pull(300ms, next, "hasty") == after_pull(5s, next, "patient")
+}
+
+test "a double tap on a bead is one pull, and draws nothing" {
+  tab = open_with(pair, Point(2100, 300))
+  bead = bead_place(tab, 1)
+  hold(tab, [bead])
+  tab.pointer_up()
+  wait(250ms)
+  stroke(tab, [bead])
+  expect tab.texts(css(".tally li"))[..2] == ["2 clouds", "2 puffs"]
+}
+
+test "a key doesn't snatch away a scribble that's being drawn" {
+  tab = open_with(pair, Point(2100, 300))
+  hold(tab, [(3500, 2000), (4300, 2000)])
+  (target, key) = each(("Pull thread 1", "enter"), (css(".sun-handle"), "left"))
+  tab.press_in(target, key)
+  tab.pointer_up()
+  settle()
+  expect cloud_count(tab) == 2 and tab.texts(css(".tally li"))[1] != "2 puffs"
+}
+
 test "Escape stops a thread that's pulling itself" {
   tab = open_with(pair, Point(2100, 300))
   tab.press_in("Pull thread 1", "space")
