@@ -66,8 +66,8 @@ view LooseThread(number: Int, end: stage.LooseEnd) {
     tabindex="0"
     role="button"
     aria-label="Pull thread {number}"
-    on.keydown.enter={hand.tug(end.member, end.thread.bead)}
-    on.keydown.space.prevent={hand.tug(end.member, end.thread.bead)}
+    on.keydown.enter={hand.pull(end.member, end.thread.bead)}
+    on.keydown.space.prevent={hand.pull(end.member, end.thread.bead)}
   >
     <circle r={hand.bead_reach}/>
     <g class="glass">
@@ -95,7 +95,7 @@ view CloudHandle(number: Int, cloud: SewnCloud) {
     role="application"
     aria-label="Cloud {number}, which the arrow keys move and Delete removes"
     on.keydown={
-      if take_arrow(event) is some(step) { studio.move_cloud(cloud.puffs[0], step) }
+      if take_arrow(event) is some(step) { hand.nudge(:cloud(cloud.puffs[0]), step) }
       if event.key is "Delete" | "Backspace" and not event.repeat {
         studio.remove_cloud(cloud.puffs[0])
       }
@@ -114,7 +114,7 @@ view SunHandle() {
     tabindex="0"
     role="application"
     aria-label="The sun, which the arrow keys move"
-    on.keydown={if take_arrow(event) is some(step) { studio.move_sun(step) }}
+    on.keydown={if take_arrow(event) is some(step) { hand.nudge(:sun, step) }}
   />
 }
 

@@ -21,6 +21,7 @@ pub fn show_shadows(is_shown: Bool) { @saved.change(it => it.has_shadows = is_sh
 pub action download() {
   skip if running
 
+  hand.finish_tug()
   hand.let_go()
   playback.finish()
   await next_draw()

@@ -35,17 +35,10 @@ task let_go_on_leaving {
   }
 }
 
-// Undo, or another tab, may take away the very thing that's held.
-task let_go_on_change {
-  restart on studio.work
-
-  let_go()
-}
-
 pub fn press(event: PointerEvent) {
-  if event.button != 0 or @held is not none { return }
   place = on_sheet(event)
   reach = max(fingertip * F64(sheet.width) / event.width, bead_reach)
+  if event.button != 0 or is_second_tap(place, reach) or not make_way() { return }
   if grip_at(place, reach) is some(grip) { take_hold(event.id, grip, place) }
 }
 
@@ -59,7 +52,7 @@ pub fn release(event: PointerEvent) {
   match ended.grip {
     :pencil => studio.add_scribble(ended.trail)
     :eraser | :sun | :cloud(_) => studio.commit(ended.applied_to(studio.work))
-    :thread(member) => if ended.is_tap() { tug(member, ended.tip()) }
+    :thread(member) => if ended.is_tap() { pull(member, ended.tip()) }
   }
 }
 
@@ -69,11 +62,41 @@ pub fn cancel(event: PointerEvent) {
 
 pub fn let_go() { @held = none }
 
-// Pulls a thread all the way out, for a tap or a key.
-pub action tug(member: Puff, bead: Vector) {
-  skip if running
+// Moves the sun or a cloud, for a key.
+pub fn nudge(grip: Grip, step: Vector) {
+  if not make_way() { return }
+  gesture = Gesture { pointer: none, grip, trail: [Vector(0.0, 0.0), step] }
+  studio.commit(gesture.applied_to(studio.work))
+}
 
+// Pulls a thread all the way out, for a tap or a key.
+pub fn pull(member: Puff, bead: Vector) {
+  if @held?.grip == Grip.thread(member) or not make_way() { return }
   take_hold(none, :thread(member), bead)
+  tug(member, bead)
+}
+
+// A thread that's pulling itself comes out at once, so that what follows needn't wait for it.
+pub fn finish_tug() {
+  if @held is some(held) and held.pointer is none and held.grip is :thread(member) {
+    unravel(member)
+  }
+}
+
+// Returns false if someone has hold of something already.
+fn make_way() -> Bool {
+  finish_tug()
+  @held is none
+}
+
+// The second half of a double tap lands where the bead was, and would otherwise draw a dot there.
+fn is_second_tap(place: Vector, reach: F64) -> Bool {
+  @held is some(held) and held.trail.any(it => it.distance(place) <= reach)
+}
+
+action tug(member: Puff, bead: Vector) {
+  restart if running
+
   heading = member.middle().angle_to(bead)
   began = await Window.next_frame()
   loop {
@@ -94,9 +117,13 @@ fn take_hold(pointer: Int?, grip: Grip, place: Vector) {
 fn move_to(place: Vector) {
   if edit @held is some(held) { held.trail.push(place) }
   if @held is some(held) and held.grip is :thread(member) and held.pulled() >= 1.0 {
-    studio.unravel(member)
-    let_go()
+    unravel(member)
   }
+}
+
+fn unravel(member: Puff) {
+  let_go()
+  studio.unravel(member)
 }
 
 // The beads and the sun can be taken with any tool.

@@ -2,6 +2,7 @@
 import storage
 import extra/undo { History }
 import widgets/toasts
+import ./hand
 import ./motion
 import ./picture { Picture }
 import ./playback
@@ -20,10 +21,13 @@ pub fn choose_puffiness(choice: Puffiness) { @puffiness = choice }
 // Undo would erase another tab's work, so a change from there ends the history.
 fn start_afresh() {
   @history.clear()
+  hand.let_go()
   playback.finish()
 }
 
 fn save(next: Picture) {
+  // Undo may take away the very thing that's held.
+  hand.let_go()
   if next.puffs != @work.puffs { playback.finish() }
   @saved.set(next)
 }
@@ -35,6 +39,7 @@ pub fn commit(next: Picture) {
 }
 
 pub fn step_back() {
+  hand.finish_tug()
   var next = copy @work
   if @history.undo(edit next) { save(next) }
 }
@@ -58,6 +63,7 @@ pub fn add_scribble(line: [Vector]) {
 }
 
 pub fn add_random_scribble() {
+  hand.finish_tug()
   add_scribble(scribble.at_random(new_seed(), @work.puffs + [@work.halo()]))
 }
 
@@ -74,19 +80,8 @@ pub fn unravel(member: Puff) {
   playback.play(motion.drifting(parting.others, parting.pieces))
 }
 
-pub fn move_sun(by: Vector) {
-  var next = copy @work
-  next.move_sun(by)
-  commit(next)
-}
-
-pub fn move_cloud(member: Puff, by: Vector) {
-  var next = copy @work
-  next.move_cloud(member, by)
-  commit(next)
-}
-
 pub fn remove_cloud(member: Puff) {
+  hand.finish_tug()
   var next = copy @work
   next.remove(@work.cloud_of(member))
   commit(next)
