@@ -1,4 +1,4 @@
-import test_tabs { css }
+import test_tabs { css, wait }
 import ./sheet { Point }
 import ./steps { cloud_count, drawn, hold, open_with, stroke }
 
@@ -62,6 +62,31 @@ test "the keys work on the cloud that has the focus, and not on the oldest" {
   expect drawn(tab, "outline")[1].starts_with("M3200 1300A")
   tab.press("delete")
   expect drawn(tab, "outline") == [oldest]
+}
+
+const bystander = Puff(4000, 1900, 200)
+
+test "after a cloud has merged, Delete removes it, and not a bystander" {
+  tab = open_with([Puff(2550, 1200, 200), loner, bystander], noon)
+  outline = drawn(tab, "outline")[2]
+  tab.click("Move")
+  if each(true, false) {
+    tab.press_in("Cloud 2, which the arrow keys move and Delete removes", "left")
+  } else {
+    stroke(tab, [(3000, 1200), (2800, 1200)])
+  }
+
+  tab.press("delete")
+  expect drawn(tab, "outline") == [outline]
+}
+
+test "Delete removes a cloud that's still swelling" {
+  tab = open_with([], noon)
+  tab.click("Move")
+  tab.click("Scribble one for me")
+  wait(100ms)
+  tab.press_in("Cloud 1, which the arrow keys move and Delete removes", "delete")
+  expect tab.texts(css(".tally li"))[1] == "0 puffs"
 }
 
 test "choosing a size of puff picks up the pencil, and smaller puffs come in greater numbers" {
