@@ -1,4 +1,7 @@
-import test_tabs { css, wait }
+import json
+import test_tabs { BrowserTab, css, wait }
+import ./clouds
+import ./picture { Picture }
 import ./sheet { Point }
 import ./steps { cloud_count, drawn, hold, open_with, stroke }
 
@@ -87,6 +90,45 @@ test "Delete removes a cloud that's still swelling" {
   wait(100ms)
   tab.press_in("Cloud 1, which the arrow keys move and Delete removes", "delete")
   expect tab.texts(css(".tally li"))[1] == "0 puffs"
+}
+
+type Key = left | right | up | down | delete | undo
+
+fn saved_puffs(tab: BrowserTab) -> List<Puff> {
+  text = tab.stored(:local, "picture") else panic("a picture is saved")
+  json.try_decode<Picture>(text)?.puffs else panic("it can be read")
+}
+
+test "through any run of keys, they work on the chosen cloud, and never on another" (
+  choice: u8,
+  keys: List<Key>,
+) {
+  set_time_limit(120s)
+
+  // These are a step or two apart, and each is known by its radius wherever it goes.
+  sky = [Puff(2000, 1200, 100), Puff(2550, 1200, 101), Puff(2250, 1200, 102), Puff(2250, 1450, 103)]
+  chosen = sky[Int(choice) % 4].radius
+  tab = open_with(sky, noon)
+  tab.click("Move")
+  tab.focus("Cloud {Int(choice) % 4 + 1}, which the arrow keys move and Delete removes")
+
+  // Undo may take the focus off the cloud.
+  var has_undone = false
+  for key in keys[..min(keys.size, 8)] {
+    before = saved_puffs(tab)
+    tab.press(if key == :undo { "ctrl+z" } else { key.name })
+    has_undone = has_undone or key == :undo
+    if key == :undo { continue }
+
+    after = saved_puffs(tab)
+    for cloud in clouds.gather(before) {
+      if not cloud.puffs.any(it => it.radius == chosen) {
+        expect cloud.puffs.all(it => after.has(it))
+      } else if not has_undone {
+        expect not cloud.puffs.any(it => after.has(it))
+      }
+    }
+  }
 }
 
 test "choosing a size of puff picks up the pencil, and smaller puffs come in greater numbers" {
