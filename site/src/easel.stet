@@ -1,12 +1,14 @@
 // The sheet as something to work on: the artwork, with the pencil line and the handles over it.
 import ./artwork { Artwork }
 import ./backdrop
+import ./clouds
 import ./finishing
 import ./hand
 import ./lining { Stitch }
+import ./outline
 import ./paths
 import ./playback
-import ./scene { SewnCloud }
+import ./puff { Puff }
 import ./sheet
 import ./stage
 import ./studio
@@ -15,6 +17,9 @@ import ./vector { Vector }
 const key_step = 100.0
 
 pub view Easel() {
+  // The keys work on these, and not on the passing shapes that show during a motion.
+  live saved_clouds = clouds.gather(studio.work.puffs)
+
   <svg
     id="sheet"
     viewBox="0 0 {sheet.width} {sheet.height}"
@@ -40,8 +45,9 @@ pub view Easel() {
       <path class="pencil fading" key={playing.line[0].rounded()} d={paths.of_line(playing.line)}/>
     }
     if hand.tool != :scribble {
-      for number, cloud in stage.clouds key number {
-        <CloudHandle number={number + 1} cloud={cloud}/>
+      // A handle lasts only as long as its cloud, so the focus can't pass to another.
+      for number, cloud in @saved_clouds key cloud.puffs {
+        <CloudHandle number={number + 1} puffs={cloud.puffs}/>
       }
     }
     <SunHandle/>
@@ -87,17 +93,18 @@ view Needle(stitch: Stitch) {
   </g>
 }
 
-view CloudHandle(number: Int, cloud: SewnCloud) {
+view CloudHandle(number: Int, puffs: [Puff]) {
   <path
+    id={hand.handle_id(puffs[0])}
     class="handle cloud-handle"
-    d={paths.of_outline(cloud.chains)}
+    d={paths.of_outline(outline.around(puffs))}
     tabindex="0"
     role="application"
     aria-label="Cloud {number}, which the arrow keys move and Delete removes"
     on.keydown={
-      if take_arrow(event) is some(step) { hand.nudge(:cloud(cloud.puffs[0]), step) }
+      if take_arrow(event) is some(step) { hand.nudge(:cloud(puffs[0]), step) }
       if event.key is "Delete" | "Backspace" and not event.repeat {
-        studio.remove_cloud(cloud.puffs[0])
+        studio.remove_cloud(puffs[0])
       }
     }
   />

@@ -51,7 +51,7 @@ pub fn release(event: PointerEvent) {
   ended = @held.take() else return
   match ended.grip {
     :pencil => studio.add_scribble(ended.trail)
-    :eraser | :sun | :cloud(_) => studio.commit(ended.applied_to(studio.work))
+    :eraser | :sun | :cloud(_) => put_down(ended)
     :thread(member) => if ended.is_tap() { pull(member, ended.tip()) }
   }
 }
@@ -65,9 +65,21 @@ pub fn let_go() { @held = none }
 // Moves the sun or a cloud, for a key.
 pub fn nudge(grip: Grip, step: Vector) {
   if not make_way() { return }
-  gesture = Gesture { pointer: none, grip, trail: [Vector(0.0, 0.0), step] }
-  studio.commit(gesture.applied_to(studio.work))
+  put_down(Gesture { pointer: none, grip, trail: [Vector(0.0, 0.0), step] })
 }
+
+fn put_down(ended: Gesture) {
+  next = ended.applied_to(studio.work)
+
+  // The focus goes with a cloud, even into another that it has joined.
+  if ended.grip is :cloud(member) and studio.work.puffs.find(member) is some(i) {
+    Window.focus(handle_id(next.cloud_of(next.puffs[i])[0]))
+  }
+
+  studio.commit(next)
+}
+
+pub fn handle_id(oldest: Puff) -> HtmlName { "handle-{oldest.center.x}-{oldest.center.y}" }
 
 // Pulls a thread all the way out, for a tap or a key.
 pub fn pull(member: Puff, bead: Vector) {

@@ -83,6 +83,16 @@ test "after a cloud has merged, Delete removes it, and not a bystander" {
   expect drawn(tab, "outline") == [outline]
 }
 
+test "when a merge is undone, the keys don't pass to the other cloud" {
+  tab = open_with([Puff(2550, 1200, 200), loner], noon)
+  outline = drawn(tab, "outline")[0]
+  tab.click("Move")
+  tab.press_in("Cloud 2, which the arrow keys move and Delete removes", "left")
+  tab.press("ctrl+z")
+  tab.press("delete")
+  expect drawn(tab, "outline").has(outline)
+}
+
 test "Delete removes a cloud that's still swelling" {
   tab = open_with([], noon)
   tab.click("Move")
