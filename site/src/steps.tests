@@ -19,6 +19,13 @@ pub fn stroke(tab: BrowserTab, places: [(Int, Int)]) {
   settle()
 }
 
+// Holds a key down until it has struck this many times, and lets go.
+pub fn hold_key(tab: BrowserTab, key: Str, strikes: Int) {
+  tab.key_down(key)
+  for _ in 1..strikes { tab.key_repeat(key) }
+  tab.key_up(key)
+}
+
 pub fn settle() { wait(5s) }
 
 pub fn cloud_count(tab: BrowserTab) -> Int { tab.count(css(".outline")) }

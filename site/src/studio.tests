@@ -24,6 +24,15 @@ test "Undo and Redo go through each change in turn" {
   expect drawn(tab, "outline") == outlines
 }
 
+test "a few sweeps of the sun by key don't put earlier work beyond Undo" {
+  tab = open_tab("/")
+  tab.click("Clear sky")
+  tab.focus(css(".sun-handle"))
+  for key in ["right", "left", "right", "left", "right"] { steps.hold_key(tab, key, 46) }
+  while tab.is_enabled("Undo") { tab.click("Undo") }
+  expect cloud_count(tab) == 4
+}
+
 test "a press on the sun that goes nowhere isn't a step" {
   tab = open_tab("/")
   stroke(tab, [(1900, 450)])
