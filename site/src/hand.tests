@@ -102,6 +102,25 @@ test "Delete removes a cloud that's still swelling" {
   expect tab.texts(css(".tally li"))[1] == "0 puffs"
 }
 
+test "holding an arrow does just what a drag does, and is one step" {
+  set_time_limit(120s)
+  (handle, y) = each((".sun-handle", 200), (".cloud-handle[aria-label^='Cloud 2']", 1200))
+
+  // The cloud stops short of the row, lands on it, passes over it, or is held against the edge.
+  strikes = each(5, 15, 25, 40)
+  sun = Point(3000, 200)
+  (dragged, keyed) = (open_with(row + [loner], sun), open_with(row + [loner], sun, browser: "keys"))
+  dragged.click("Move")
+  stroke(dragged, [(3000, y), (3000 - 100 * strikes, y)])
+  keyed.click("Move")
+  before = drawn(keyed, "lining")
+  keyed.focus(css(handle))
+  steps.hold_key(keyed, "left", strikes)
+  expect keyed.stored(:local, "picture") == dragged.stored(:local, "picture")
+  keyed.click("Undo")
+  expect drawn(keyed, "lining") == before and keyed.is_disabled("Undo")
+}
+
 type Key = left | right | up | down | delete | undo
 
 fn saved_puffs(tab: BrowserTab) -> List<Puff> {
