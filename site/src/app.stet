@@ -36,7 +36,7 @@ fn press_key(event: KeyEvent) {
 }
 
 view Page() {
-  <main class="desk light" on.keydown={press_key(event)}>
+  <main class="desk light" on.keydown={press_key(event)} on.keyup={hand.release_key()}>
     <h1>"Clouds " <small>"with"</small> " " <span>"Stitched Linings"</span></h1>
     <div class="book">
       <div class="leaf"><Easel/></div>

@@ -94,18 +94,18 @@ view Needle(stitch: Stitch) {
 }
 
 view CloudHandle(number: Int, puffs: [Puff]) {
+  live carried = stage.as_carried(puffs)
+
   <path
     id={hand.handle_id(puffs[0])}
     class="handle cloud-handle"
-    d={paths.of_outline(outline.around(puffs))}
+    d={paths.of_outline(outline.around(@carried))}
     tabindex="0"
     role="application"
     aria-label="Cloud {number}, which the arrow keys move and Delete removes"
     on.keydown={
       if take_arrow(event) is some(step) { hand.nudge(:cloud(puffs[0]), step) }
-      if event.key is "Delete" | "Backspace" and not event.repeat {
-        studio.remove_cloud(puffs[0])
-      }
+      if event.key is "Delete" | "Backspace" and not event.repeat { studio.remove_cloud(puffs[0]) }
     }
   />
 }

@@ -1,4 +1,4 @@
-// One press of the pointer, from when it goes down until it comes up.
+// One press of the pointer or an arrow key, from when it goes down until it comes up.
 import ./picture { Picture }
 import ./puff { Puff }
 import ./sunlight
@@ -8,11 +8,13 @@ import ./vector { Vector }
 // A finger wobbles by about this much in a tap.
 const wobble = 50.0
 
-// What the pointer took hold of. A cloud is known by any one of its puffs.
+// What was taken hold of. A cloud is known by any one of its puffs.
 pub type Grip = pencil | eraser | sun | cloud(Puff) | thread(Puff)
 
-// `pointer` is none while the page pulls a thread on someone's behalf.
-pub data Gesture { pointer: Int?, grip: Grip, trail: List<Vector> } where trail.size > 0
+// The page holds a thread while it pulls it on someone's behalf.
+pub type Holder = pointer(Int) | keys | page
+
+pub data Gesture { holder: Holder, grip: Grip, trail: List<Vector> } where trail.size > 0
 
 pub fn Gesture.tip(self) -> Vector { @trail[@trail.size - 1] }
 pub fn Gesture.travel(self) -> Vector { @tip().minus(@trail[0]) }

@@ -1,7 +1,7 @@
-// Follows the pointer over the sheet. A gesture changes the picture only when it ends, so one
+// Follows the pointer and the arrow keys. A gesture changes the picture only when it ends, so one
 // that's interrupted leaves no trace.
 import ./backdrop
-import ./gesture { Gesture, Grip }
+import ./gesture { Gesture, Grip, Holder }
 import ./playback
 import ./puff { Puff }
 import ./sheet
@@ -39,15 +39,15 @@ pub fn press(event: PointerEvent) {
   place = on_sheet(event)
   reach = max(fingertip * F64(sheet.width) / event.width, bead_reach)
   if event.button != 0 or is_second_tap(place, reach) or not make_way() { return }
-  if grip_at(place, reach) is some(grip) { take_hold(event.id, grip, place) }
+  if grip_at(place, reach) is some(grip) { take_hold(:pointer(event.id), grip, place) }
 }
 
 pub fn drag(event: PointerEvent) {
-  if is_holding(event) { move_to(on_sheet(event)) }
+  if is_held_by(:pointer(event.id)) { move_to(on_sheet(event)) }
 }
 
 pub fn release(event: PointerEvent) {
-  if not is_holding(event) { return }
+  if not is_held_by(:pointer(event.id)) { return }
   ended = @held.take() else return
   match ended.grip {
     :pencil => studio.add_scribble(ended.trail)
@@ -57,15 +57,20 @@ pub fn release(event: PointerEvent) {
 }
 
 pub fn cancel(event: PointerEvent) {
-  if is_holding(event) { let_go() }
+  if is_held_by(:pointer(event.id)) { let_go() }
 }
 
 pub fn let_go() { @held = none }
 
-// Moves the sun or a cloud, for a key.
+// An arrow carries the sun or a cloud for as long as it's held down, just as a drag would.
 pub fn nudge(grip: Grip, step: Vector) {
-  if not make_way() { return }
-  put_down(Gesture { pointer: none, grip, trail: [Vector(0.0, 0.0), step] })
+  if make_way() { take_hold(:keys, grip, Vector(0.0, 0.0)) }
+  if @held is some(held) and held.holder == :keys { move_to(held.tip().plus(step)) }
+}
+
+// Any key will do, since a Mac doesn't report an arrow that's let go while ⌘ is down.
+pub fn release_key() {
+  if is_held_by(:keys) and @held.take() is some(ended) { put_down(ended) }
 }
 
 fn put_down(ended: Gesture) {
@@ -84,13 +89,13 @@ pub fn handle_id(oldest: Puff) -> HtmlName { "handle-{oldest.center.x}-{oldest.c
 // Pulls a thread all the way out, for a tap or a key.
 pub fn pull(member: Puff, bead: Vector) {
   if @held?.grip == Grip.thread(member) or not make_way() { return }
-  take_hold(none, :thread(member), bead)
+  take_hold(:page, :thread(member), bead)
   tug(member, bead)
 }
 
 // A thread that's pulling itself comes out at once, so that what follows needn't wait for it.
 pub fn finish_tug() {
-  if @held is some(held) and held.pointer is none and held.grip is :thread(member) {
+  if @held is some(held) and held.holder == :page and held.grip is :thread(member) {
     unravel(member)
   }
 }
@@ -113,17 +118,17 @@ action tug(member: Puff, bead: Vector) {
   began = await Window.next_frame()
   loop {
     now = await Window.next_frame()
-    if @held is none or @held?.pointer is not none { return }
+    if not is_held_by(:page) { return }
     move_to(bead.plus(Vector.polar(heading, (now - began) * tug_speed)))
   }
 }
 
-fn is_holding(event: PointerEvent) -> Bool { @held?.pointer == event.id }
+fn is_held_by(holder: Holder) -> Bool { @held?.holder == holder }
 
-fn take_hold(pointer: Int?, grip: Grip, place: Vector) {
+fn take_hold(holder: Holder, grip: Grip, place: Vector) {
   // These work on the clouds as they'll end up, so those have to be the ones that show.
   if grip is :eraser | :cloud(_) | :thread(_) { playback.finish() }
-  @held = Gesture { pointer, grip, trail: [place] }
+  @held = Gesture { holder, grip, trail: [place] }
 }
 
 fn move_to(place: Vector) {

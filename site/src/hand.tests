@@ -121,6 +121,20 @@ test "holding an arrow does just what a drag does, and is one step" {
   expect drawn(keyed, "lining") == before and keyed.is_disabled("Undo")
 }
 
+test "the focus ring goes along with a cloud that's carried by key, and Escape puts it back" {
+  tab = open_with([loner], noon)
+  outlines = drawn(tab, "outline")
+  tab.click("Move")
+  tab.focus(css(".cloud-handle"))
+  tab.key_down("down")
+  tab.key_repeat("down")
+  expect drawn(tab, "outline")[0].starts_with("M3200 1400A")
+  expect tab.attribute(css(".cloud-handle"), "d") == drawn(tab, "outline")[0]
+  tab.press("escape")
+  tab.key_up("down")
+  expect drawn(tab, "outline") == outlines and tab.is_disabled("Undo")
+}
+
 type Key = left | right | up | down | delete | undo
 
 fn saved_puffs(tab: BrowserTab) -> List<Puff> {

@@ -21,6 +21,15 @@ live composed = scene.compose(@puffs, @sun)
 pub live clouds = @composed.map(cloud => cloud.partly_sewn(sewn_share(cloud)))
 pub live loose_ends = @clouds.filter_map(cloud => loose_end(cloud))
 
+// Where one of the saved picture's clouds is now, in case it's being carried.
+pub fn as_carried(cloud: [Puff]) -> List<Puff> {
+  if hand.held is some(held) and held.grip is :cloud(member) and cloud.has(member) {
+    return puff.shifted(cloud, held.travel())
+  }
+
+  cloud
+}
+
 pub fn is_being_sewn(cloud: SewnCloud) -> Bool { cloud.puffs.any(it => @moving.has(it)) }
 
 fn sewn_share(cloud: SewnCloud) -> F64 {
