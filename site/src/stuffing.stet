@@ -49,11 +49,11 @@ pub fn fill_bays(puffs: [Puff], size: F64) -> List<Puff> {
 
 // Puffs for each hole that the new puffs leave among themselves, or small one against the old.
 pub fn plug_chinks(puffs: [Puff], sky: [Puff], size: F64) -> List<Puff> {
-  var fresh: List<Puff> = puffs
+  var all = sky + puffs
   loop {
-    more = holes_among(fresh + sky).filter_map(hole => next_plug(hole, fresh, size))
-    if more.is_empty() { return fresh[puffs.size..] }
-    fresh.append(more)
+    more = holes_among(all).filter_map(hole => next_plug(hole, all[sky.size..], size))
+    if more.is_empty() { return all[sky.size + puffs.size..] }
+    all.append(more)
   }
 }
 
