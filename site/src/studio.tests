@@ -65,6 +65,14 @@ test "another tab's work shows here, and can't be undone from here" {
   expect cloud_count(tab) == 0 and tab.is_disabled("Undo")
 }
 
+test "another tab's change ends a drag here" {
+  tab = open_tab("/")
+  hold(tab, [(1900, 450), (2500, 450)])
+  tab.store(:local, "picture", `{"puffs":[],"sun":{"x":900,"y":100}}`)
+  tab.pointer_up()
+  expect sun_place(tab) == [900, 100]
+}
+
 test "a saved picture that breaks the rules gives way to the opening one" {
   tab = open_blank_tab()
   tab.store(:local, "picture", `{"puffs":[],"sun":{"x":5900,"y":100}}`)
