@@ -52,15 +52,16 @@ pub fn bead_place(tab: BrowserTab, number: Int) -> (Int, Int) {
   (place[0], place[1])
 }
 
+// A picture as the browser keeps it.
+pub fn stored_form(puffs: [Puff], sun: Point) -> Text {
+  saved: List<Puff> = puffs
+  `{"puffs":` + json.encode(saved) + `,"sun":` + json.encode(sun) + "}"
+}
+
 // Opens the page on a picture that was saved earlier.
 pub fn open_with(puffs: [Puff], sun: Point, browser: Str = "tab") -> BrowserTab {
   tab = open_blank_tab(browser: browser)
-  saved: List<Puff> = puffs
-  tab.store(
-    :local,
-    "picture",
-    `{"puffs":` + json.encode(saved) + `,"sun":` + json.encode(sun) + "}",
-  )
+  tab.store(:local, "picture", stored_form(puffs, sun))
   tab.visit("/")
   tab
 }
