@@ -1,5 +1,6 @@
 import json
-import test_tabs { BrowserTab, css, wait }
+import test_tabs { BrowserTab, css, open_tab, wait }
+import ./picture
 import ./puff { Puff }
 import ./sheet { Point }
 import ./steps { hold, open_with, stored_form, sun_place }
@@ -27,4 +28,142 @@ test "a drag in a tab that missed a new cloud is dropped, and then works" {
   hold(tab, [(2400, 400), (2600, 400)])
   tab.pointer_up()
   expect tab.stored(:local, "picture") == stored_form(both, Point(2600, 400))
+}
+
+const pair: List<Puff> = [Puff(1000, 1500, 200), Puff(1250, 1500, 200)]
+const theirs = pair + [Puff(3500, 1500, 200)]
+const line = "A line of the story"
+
+type Way =
+  | scribble
+  | ask_for_one
+  | nudge_sun
+  | move
+  | rub_out
+  | delete
+  | delete_during_pull
+  | pull
+  | undo
+  | redo
+  | clear_sky
+
+// A tab with the pair in its sky, and a step each for Undo and Redo.
+fn busy_tab() -> BrowserTab {
+  tab = open_with(pair, noon)
+  tab.set_frame_rate(8)
+  for key in ["left", "left", "ctrl+z"] { tab.press_in(css(".sun-handle"), key) }
+  tab
+}
+
+fn change_by(tab: BrowserTab, way: Way) {
+  tab.press(if way == :scribble { "s" } else if way == :rub_out { "r" } else { "m" })
+  match way {
+    :scribble | :move | :rub_out => {
+      hold(tab, [(1100, 1550), (1100, 2000)])
+      tab.pointer_up()
+    }
+    :ask_for_one => tab.click("Scribble one for me")
+    :nudge_sun => tab.press_in(css(".sun-handle"), "down")
+    :delete => tab.press_in(css(".cloud-handle"), "delete")
+    :delete_during_pull => {
+      tab.press_in("Pull thread 1", "enter")
+      tab.press_in(css(".cloud-handle"), "delete")
+    }
+    :pull => {
+      tab.press_in("Pull thread 1", "enter")
+      wait(1200ms)
+    }
+    :undo => tab.click("Undo")
+    :redo => tab.click("Redo")
+    :clear_sky => tab.click("Clear sky")
+  }
+}
+
+test "no way of changing the picture writes over a change that this tab missed" {
+  set_time_limit(120s)
+  tab = busy_tab()
+  tab.store(:local, "picture", stored_form(theirs, noon), is_heard: false)
+  change_by(tab, each(Way.all))
+  expect tab.stored(:local, "picture") == stored_form(theirs, noon)
+
+  // It shows at once, with nothing left swelling or drifting.
+  expect puff_count(tab) == 3 and steps.cloud_count(tab) == 2 and sun_place(tab) == [2400, 400]
+  expect says_changed(tab) and tab.is_disabled("Undo") and tab.is_disabled("Redo")
+}
+
+type Event = nudge | undo | heard_change | missed_change | fill_storage | free_storage
+
+test "through any run of changes and full storage, a tab only replaces what it has shown" (
+  events: List<Event>,
+) {
+  set_time_limit(120s)
+  tab = open_with([], Point(2400, 400))
+
+  // Each of the other tab's pictures is known by its number of puffs.
+  var their_count = 0, their_text = stored_form([], noon)
+  var is_full = false
+  for event in events[..min(events.size, 12)] {
+    (has_shown, sun) = (puff_count(tab) == their_count, sun_place(tab))
+    match event {
+      :nudge => tab.press_in(css(".sun-handle"), "left")
+      :undo => tab.press("ctrl+z")
+      :heard_change | :missed_change => if not is_full {
+        their_count += 1
+        their_text = stored_form(List.filled(their_count, pair[0]), noon)
+        tab.store(:local, "picture", their_text, is_heard: event == :heard_change)
+      }
+      :fill_storage | :free_storage => {
+        is_full = event == :fill_storage
+        tab.set_storage_full(is_full)
+      }
+    }
+
+    if not has_shown { expect tab.stored(:local, "picture") == their_text }
+    if event == :nudge {
+      expect puff_count(tab) == their_count
+      expect sun_place(tab) == if has_shown { [sun[0] - 100, 400] } else { [2400, 400] }
+      expect has_shown or (says_changed(tab) and tab.is_disabled("Undo"))
+    }
+  }
+}
+
+test "a tab that once found the storage full doesn't write over another's change" {
+  tab = open_with(pair, noon)
+  tab.set_storage_full(true)
+  tab.click("Clear sky")
+  tab.set_storage_full(false)
+  tab.store(:local, "picture", stored_form(theirs, noon), is_heard: each(true, false))
+  tab.press_in(css(".sun-handle"), "left")
+  expect tab.stored(:local, "picture") == stored_form(theirs, noon)
+  expect puff_count(tab) == 3 and says_changed(tab)
+}
+
+const their_touches = `{"caption":"Theirs","has_shadows":true}`
+
+test "typing doesn't write over a line that this tab missed" {
+  tab = busy_tab()
+  tab.store(:local, "touches", their_touches, is_heard: false)
+  tab.paste(line, "Mine")
+  expect tab.stored(:local, "touches") == their_touches and tab.value(line) == "Theirs"
+  expect says_changed(tab) and tab.is_disabled("Undo")
+}
+
+test "a change goes ahead if what this tab missed is some other part of the work" {
+  tab = busy_tab()
+  tab.store(:local, "touches", their_touches, is_heard: false)
+  tab.press_in(css(".sun-handle"), "down")
+  tab.click("Show the shadows")
+  expect tab.stored(:local, "touches") == `{"caption":"Theirs","has_shadows":false}`
+
+  tab.store(:local, "touches", their_touches, is_heard: false)
+  tab.type(line, "Mine")
+  expect tab.stored(:local, "touches") == `{"caption":"Mine","has_shadows":true}`
+  expect sun_place(tab) == [2300, 500] and tab.is_enabled("Undo") and not says_changed(tab)
+}
+
+test "a change goes ahead if the other tab left the picture just as it shows here" {
+  tab = open_tab("/")
+  tab.store(:local, "picture", json.encode(picture.opening()), is_heard: false)
+  tab.click("Clear sky")
+  expect puff_count(tab) == 0 and not says_changed(tab)
 }
