@@ -3,9 +3,13 @@ import widgets/toasts
 import widgets/tooltips
 import ./easel { Easel }
 import ./hand
+import ./keeping
 import ./sewing_box { SewingBox }
 import ./stage
 import ./studio
+
+// Nothing is stored but by a keeper, which first looks for another tab's change.
+claim never uses Storage.set except [keeping.write]
 
 type Shortcut = undo | redo | let_go | pick_up(hand.Tool)
 

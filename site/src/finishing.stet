@@ -3,19 +3,34 @@ import browser
 import json { Json }
 import storage
 import ./hand
+import ./keeping
 import ./playback
+import ./studio
 
 data Touches is Json {
   caption: Text = "Every morning, the sun got out her sewing.",
   has_shadows: Bool = true,
 }
 
-live saved = storage.slot("touches", Touches {})
+const slot_name = "touches"
+
+live saved = storage.slot(slot_name, Touches {})
+live keeper = keeping.keeper(@saved, slot_name)
 pub live caption = @saved.value.caption
 pub live has_shadows = @saved.value.has_shadows
 
-pub fn write_caption(words: Str) { @saved.change(it => it.caption = words) }
-pub fn show_shadows(is_shown: Bool) { @saved.change(it => it.has_shadows = is_shown) }
+pub fn write_caption(words: Str) { retouch(it => it.caption = words) }
+pub fn show_shadows(is_shown: Bool) { retouch(it => it.has_shadows = is_shown) }
+
+// A change that this tab missed is no obstacle, unless it's a line that would be written over.
+fn retouch(change: fn(edit Touches)) {
+  shown = copy @caption
+  _ = @keeper.catch_up()
+  var next = copy @saved.value
+  change(edit next)
+  loses_line = @caption != shown and next.caption != @caption
+  if loses_line or not @keeper.set(next) { studio.give_way() }
+}
 
 // The file is the very drawing that's on the page, once that has come to rest.
 pub action download() {

@@ -74,14 +74,14 @@ pub fn release_key() {
 }
 
 fn put_down(ended: Gesture) {
-  next = ended.applied_to(studio.work)
+  before = copy studio.work
+  next = ended.applied_to(before)
+  if not studio.commit(next) { return }
 
   // The focus goes with a cloud, even into another that it has joined.
-  if ended.grip is :cloud(member) and studio.work.puffs.find(member) is some(i) {
+  if ended.grip is :cloud(member) and before.puffs.find(member) is some(i) {
     Window.focus(handle_id(next.cloud_of(next.puffs[i])[0]))
   }
-
-  studio.commit(next)
 }
 
 pub fn handle_id(oldest: Puff) -> HtmlName { "handle-{oldest.center.x}-{oldest.center.y}" }

@@ -132,6 +132,7 @@ test "a tab that once found the storage full doesn't write over another's change
   tab.set_storage_full(true)
   tab.click("Clear sky")
   tab.set_storage_full(false)
+  if each(true, false) { tab.click("Dismiss") }
   tab.store(:local, "picture", stored_form(theirs, noon), is_heard: each(true, false))
   tab.press_in(css(".sun-handle"), "left")
   expect tab.stored(:local, "picture") == stored_form(theirs, noon)

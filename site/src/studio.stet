@@ -3,6 +3,7 @@ import storage
 import extra/undo { History }
 import widgets/toasts
 import ./hand
+import ./keeping
 import ./motion
 import ./picture { Picture }
 import ./playback
@@ -10,7 +11,10 @@ import ./puff { Puff }
 import ./scribble { Puffiness }
 import ./vector { Vector }
 
-live saved = storage.slot("picture", picture.opening(), on.outside_change: start_afresh())
+const slot_name = "picture"
+
+live saved = storage.slot(slot_name, picture.opening(), on.outside_change: start_afresh())
+live keeper = keeping.keeper(@saved, slot_name)
 pub live work = @saved.value
 
 pub var history = History<Picture>.new(max_steps: 200)
@@ -25,17 +29,44 @@ fn start_afresh() {
   playback.finish()
 }
 
-fn save(next: Picture) {
+// For when a change is dropped, because this tab had missed another's.
+pub fn give_way() {
+  _ = @keeper.catch_up()
+  start_afresh()
+  toasts.show(
+    "The picture was changed in another tab. This is the newer one, without your last change.",
+    kind: :warning,
+    duration: 10s,
+  )
+}
+
+// Returns false if the change was dropped.
+fn save(next: Picture) -> ignorable Bool {
   // Undo may take away the very thing that's held.
   hand.let_go()
   if next.puffs != @work.puffs { playback.finish() }
-  @saved.set(next)
+  is_saved = @keeper.set(next)
+  if not is_saved { give_way() }
+  is_saved
 }
 
-pub fn commit(next: Picture) {
-  if next == @work { return }
+// Returns false if the change was dropped.
+pub fn commit(next: Picture) -> ignorable Bool {
+  if next == @work { return true }
   @history.record(@work)
   save(next)
+}
+
+// Finishes any pull, ahead of another change. Returns false if that change has to be dropped, since
+// it was meant for an older picture.
+fn get_ready() -> Bool {
+  if @keeper.catch_up() {
+    give_way()
+    return false
+  }
+
+  hand.finish_tug()
+  true
 }
 
 pub fn step_back() {
@@ -58,12 +89,11 @@ pub fn add_scribble(line: [Vector]) {
   }
 
   swelling = motion.swelling(@work.puffs, puffs, line)
-  commit(next)
-  playback.play(swelling)
+  if commit(next) { playback.play(swelling) }
 }
 
 pub fn add_random_scribble() {
-  hand.finish_tug()
+  if not get_ready() { return }
   add_scribble(scribble.at_random(new_seed(), @work.puffs + [@work.halo()]))
 }
 
@@ -76,12 +106,13 @@ pub fn unravel(member: Puff) {
     return
   }
 
-  commit(next)
-  playback.play(motion.drifting(parting.others, parting.pieces))
+  if commit(next) {
+    playback.play(motion.drifting(parting.others, parting.pieces))
+  }
 }
 
 pub fn remove_cloud(member: Puff) {
-  hand.finish_tug()
+  if not get_ready() { return }
   var next = copy @work
   next.remove(@work.cloud_of(member))
   commit(next)
