@@ -1,5 +1,5 @@
 import json
-import test_tabs { BrowserTab, css, open_tab, wait }
+import test_tabs { BrowserTab, css, open_blank_tab, open_tab, wait }
 import ./picture
 import ./puff { Puff }
 import ./sheet { Point }
@@ -168,3 +168,29 @@ test "a change goes ahead if the other tab left the picture just as it shows her
   tab.click("Clear sky")
   expect puff_count(tab) == 0 and not says_changed(tab)
 }
+
+const out_of_bounds = `{"puffs":[],"sun":{"x":5900,"y":100}}`
+
+// Whether the page says that this part of the work couldn't be read, and will be replaced.
+fn warns_of(tab: BrowserTab, part: Str) -> Bool {
+  tab.texts(css(".notice"))
+    .any(it => it.contains("stored {part} couldn’t be read") and it.contains("will replace it"))
+}
+
+test "a stored picture that can't be read has a notice, until the sky is changed" {
+  tab = open_blank_tab()
+  tab.store(:local, "picture", out_of_bounds)
+  tab.visit("/")
+  expect steps.cloud_count(tab) == 4 and warns_of(tab, "picture")
+  wait(1m)
+  expect warns_of(tab, "picture")
+  tab.reload()
+  expect warns_of(tab, "picture") and tab.stored(:local, "picture") == out_of_bounds
+
+  steps.stroke(tab, [(1900, 450), (2100, 450)])
+  expect not warns_of(tab, "picture")
+  tab.reload()
+  expect not warns_of(tab, "picture") and sun_place(tab) == [2100, 450]
+}
+
+test "a first visit has no notice" { expect open_tab("/").count(css(".notice")) == 0 }
