@@ -194,3 +194,56 @@ test "a stored picture that can't be read has a notice, until the sky is changed
 }
 
 test "a first visit has no notice" { expect open_tab("/").count(css(".notice")) == 0 }
+
+type Arrival = before_opening | heard | missed | missed_after_full_storage
+
+test "stored work that can't be read is only replaced after a notice, whenever it came" {
+  (key, part, control) = each(
+    ("picture", "picture", "Clear sky"),
+    ("touches", "line", "Show the shadows"),
+    ("touches", "line", line),
+  )
+  text = each("", "null", `{"puffs":[],"caption":"Mi`, `{"puffs":7,"caption":7}`)
+  arrival = each(Arrival.all)
+  tab = open_with(pair, noon)
+  if arrival == :missed_after_full_storage {
+    tab.set_storage_full(true)
+    tab.press_in(css(".sun-handle"), "left")
+    tab.click("Show the shadows")
+    tab.set_storage_full(false)
+  }
+
+  tab.store(:local, key, text, is_heard: arrival == :heard)
+  if arrival == :before_opening { tab.reload() }
+
+  // A tab that missed the text comes upon it at the first try, and warns then.
+  if arrival is :missed | :missed_after_full_storage {
+    if control == line { tab.paste(line, "A") } else { tab.click(control) }
+  }
+
+  expect warns_of(tab, part) and tab.count(css(".notice")) == 1
+  expect tab.stored(:local, key) == text
+  if control == line { tab.paste(line, "A") } else { tab.click(control) }
+  expect tab.count(css(".notice")) == 0 and tab.stored(:local, key) != text
+}
+
+test "only a change to the sky replaces a picture that can't be read" {
+  tab = open_blank_tab()
+  tab.store(:local, "picture", out_of_bounds)
+  tab.visit("/")
+  tab.type(line, "Mine")
+  for control in ["Show the shadows", "Wispy", "Move", "Save as SVG"] { tab.click(control) }
+  tab.press("ctrl+z")
+  steps.stroke(tab, [(1900, 450)])
+  expect warns_of(tab, "picture") and tab.stored(:local, "picture") == out_of_bounds
+}
+
+test "the notice goes when another tab replaces what couldn't be read" {
+  tab = open_with(pair, noon)
+  tab.store(:local, "picture", out_of_bounds, is_heard: each(true, false))
+  tab.click("Clear sky")
+  tab.store(:local, "picture", out_of_bounds)
+  expect warns_of(tab, "picture")
+  tab.store(:local, "picture", stored_form(theirs, noon))
+  expect not warns_of(tab, "picture") and puff_count(tab) == 3
+}
