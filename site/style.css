@@ -22,7 +22,10 @@ body { background: #f6efe2 url(/felt.svg) }
   color: #2c3350;
 }
 
-h1 { grid-area: title; margin: 0; font-size: 2.3rem; line-height: 1.1; color: #2b4a86 }
+.heading { grid-area: title }
+.notice { margin: 0.9rem 0 0; font-size: 0.9rem }
+
+h1 { margin: 0; font-size: 2.3rem; line-height: 1.1; color: #2b4a86 }
 h1 small { font-size: 0.5em; font-style: italic; font-weight: 400 }
 h1 span { display: inline-block; padding-bottom: 0.4rem; border-bottom: 2px dashed #8e99b3; font-size: 0.66em }
 

@@ -2,6 +2,7 @@ import widgets/shortcuts { Command }
 import widgets/toasts
 import widgets/tooltips
 import ./easel { Easel }
+import ./finishing
 import ./hand
 import ./keeping
 import ./sewing_box { SewingBox }
@@ -41,7 +42,10 @@ fn press_key(event: KeyEvent) {
 
 view Page() {
   <main class="desk light" on.keydown={press_key(event)} on.keyup={hand.release_key()}>
-    <h1>"Clouds " <small>"with"</small> " " <span>"Stitched Linings"</span></h1>
+    <div class="heading">
+      <h1>"Clouds " <small>"with"</small> " " <span>"Stitched Linings"</span></h1>
+      <Notices/>
+    </div>
     <div class="book">
       <div class="leaf"><Easel/></div>
       <Footnote/>
@@ -50,6 +54,20 @@ view Page() {
     <toasts.ToastList/>
     <tooltips.Tooltips/>
   </main>
+}
+
+// These come before the sheet, so that on a small screen they're seen before anything is drawn.
+view Notices() {
+  if studio.is_unreadable {
+    <p class="notice alert warning" role="alert">
+      "The stored picture couldn’t be read. The next change to the sky will replace it."
+    </p>
+  }
+  if finishing.is_unreadable {
+    <p class="notice alert warning" role="alert">
+      "The stored line couldn’t be read. Typing, or switching the shadows, will replace it."
+    </p>
+  }
 }
 
 live hint = if stage.puffs.is_empty() {

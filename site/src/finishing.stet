@@ -18,6 +18,7 @@ live saved = storage.slot(slot_name, Touches {})
 live keeper = keeping.keeper(@saved, slot_name)
 pub live caption = @saved.value.caption
 pub live has_shadows = @saved.value.has_shadows
+pub live is_unreadable = @keeper.is_unreadable
 
 pub fn write_caption(words: Str) { retouch(it => it.caption = words) }
 pub fn show_shadows(is_shown: Bool) { retouch(it => it.has_shadows = is_shown) }
@@ -25,10 +26,10 @@ pub fn show_shadows(is_shown: Bool) { retouch(it => it.has_shadows = is_shown) }
 // A change that this tab missed is no obstacle, unless it's a line that would be written over.
 fn retouch(change: fn(edit Touches)) {
   shown = copy @caption
-  _ = @keeper.catch_up()
+  has_missed = @keeper.catch_up()
   var next = copy @saved.value
   change(edit next)
-  loses_line = @caption != shown and next.caption != @caption
+  loses_line = has_missed and (@is_unreadable or (@caption != shown and next.caption != @caption))
   if loses_line or not @keeper.set(next) { studio.give_way() }
 }
 

@@ -7,19 +7,28 @@ pub helper keeper<T: Json + Copy + Equal + Owned>(slot: storage.slot<T>, key: St
   // What the last save left in the browser. If the storage was full, that's an older value.
   var left: Text? = none
 
+  // After a save has failed, a slot reads nothing more until it's set.
+  live is_deaf = slot.has_failed
+
+  // While this is true, the page has to say that the next save will replace what's stored.
+  pub live is_unreadable =
+    slot.is_unreadable or (@is_deaf and @left is some(text) and json.try_decode<T>(text) is none)
+
   // Takes in a change that this tab has missed, and returns whether there was one.
   pub fn catch_up() -> Bool {
     stored = Storage.get(:local, key) else return false
-    if slot.has_failed and stored == @left { return false }
-    newer = json.try_decode<T>(stored) else return false
-    if newer == slot.value { return false }
+    if @is_deaf and stored == @left { return false }
+    found = json.try_decode<T>(stored)
+    has_shown = if found is some(newer) { newer == slot.value } else { @is_unreadable }
+    if has_shown { return false }
 
-    // After a save has failed, a slot reads nothing more until it's set.
-    if slot.has_failed { @left = write(slot, key, newer) } else { slot.read_again() }
+    @left = stored
+    slot.read_again()
+    if @is_deaf and found is some(newer) { @left = write(slot, key, newer) }
     true
   }
 
-  // Returns false if there was a change to catch up with, which is then the slot's value.
+  // Returns false, and saves nothing, if there was a change to catch up with.
   pub fn set(next: T) -> Bool {
     if catch_up() { return false }
     @left = write(slot, key, next)

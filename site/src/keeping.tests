@@ -193,6 +193,17 @@ test "a stored picture that can't be read has a notice, until the sky is changed
   expect not warns_of(tab, "picture") and sun_place(tab) == [2100, 450]
 }
 
+test "the notice shows without scrolling, on a phone or a laptop" {
+  tab = open_blank_tab()
+  tab.store(:local, "picture", out_of_bounds)
+  tab.visit("/")
+  for (width, height) in [(360, 740), (740, 360), (1366, 680)] {
+    tab.resize(width, height)
+    box = tab.bounding_box(css(".notice"))
+    expect box.y + box.height <= F64(height) and not box.overlaps(tab.bounding_box(css("#sheet")))
+  }
+}
+
 test "a first visit has no notice" { expect open_tab("/").count(css(".notice")) == 0 }
 
 type Arrival = before_opening | heard | missed | missed_after_full_storage

@@ -16,6 +16,7 @@ const slot_name = "picture"
 live saved = storage.slot(slot_name, picture.opening(), on.outside_change: start_afresh())
 live keeper = keeping.keeper(@saved, slot_name)
 pub live work = @saved.value
+pub live is_unreadable = @keeper.is_unreadable
 
 pub var history = History<Picture>.new(max_steps: 200)
 pub var puffiness = Puffiness.fluffy
@@ -34,7 +35,7 @@ pub fn give_way() {
   _ = @keeper.catch_up()
   start_afresh()
   toasts.show(
-    "The picture was changed in another tab. This is the newer one, without your last change.",
+    "The picture was changed in another tab, so your last change here was dropped.",
     kind: :warning,
     duration: 10s,
   )
