@@ -1,5 +1,6 @@
 import test_tabs { css, open_tab, wait }
 import ./puff { Puff }
+import ./samples
 import ./sheet { Point }
 import ./steps { bead_place, cloud_count, drawn, hold, numbers_in, open_with, settle, stroke }
 
@@ -184,6 +185,18 @@ test "a cloud with no room to part is sewn up again, and the page says why" {
   wait(2s)
   expect tab.has_text(css(".toast"), "no room to drift apart")
   expect drawn(tab, "lining") == linings and tab.is_disabled("Undo")
+}
+
+test "a bead keeps off the puff that's in its way, and still parts its own cloud" {
+  sky: List<Puff> = [Puff(2000, 1500, 200), Puff(2250, 1500, 200), Puff(1550, 1720, 200)]
+  tab = open_with(sky, Point(1200, 400))
+  expect tab.texts(css(".tally li")) == ["2 clouds", "3 puffs", "33 stitches"]
+  (x, y) = bead_place(tab, 1)
+  expect samples.clearance(Vector(F64(x), F64(y)), sky) > 40.0
+
+  single = drawn(tab, "outline")[1]
+  stroke(tab, [(x, y)])
+  expect cloud_count(tab) == 3 and drawn(tab, "outline").has(single)
 }
 
 test "the bead of a cloud that sits on the hills still shows" {
