@@ -31,11 +31,11 @@ fn has_room_near(end: Vector, sky: [Puff], beads: [Vector]) -> Bool {
 
 fn expect_beads_in_place(sky: [Puff], sun: Point) {
   clouds = scene.compose(sky, sun)
-  threads = clouds.map(cloud => thread.hanging_from(cloud))
-  beads = threads.filter_map(it => it?.bead)
+  threads = thread.hanging_from(clouds)
+  beads = threads.filter_map(it => it?.bead).map(Vector.at)
   for i, cloud in clouds {
     expect (threads[i] is none) == (cloud.stitches.is_empty() or cloud.puffs.size == 1)
-    bead = threads[i]?.bead else continue
+    bead = Vector.at(threads[i]?.bead else continue)
     end = Vector.at(cloud.stitches[cloud.stitches.size - 1].from)
     expect clearance(bead, sky.filter(it => not cloud.puffs.has(it))) >= 0.0
     expect is_well_on_sheet(bead, touching)

@@ -62,7 +62,7 @@ pub view Easel() {
 
 view LooseThread(number: Int, end: stage.LooseEnd) {
   live curve = paths.of_line(end.thread.curve(end.pulled))
-  live bead = end.thread.bead.rounded()
+  live bead = end.thread.bead
 
   <path class="thread-edge" d={@curve}/>
   <path class="thread" d={@curve}/>
@@ -72,8 +72,8 @@ view LooseThread(number: Int, end: stage.LooseEnd) {
     tabindex="0"
     role="button"
     aria-label="Pull thread {number}"
-    on.keydown.enter={hand.pull(end.member, end.thread.bead)}
-    on.keydown.space.prevent={hand.pull(end.member, end.thread.bead)}
+    on.keydown.enter={hand.pull(end.member, end.bead())}
+    on.keydown.space.prevent={hand.pull(end.member, end.bead())}
   >
     <circle r={hand.bead_reach}/>
     <g class="glass">

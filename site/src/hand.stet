@@ -146,8 +146,8 @@ fn unravel(member: Puff) {
 // The beads and the sun can be taken with any tool.
 fn grip_at(place: Vector, reach: F64) -> Grip? {
   from_sun = place.distance(Vector.at(stage.sun))
-  nearest = stage.loose_ends.min_by(it => it.thread.bead.distance(place))
-  if nearest is some(end) and end.thread.bead.distance(place) <= min(reach, from_sun) {
+  nearest = stage.loose_ends.min_by(it => it.bead().distance(place))
+  if nearest is some(end) and end.bead().distance(place) <= min(reach, from_sun) {
     return :thread(end.member)
   }
 

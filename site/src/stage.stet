@@ -6,9 +6,12 @@ import ./puff { Puff }
 import ./scene { SewnCloud }
 import ./studio
 import ./thread { Thread }
+import ./vector { Vector }
 
 // The thread of the cloud that `member` belongs to.
 pub data LooseEnd { key member: Puff, thread: Thread, pulled: F64 = 0.0 }
+
+pub fn LooseEnd.bead(self) -> Vector { Vector.at(@thread.bead) }
 
 live handled = if hand.held is some(held) { held.applied_to(studio.work) } else { studio.work }
 live moving = playback.playing?.moving() else []
@@ -19,7 +22,12 @@ pub live is_sun_hidden = @puffs.any(it => it.contains(@sun))
 
 live composed = scene.compose(@puffs, @sun)
 pub live clouds = @composed.map(cloud => cloud.partly_sewn(sewn_share(cloud)))
-pub live loose_ends = @clouds.filter_map(cloud => loose_end(cloud))
+
+// These hang from the whole linings, so that pulling one thread doesn't stir the others.
+live threads = thread.hanging_from(@composed)
+
+pub live loose_ends =
+  List.filled_by(@clouds.size, i => loose_end(@clouds[i], @threads[i])).filter_map(it => it)
 
 // Where one of the saved picture's clouds is now, in case it's being carried.
 pub fn as_carried(cloud: [Puff]) -> List<Puff> {
@@ -42,9 +50,13 @@ fn pull_on(cloud: SewnCloud) -> Gesture? {
   if held.grip is :thread(member) and cloud.puffs.has(member) { held } else { none }
 }
 
-fn loose_end(cloud: SewnCloud) -> LooseEnd? {
+fn loose_end(cloud: SewnCloud, at_rest: Thread?) -> LooseEnd? {
   if is_being_sewn(cloud) { return none }
-  var end = LooseEnd { member: cloud.puffs[0], thread: try thread.hanging_from(cloud) }
-  if pull_on(cloud) is some(pull) { (end.thread.bead, end.pulled) = (pull.tip(), pull.pulled()) }
+  var end = LooseEnd { member: cloud.puffs[0], thread: try at_rest }
+  if pull_on(cloud) is some(pull) {
+    end.thread = Thread { root: (try cloud.stitches.last()).from, bead: pull.tip().rounded() }
+    end.pulled = pull.pulled()
+  }
+
   end
 }

@@ -1,22 +1,73 @@
 // The loose thread that hangs from the end of a lining.
 import math { pi, tau }
-import ./puff
+import ./bead
+import ./clouds
+import ./puff { Puff }
 import ./scene { SewnCloud }
-import ./sheet
+import ./sheet { Point }
 import ./unravel
 import ./vector { Vector }
+
+part proofs/thread
 
 // However long a lining is, it's all out once its thread has been pulled this far.
 pub const full_pull = 900.0
 
 const segments = 64
-const edge_margin = 60.0
 
-pub data Thread { root: Vector, bead: Vector }
+pub data Thread { root: Point, bead: Point }
 
 // A cloud has none if it has no lining, or if it's a single puff and so can't part.
-pub fn hanging_from(cloud: SewnCloud) -> Thread? {
-  claim (result is none) == (cloud.stitches.is_empty() or cloud.puffs.size < 2)
+spec fn is_thread_of(found: Thread?, cloud: SewnCloud, sky: [Puff]) -> Bool {
+  thread = found else return cloud.stitches.is_empty() or cloud.puffs.size < 2
+  cloud.puffs.size >= 2
+    and cloud.stitches.last()?.from == thread.root
+    and (bead.hangs_free(thread.bead, thread.root, sky) or bead.lies_on(thread.bead, cloud.puffs))
+}
+
+// Each bead is on the sheet, and its center is on no cloud but its own.
+spec fn keeps_to_its_cloud(threads: [Thread?], sewn: [SewnCloud]) -> Bool {
+  threads.size == sewn.size and every own in 0..sewn.size {
+    if threads[own] is some(thread) {
+      bead.is_on_sheet(thread.bead) and every other in 0..sewn.size {
+        other == own or every one in sewn[other].puffs { not one.contains(thread.bead) }
+      }
+    }
+  }
+}
+
+pub proof fn each_bead_keeps_to_its_cloud(sky: [Puff], sun: Point) {
+  require sky.all(it => it.center.is_in_sky())
+
+  claim if scene.compose(sky, sun) returns sewn {
+    if hanging_from(sewn) returns threads { keeps_to_its_cloud(threads, sewn) }
+  }
+
+  if scene.compose(sky, sun) returns sewn {
+    if hanging_from(sewn) returns threads { keeps_to_it_if_apart(threads, sewn) }
+  }
+}
+
+// Each cloud's thread, at rest.
+pub fn hanging_from(sewn: [SewnCloud]) -> List<Thread?> {
+  claim result.size == sewn.size
+  claim every i, cloud in sewn {
+    is_thread_of(result[i], cloud, sewn.flat_map(it => it.puffs))
+  }
+
+  var obstacles = sewn.flat_map(cloud => cloud.puffs)
+  var threads = List<Thread?>()
+  for cloud in sewn {
+    thread = hang(cloud, obstacles)
+    if thread is some(hung) { obstacles.push(bead.disc_at(hung.bead)) }
+    threads.push(thread)
+  }
+
+  threads
+}
+
+fn hang(cloud: SewnCloud, obstacles: [Puff]) -> Thread? {
+  claim is_thread_of(result, cloud, obstacles)
 
   if not unravel.can_part(cloud.puffs) { return none }
   last = try cloud.stitches.last()
@@ -24,20 +75,15 @@ pub fn hanging_from(cloud: SewnCloud) -> Thread? {
   outward = Vector.polar(Vector.at(last.bite).angle_to(Vector.at(last.to)), 1.0)
   side = if root.x < puff.middle_of(cloud.puffs).x { -1.0 } else { 1.0 }
   droop = Vector(side * 110.0, 120.0 * min(1.0 + outward.y, 1.0))
-  Thread { root, bead: within_reach(root.plus(outward.times(170.0)).plus(droop)) }
-}
-
-fn within_reach(place: Vector) -> Vector {
-  Vector(
-    place.x.clamp(edge_margin, F64(sheet.width) - edge_margin),
-    place.y.clamp(edge_margin, F64(sheet.height) - edge_margin),
-  )
+  wish = bead.nearest_on_sheet(root.plus(outward.times(170.0)).plus(droop).rounded())
+  Thread { root: last.from, bead: bead.resting_place(wish, last.from, cloud.puffs, obstacles) }
 }
 
 // Places along the thread. It has a curl while it's slack. As it's pulled, that straightens out,
 // and the crimps that the stitches left in it begin to show.
 pub fn Thread.curve(self, pulled: F64) -> List<Vector> {
-  heading = @root.angle_to(@bead)
+  (from, to) = (Vector.at(@root), Vector.at(@bead))
+  heading = from.angle_to(to)
   down = if @bead.x > @root.x { 1.0 } else { -1.0 }
   slack = max(1.0 - 3.0 * pulled, 0.0)
   List.filled_by(segments + 1, i => {
@@ -46,7 +92,7 @@ pub fn Thread.curve(self, pulled: F64) -> List<Vector> {
     along = slack * 62.0 * curl.sin()
     crimp = (1.0 - slack) * 15.0 * (share * 9.0 * tau).sin()
     across = down * (50.0 * belly + slack * 46.0 * (curl.cos() - 1.0) + crimp)
-    @root.toward(@bead, share)
+    from.toward(to, share)
       .plus(Vector.polar(heading, along))
       .plus(Vector.polar(heading + pi / 2.0, across))
   })

@@ -199,6 +199,15 @@ test "a bead keeps off the puff that's in its way, and still parts its own cloud
   expect cloud_count(tab) == 3 and drawn(tab, "outline").has(single)
 }
 
+test "a bead with no room to hang lies on its own cloud, and can be pulled from there" {
+  grid = List.filled_by(14 * 14, i => Puff(1910 + i % 14 * 70, 710 + i / 14 * 70, 10))
+  twin = Puff(2400, 1200, 100)
+  tab = open_with([twin, twin] + grid.filter(it => not it.overlaps(twin)), Point(2435, 950))
+  expect tab.count(css(".bead")) == 1 and bead_place(tab, 1) == (2400, 1200)
+  hold(tab, [(2400, 1200), (2400, 1400)])
+  expect tab.has_text(css(".hint"), "Keep pulling") and bead_place(tab, 1) == (2400, 1400)
+}
+
 test "the bead of a cloud that sits on the hills still shows" {
   tab = open_with([Puff(600, 2350, 400), Puff(600, 2350, 100)], Point(4700, 2350))
   expect bead_place(tab, 1).1 < sheet.height - 33
@@ -208,8 +217,8 @@ test "a bead shows whole, by any edge of the sheet and under any sun" (sun: Poin
   for x in [sheet.margin, 2400, sheet.width - sheet.margin] {
     for y in [sheet.margin, sheet.horizon] {
       twins = List.filled(2, Puff(x, y, puff.max_radius))
-      cloud = scene.compose(twins, sheet.nearest_in_sky(sun.x, sun.y))[0]
-      bead = (hanging_from(cloud) else continue).bead.rounded()
+      clouds = scene.compose(twins, sheet.nearest_in_sky(sun.x, sun.y))
+      bead = hanging_from(clouds)[0]?.bead else continue
       expect 40 <= bead.x <= sheet.width - 40 and 40 <= bead.y <= sheet.height - 40
     }
   }
