@@ -2,8 +2,10 @@
 import browser
 import json { Json }
 import storage
+import widgets/toasts
 import ./hand
 import ./keeping
+import ./keepsake { Keepsake }
 import ./playback
 import ./studio
 
@@ -42,7 +44,18 @@ pub action download() {
   playback.finish()
   await next_draw()
   drawing = XMLSerializer().serialize_to_string(document.element("svg#artwork"))
-  Files.download(File([with_plain_colors(drawing)], "stitched-clouds.svg", type: "image/svg+xml"))
+  kept = Keepsake { picture: studio.work, line: @caption, has_shadows: @has_shadows }
+  svg = kept.tucked_into(with_plain_colors(drawing))
+  Files.download(File([svg], "stitched-clouds.svg", type: "image/svg+xml"))
+
+  // The field's limit doesn't hold for a line that was stored by hand, or is still being composed.
+  if @caption.utf16_size() > keepsake.max_line {
+    toasts.show(
+      "The line is too long for that file to be opened here again. Shorten it, and save once more.",
+      kind: :warning,
+      duration: 10s,
+    )
+  }
 }
 
 // The page writes a color as #rrggbbaa, which a drawing program that reads SVG 1.1 doesn't know.

@@ -1,5 +1,6 @@
 import json
 import test_tabs { BrowserTab, css, open_tab }
+import ./picture
 import ./steps { drawn, hold, settle }
 import ./sheet
 
@@ -68,6 +69,22 @@ fn saved_file(tab: BrowserTab) -> Text {
   tab.click("Save as SVG")
   settle()
   tab.downloads().last()?.text() else panic("a file is saved")
+}
+
+test "a saved file carries the picture, the line and the choice of shadows" {
+  tab = open_tab("/")
+  tab.type("A line of the story", "Rain & shine")
+  tab.click("Show the shadows")
+  expect keepsake.found_in(saved_file(tab))
+    == Keepsake { picture: picture.opening(), line: "Rain & shine", has_shadows: false }
+}
+
+test "the page warns on saving a line that's too long to be opened again" {
+  tab = open_tab("/")
+  length = each(90, 91)
+  tab.store(:local, "touches", json.encode(Touches { caption: "a".repeat(length) }))
+  expect (keepsake.found_in(saved_file(tab)) is none) == (length == 91)
+  expect tab.texts(css(".toast")).any(it => it.contains("too long")) == (length == 91)
 }
 
 test "the shadows in a saved file are cut off at the sheet's edge" {

@@ -2,6 +2,7 @@
 import icons { Icon }
 import ./finishing
 import ./hand { Tool }
+import ./keepsake
 import ./scribble { Puffiness }
 import ./studio
 
@@ -86,7 +87,7 @@ view Finishing() {
       "A line of the story"
       <textarea
         rows="2"
-        maxlength="90"
+        maxlength={keepsake.max_line}
         value={finishing.caption}
         on.input={finishing.write_caption(value)}
       ></textarea>

@@ -1,0 +1,89 @@
+import ./puff { Puff }
+import ./samples
+import ./vector { Vector }
+import ./sheet
+
+const drawing = `<svg xmlns="http://www.w3.org/2000/svg"><text>Hello</text></svg>`
+
+fn with_line(line: Str) -> Keepsake {
+  Keepsake { picture: picture.opening(), line, has_shadows: false }
+}
+
+fn comes_back(keepsake: Keepsake) -> Bool { found_in(keepsake.tucked_into(drawing)) == keepsake }
+
+test "whatever is tucked into a drawing is found there again, just as it was" (
+  puffs: List<Puff>,
+  sun_move: (i16, i16),
+  line: Text,
+  has_shadows: Bool,
+) {
+  var work = picture.opening()
+  work.clear()
+  work.move_sun(Vector(F64(sun_move.0), F64(sun_move.1)))
+  _ = work.add(puffs.map(it => Puff { ..it, center: it.middle().nearest_in_sky() }))
+  expect comes_back(Keepsake { picture: work, line: line.first_bytes(max_line), has_shadows })
+}
+
+test "a line comes back even if it looks like markup, an escape or a keepsake" {
+  line = each("", " a\r\n\tb ", "]]> <!-- &lt; &", `\ufffe \u003c \`, end_tag + start_tag, "</svg>")
+  expect comes_back(with_line(line))
+}
+
+test "every character comes back, and is written in a way that XML can hold" {
+  for start in [0, 0x2000, 0xd780, 0xff80, 0x1f300] {
+    for code in start..start + 0x100 {
+      kept = with_line("{Char.of(u32(code)) else continue}")
+      file = kept.tucked_into("<svg></svg>")
+      expect found_in(file) == kept
+        and not file.contains("&")
+        and file.bytes.count(it => it == '<') == 4
+      expect not file.chars.list().any(it => it < ' ' or it is '\u{fffe}' | '\u{ffff}')
+    }
+  }
+}
+
+test "a line may be just as long as its field allows, where an emoji counts twice" {
+  (letter, most) = each(("a", 90), ("雲", 90), ("🌞", 45))
+  expect comes_back(with_line(letter.repeat(most)))
+  expect found_in(with_line(letter.repeat(most) + "a").tucked_into(drawing)) is none
+}
+
+test "a sky of 500 puffs comes back, but one of 501 is refused" {
+  var full = with_line("")
+  full.picture.clear()
+  expect full.picture.add(samples.strewn(1, 500)) and comes_back(full)
+  one_more = `"puffs":[` + json.encode(Puff(500, 500, 100)) + ","
+  expect found_in(full.tucked_into(drawing).replace(`"puffs":[`, one_more)) is none
+}
+
+test "a keepsake with a part that's missing or out of bounds is refused" {
+  file = with_line("Hi").tucked_into(drawing)
+  first = `"puffs":[`
+  (part, altered) = each(
+    (`"sun":{"x":1900,"y":450}`, `"sun":{"x":5900,"y":100}`),
+    (first, first + `{"center":{"x":500,"y":2900},"radius":100},`),
+    (first, first + `{"center":{"x":500,"y":500},"radius":401},`),
+    (first, first + `{"center":{"x":500,"y":500},"radius":0},`),
+    (first, first + `{"center":{"x":500.5,"y":500},"radius":100},`),
+    (`,"line":"Hi"`, ""),
+    (`,"has_shadows":false`, ""),
+    (`"has_shadows":false`, `"has_shadows":null`),
+  )
+  expect found_in(file) is not none and found_in(file.replace(part, altered)) is none
+}
+
+test "a file that's cut short, or that isn't an SVG, is refused" {
+  file = with_line("Hi").tucked_into(drawing)
+  for size in 0..file.size { expect found_in(file.first_bytes(size)) is none }
+  expect found_in("<html>{file}</html>") is none and found_in(drawing) is none
+}
+
+// Illustrators keep their files, so this one has to go on opening.
+test "a file in the first format opens, even with a heading and a last line break" {
+  file = `<?xml version="1.0"?><svg><metadata id="stitched-clouds">{"picture":{"puffs":[`
+    + `{"center":{"x":900,"y":800},"radius":70}],"sun":{"x":300,"y":200}},`
+    + `"line":"A \u0026 B","has_shadows":true}</metadata></svg>`
+  found = found_in(file + "\n") else panic("it opens")
+  expect found.picture.puffs == [Puff(900, 800, 70)] and found.picture.sun == sheet.Point(300, 200)
+  expect found.line == "A & B" and found.has_shadows
+}
