@@ -65,7 +65,7 @@ view Notices() {
   }
   if finishing.is_unreadable {
     <p class="notice alert warning" role="alert">
-      "The stored line couldn’t be read. Typing, or switching the shadows, will replace it."
+      "The stored line couldn’t be read. The next change to it or to the shadows will replace it."
     </p>
   }
 }

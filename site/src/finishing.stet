@@ -1,4 +1,5 @@
-// What makes the picture a page of a book: a line of the story, and a file to take away.
+// What makes the picture a page of a book: a line of the story, and a file to take away and
+// bring back.
 import browser
 import json { Json }
 import storage
@@ -9,17 +10,18 @@ import ./keepsake { Keepsake }
 import ./playback
 import ./studio
 
-data Touches is Json {
+pub data Touches is Json {
   caption: Text = "Every morning, the sun got out her sewing.",
   has_shadows: Bool = true,
 }
 
 const slot_name = "touches"
 
-live saved = storage.slot(slot_name, Touches {})
+live saved = storage.slot(slot_name, Touches {}, on.outside_change: studio.hear_of_new_touches())
 live keeper = keeping.keeper(@saved, slot_name)
-pub live caption = @saved.value.caption
-pub live has_shadows = @saved.value.has_shadows
+pub live touches = @saved.value
+pub live caption = @touches.caption
+pub live has_shadows = @touches.has_shadows
 pub live is_unreadable = @keeper.is_unreadable
 
 pub fn write_caption(words: Str) { retouch(it => it.caption = words) }
@@ -29,10 +31,34 @@ pub fn show_shadows(is_shown: Bool) { retouch(it => it.has_shadows = is_shown) }
 fn retouch(change: fn(edit Touches)) {
   shown = copy @caption
   has_missed = @keeper.catch_up()
-  var next = copy @saved.value
+  var next = copy @touches
   change(edit next)
   loses_line = has_missed and (@is_unreadable or (@caption != shown and next.caption != @caption))
-  if loses_line or not @keeper.set(next) { studio.give_way() }
+  if loses_line { studio.give_way() } else { set_touches(next) }
+}
+
+// Takes in any change to the touches that this tab has missed, and returns whether there was one.
+pub fn catch_up() -> Bool { @keeper.catch_up() }
+
+pub fn set_touches(next: Touches) {
+  if not @keeper.set(next) { studio.give_way() }
+}
+
+pub action open(file: File) {
+  queue if running
+
+  text = await Files.read_text(file)
+  found = keepsake.found_in(text else "") else {
+    toasts.show(
+      "That file has no picture that this page can open, so nothing was changed.",
+      kind: :warning,
+      duration: 10s,
+    )
+
+    return
+  }
+
+  studio.open(found.picture, Touches { caption: found.line, has_shadows: found.has_shadows })
 }
 
 // The file is the very drawing that's on the page, once that has come to rest.

@@ -1,7 +1,7 @@
 import json
 import test_tabs { BrowserTab, css, open_tab }
 import ./picture
-import ./steps { drawn, hold, settle }
+import ./steps { drawn, hold, saved_file, settle }
 import ./sheet
 
 with test_tabs
@@ -63,12 +63,6 @@ test "a file that's saved while a cloud is swelling has it finished, and has no 
   expect (drawn(tab, "outline") + drawn(tab, "lining")).count(it => svg.contains("d=\"{it}\""))
     == 10
   expect svg.contains("&lt;Wind&gt; &amp; co") and not svg.contains("handle")
-}
-
-fn saved_file(tab: BrowserTab) -> Text {
-  tab.click("Save as SVG")
-  settle()
-  tab.downloads().last()?.text() else panic("a file is saved")
 }
 
 test "a saved file carries the picture, the line and the choice of shadows" {

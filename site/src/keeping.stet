@@ -37,7 +37,9 @@ pub helper keeper<T: Json + Copy + Equal + Owned>(slot: storage.slot<T>, key: St
 }
 
 // Returns what's stored afterward.
-fn write<T: Json + Copy + Owned>(slot: storage.slot<T>, key: Str, value: T) -> Text? {
+fn write<T: Json + Copy + Equal + Owned>(slot: storage.slot<T>, key: Str, value: T) -> Text? {
+  // A slot doesn't save the value that it has already, even over a text that it couldn't read.
+  if slot.is_unreadable and value == slot.value { _ = Storage.set(:local, key, json.encode(value)) }
   slot.set(value)
   Storage.get(:local, key)
 }

@@ -46,6 +46,8 @@ type Way =
   | undo
   | redo
   | clear_sky
+  | open_file
+  | open_file_during_pull
 
 // A tab with the pair in its sky, and a step each for Undo and Redo.
 fn busy_tab() -> BrowserTab {
@@ -76,6 +78,10 @@ fn change_by(tab: BrowserTab, way: Way) {
     :undo => tab.click("Undo")
     :redo => tab.click("Redo")
     :clear_sky => tab.click("Clear sky")
+    :open_file | :open_file_during_pull => {
+      if way == :open_file_during_pull { tab.press_in("Pull thread 1", "enter") }
+      steps.open_file(tab, steps.file_with("From the file", false))
+    }
   }
 }
 
@@ -85,6 +91,8 @@ test "no way of changing the picture writes over a change that this tab missed" 
   tab.store(:local, "picture", stored_form(theirs, noon), is_heard: false)
   change_by(tab, each(Way.all))
   expect tab.stored(:local, "picture") == stored_form(theirs, noon)
+
+  expect tab.stored(:local, "touches") is none
 
   // It shows at once, with nothing left swelling or drifting.
   expect puff_count(tab) == 3 and steps.cloud_count(tab) == 2 and sun_place(tab) == [2400, 400]
@@ -147,6 +155,41 @@ test "typing doesn't write over a line that this tab missed" {
   tab.paste(line, "Mine")
   expect tab.stored(:local, "touches") == their_touches and tab.value(line) == "Theirs"
   expect says_changed(tab) and tab.is_disabled("Undo")
+}
+
+test "opening a file, or undoing or redoing that, changes nothing if any part was missed" {
+  tab = busy_tab()
+  (file, steps_before) = (steps.file_with("From the file", false), each(0, 1, 2))
+  if steps_before > 0 { steps.open_file(tab, file) }
+  if steps_before > 1 { tab.click("Undo") }
+  (key, text) = each(("touches", their_touches), ("picture", stored_form(theirs, noon)))
+  tab.store(:local, key, text, is_heard: false)
+  before = (tab.stored(:local, "picture"), tab.stored(:local, "touches"))
+  match steps_before {
+    0 => steps.open_file(tab, file)
+    1 => tab.click("Undo")
+    else => tab.click("Redo")
+  }
+
+  expect (tab.stored(:local, "picture"), tab.stored(:local, "touches")) == before
+  expect if key == "touches" { tab.value(line) == "Theirs" } else { puff_count(tab) == 3 }
+  expect says_changed(tab) and tab.is_disabled("Undo") and tab.is_disabled("Redo")
+}
+
+test "another tab's line ends the history only if Undo or Redo could write over it" {
+  tab = busy_tab()
+  has_opened = each(false, true)
+  if has_opened {
+    steps.open_file(tab, steps.file_with("From the file", false))
+  }
+
+  if each(false, true) { tab.click("Undo") }
+  tab.store(:local, "touches", their_touches)
+  expect (tab.is_disabled("Undo") and tab.is_disabled("Redo")) == has_opened
+  for key in ["ctrl+z", "ctrl+shift+z"] {
+    tab.press(key)
+    expect tab.value(line) == "Theirs"
+  }
 }
 
 test "a change goes ahead if what this tab missed is some other part of the work" {
@@ -247,6 +290,17 @@ test "only a change to the sky replaces a picture that can't be read" {
   tab.press("ctrl+z")
   steps.stroke(tab, [(1900, 450)])
   expect warns_of(tab, "picture") and tab.stored(:local, "picture") == out_of_bounds
+}
+
+test "a file replaces a picture that can't be read, even if it has the very one that shows" {
+  tab = open_blank_tab()
+  tab.store(:local, "picture", out_of_bounds)
+  tab.visit("/")
+  steps.open_file(tab, "<svg></svg>")
+  expect warns_of(tab, "picture") and tab.stored(:local, "picture") == out_of_bounds
+  steps.open_file(tab, steps.file_with(tab.value(line), true))
+  expect not warns_of(tab, "picture")
+  expect tab.stored(:local, "picture") == json.encode(picture.opening())
 }
 
 test "the notice goes when another tab replaces what couldn't be read" {

@@ -54,3 +54,8 @@ legend { margin: 0 0 0.35rem; padding: 0; font-size: 0.9rem; font-weight: 600 }
   font-weight: 400;
   resize: none;
 }
+
+.files { display: flex; gap: 0.4rem }
+.files :global(button) { flex: auto; gap: 0.4rem; height: auto; margin: 0; padding: 0.3rem 0.5rem; font-size: 0.85rem; line-height: 1.1; white-space: normal }
+.files :global(button:not(.primary)) { border: 1px solid #d9cdb6; background: #fffdf8; color: inherit }
+.files :global(button:not(.primary):hover) { border-color: var(--primary) }

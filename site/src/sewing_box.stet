@@ -1,5 +1,6 @@
 // The controls beside the sheet.
 import icons { Icon }
+import uploads
 import ./finishing
 import ./hand { Tool }
 import ./keepsake
@@ -101,8 +102,17 @@ view Finishing() {
       />
       "Show the shadows"
     </label>
-    <button class="primary" on.click={finishing.download()}>
-      <Icon name={icons.download}/>"Save as SVG"
-    </button>
+    <div class="files">
+      <button class="primary" on.click={finishing.download()}>
+        <Icon name={icons.download}/>"Save as SVG"
+      </button>
+      <uploads.FileButton
+        accept=".svg,image/svg+xml"
+        multiple={false}
+        on.files={for file in value { finishing.open(file) }}
+      >
+        <Icon name={icons.folder_open}/>"Open a saved SVG"
+      </uploads.FileButton>
+    </div>
   </div>
 }

@@ -1,6 +1,8 @@
 // What a person does to the sheet, and ways to read back what it shows.
 import json
 import test_tabs { BrowserTab, css, open_blank_tab, wait }
+import ./keepsake { Keepsake }
+import ./picture
 import ./puff { Puff }
 import ./sheet { Point }
 
@@ -27,6 +29,22 @@ pub fn hold_key(tab: BrowserTab, key: Str, strikes: Int) {
 }
 
 pub fn settle() { wait(5s) }
+
+pub fn saved_file(tab: BrowserTab) -> Text {
+  tab.click("Save as SVG")
+  settle()
+  tab.downloads().last()?.text() else panic("a file is saved")
+}
+
+pub fn open_file(tab: BrowserTab, contents: [u8]) {
+  tab.add_file("sky.svg", "image/svg+xml", contents)
+  tab.type("Open a saved SVG", "sky.svg")
+}
+
+// A file with the first visit's picture, and no drawing.
+pub fn file_with(line: Str, has_shadows: Bool) -> Text {
+  Keepsake { picture: picture.opening(), line, has_shadows }.tucked_into("<svg></svg>")
+}
 
 pub fn cloud_count(tab: BrowserTab) -> Int { tab.count(css(".outline")) }
 

@@ -2,6 +2,7 @@
 import storage
 import extra/undo { History }
 import widgets/toasts
+import ./finishing { Touches }
 import ./hand
 import ./keeping
 import ./motion
@@ -18,21 +19,37 @@ live keeper = keeping.keeper(@saved, slot_name)
 pub live work = @saved.value
 pub live is_unreadable = @keeper.is_unreadable
 
-pub var history = History<Picture>.new(max_steps: 200)
+// Each file that's opened begins an edition. A step within one leaves the touches as they are.
+pub data Version { picture: Picture, touches: Touches, edition: Int }
+
+pub var history = History<Version>.new(max_steps: 200)
+var edition = 0
+var history_holds_touches = false
+
 pub var puffiness = Puffiness.fluffy
 
 pub fn choose_puffiness(choice: Puffiness) { @puffiness = choice }
 
 // Undo would erase another tab's work, so a change from there ends the history.
 fn start_afresh() {
-  @history.clear()
+  end_history()
   hand.let_go()
   playback.finish()
+}
+
+pub fn hear_of_new_touches() {
+  if @history_holds_touches { end_history() }
+}
+
+fn end_history() {
+  @history.clear()
+  @history_holds_touches = false
 }
 
 // For when a change is dropped, because this tab had missed another's.
 pub fn give_way() {
   _ = @keeper.catch_up()
+  _ = finishing.catch_up()
   start_afresh()
   toasts.show(
     "The picture was changed in another tab, so your last change here was dropped.",
@@ -54,7 +71,7 @@ fn save(next: Picture) -> ignorable Bool {
 // Returns false if the change was dropped.
 pub fn commit(next: Picture) -> ignorable Bool {
   if next == @work { return true }
-  @history.record(@work)
+  @history.record(current())
   save(next)
 }
 
@@ -72,13 +89,36 @@ fn get_ready() -> Bool {
 
 pub fn step_back() {
   hand.finish_tug()
-  var next = copy @work
-  if @history.undo(edit next) { save(next) }
+  var next = current()
+  if @history.undo(edit next) { go_to(next) }
 }
 
 pub fn step_forward() {
-  var next = copy @work
-  if @history.redo(edit next) { save(next) }
+  var next = current()
+  if @history.redo(edit next) { go_to(next) }
+}
+
+// This is a step even if the file has just what's here already.
+pub fn open(picture: Picture, touches: Touches) {
+  if not get_ready() { return }
+  @history.record(current())
+  @history_holds_touches = true
+  go_to(Version { picture, touches, edition: @edition + 1 })
+}
+
+fn current() -> Version {
+  Version { picture: @work, touches: finishing.touches, edition: @edition }
+}
+
+fn go_to(next: Version) {
+  if next.edition == @edition {
+    save(next.picture)
+  } else if finishing.catch_up() {
+    give_way()
+  } else if save(next.picture) {
+    @edition = next.edition
+    finishing.set_touches(next.touches)
+  }
 }
 
 pub fn add_scribble(line: [Vector]) {

@@ -1,0 +1,225 @@
+import json
+import test_tabs { BrowserTab, css, open_tab }
+import ./puff { Puff }
+import ./samples
+import ./sheet { Point }
+import ./steps { drawn, file_with, open_file, open_with, saved_file, sun_place }
+
+with test_tabs
+
+const field = "A line of the story"
+const rain = `Rain & <shine> -- "soon" ☀`
+
+data Shown { tally: Text, sun: List<Int>, line: Text, has_shadows: Bool }
+
+fn shown(tab: BrowserTab) -> Shown {
+  (line, has_shadows) = (tab.value(field), tab.is_checked("Show the shadows"))
+  expect tab.count(css(".shadows")) == Int(has_shadows)
+  expect line.is_empty() or tab.texts(css(".caption")) == [line]
+  Shown { tally: tab.texts(css(".tally li")).join(", "), sun: sun_place(tab), line, has_shadows }
+}
+
+const rainy = Shown {
+  tally: "4 clouds, 28 puffs, 89 stitches",
+  sun: [1900, 450],
+  line: rain,
+  has_shadows: false,
+}
+
+const before = Shown {
+  tally: "2 clouds, 3 puffs, 33 stitches",
+  sun: [1200, 400],
+  line: "Before",
+  has_shadows: true,
+}
+
+fn save_rainy(tab: BrowserTab) -> Text {
+  tab.type(field, "")
+  tab.paste(field, rain)
+  tab.click("Show the shadows")
+  saved_file(tab)
+}
+
+fn tab_before() -> BrowserTab {
+  sky = [Puff(2000, 1500, 200), Puff(2250, 1500, 200), Puff(1550, 1720, 200)]
+  tab = open_with(sky, Point(1200, 400), browser: "next week")
+  tab.type(field, "Before")
+  tab
+}
+
+test "a saved file brings back all four things, and they're kept" {
+  tab = open_tab("/")
+  file = save_rainy(tab)
+  tab.click("Clear sky")
+  tab.type(field, "Other")
+  tab.click("Show the shadows")
+  tab.reload()
+  open_file(tab, file)
+  expect shown(tab) == rainy
+  tab.reload()
+  expect shown(tab) == rainy and saved_file(tab) == file
+}
+
+test "opening is one step of Undo, and the same file can be opened again" {
+  file = save_rainy(open_tab("/"))
+  tab = tab_before()
+  open_file(tab, file)
+  tab.click("Undo")
+  expect shown(tab) == before and tab.is_disabled("Undo")
+  tab.click("Redo")
+  expect shown(tab) == rainy
+  tab.click("Clear sky")
+  open_file(tab, file)
+  expect shown(tab) == rainy
+}
+
+test "any other file is refused with a sentence, and changes nothing" {
+  set_time_limit(120s)
+  file = save_rainy(open_tab("/"))
+  (start, end) = (file.cut_text("<metadata").0, file.cut_text("</metadata>").1 else "")
+  more_puffs = (json.encode(Puff(500, 500, 100)) + ",").repeat(501 - 28)
+  others: List<List<u8>> = [
+    [],
+    [0x89, 'P', 'N', 'G', 13, 10, 26, 10],
+    (start + end).bytes,
+    file.replace(`"puffs":[`, `"puffs":[` + more_puffs).bytes,
+    file.replace(`"sun":{"x":1900,"y":450}`, `"sun":{"x":5900,"y":100}`).bytes,
+    file.replace(`"line":"`, `"line":"` + "a".repeat(90)).bytes,
+  ]
+
+  tab = tab_before()
+  for key in ["left", "right", "down", "ctrl+z"] { tab.press_in(css(".sun-handle"), key) }
+  for other in others {
+    open_file(tab, other)
+    expect tab.has_text(css(".toast"), "no picture that this page can open")
+    expect shown(tab) == before
+    tab.click("Dismiss")
+  }
+
+  for (step, sun) in [("Redo", [1200, 500]), ("Undo", [1200, 400]), ("Undo", [1100, 400])] {
+    tab.click(step)
+    expect sun_place(tab) == sun
+  }
+}
+
+test "a full sky, and an empty one with no line, each come back the same" {
+  set_time_limit(120s)
+  (sky, line) = each((samples.strewn(7, 500), "Crowded"), ([], ""))
+  tab = open_with(sky, Point(300, 200))
+  tab.type(field, line)
+  other = tab_before()
+  open_file(other, saved_file(tab))
+  expect other.stored(:local, "picture") == steps.stored_form(sky, Point(300, 200))
+  expect shown(other) == shown(tab) and other.value(field) == line
+}
+
+test "nothing else in a file is shown, and its outlines and stitches are worked out afresh" {
+  first = open_tab("/")
+  file = save_rainy(first)
+    .replace(drawn(first, "outline")[0], "M0 0H900V900Z")
+    .replace("</svg>", `<script>alert("Run")</script><text id="planted">Planted</text></svg>`)
+  tab = tab_before()
+  open_file(tab, file)
+  expect shown(tab) == rainy
+  expect ["outline", "lining"].all(part => drawn(tab, part) == drawn(first, part))
+  expect tab.count(css("#planted")) == 0 and tab.browser_messages().is_empty()
+}
+
+test "a file that's opened while a cloud is swelling or parting shows at once, and stays" {
+  tab = tab_before()
+  if each(true, false) {
+    tab.click("Scribble one for me")
+  } else {
+    tab.press_in("Pull thread 1", "enter")
+  }
+
+  open_file(tab, file_with(rain, false))
+  expect shown(tab) == rainy
+  steps.settle()
+  expect shown(tab) == rainy
+}
+
+test "a file that's opened in one tab shows in another that's busy, and both go on working" {
+  (tab, other) = (open_tab("/"), open_tab("/"))
+  other.press_in(css(".sun-handle"), "left")
+  other.key_down("down")
+  open_file(tab, file_with(rain, false))
+  other.key_up("down")
+  expect shown(tab) == rainy and shown(other) == rainy and other.is_disabled("Undo")
+
+  for each_tab in [other, tab, other] { each_tab.press_in(css(".sun-handle"), "left") }
+  expect sun_place(tab) == [1600, 450]
+    and tab.count(css(".toast")) + other.count(css(".toast")) == 0
+}
+
+test "a file can be opened, and that undone, while the storage is full" {
+  tab = tab_before()
+  tab.set_storage_full(true)
+  open_file(tab, file_with(rain, false))
+  expect shown(tab) == rainy
+  tab.click("Undo")
+  expect shown(tab) == before
+}
+
+type Deed = nudge | write | switch | open | undo | redo
+
+// What a step takes back: the sun's place, and for an opening, the line and the shadows too.
+data Step { sun: Int, touches: (Text, Bool)? }
+
+test "Undo and Redo touch the line and the shadows just when they cross an opening" (
+  deeds: List<Deed>,
+) {
+  set_time_limit(120s)
+  tab = open_with([], Point(3000, 400))
+  file = file_with("File", false).cut_text(`"puffs":[`).0
+    + `"puffs":[],"sun":{"x":2000,"y":400}},"line":"File","has_shadows":false}</metadata></svg>`
+  var sun = 3000, touches = (tab.value(field), true)
+  var (past, future) = (List<Step>(), List<Step>())
+  for i, deed in deeds[..min(deeds.size, 10)] {
+    match deed {
+      :nudge => {
+        tab.press_in(css(".sun-handle"), "left")
+        past.push(Step { sun, touches: none })
+        (sun, future) = (sun - 100, [])
+      }
+      :write => {
+        tab.type(field, "{i}")
+        touches.0 = "{i}"
+      }
+      :switch => {
+        tab.click("Show the shadows")
+        touches.1 = not touches.1
+      }
+      :open => {
+        open_file(tab, file)
+        past.push(Step { sun, touches })
+        (sun, touches, future) = (2000, ("File", false), [])
+      }
+      :undo | :redo => {
+        step = (if deed == :undo { past.pop() } else { future.pop() }) else continue
+        tab.click(if deed == :undo { "Undo" } else { "Redo" })
+        back = Step { sun, touches: if step.touches is none { none } else { touches } }
+        if deed == :undo { future.push(back) } else { past.push(back) }
+        sun = step.sun
+        if step.touches is some(earlier) { touches = earlier }
+      }
+    }
+
+    expect sun_place(tab)[0] == sun
+    expect (tab.value(field), tab.is_checked("Show the shadows")) == touches
+    expect tab.is_disabled("Undo") == past.is_empty()
+      and tab.is_disabled("Redo") == future.is_empty()
+  }
+}
+
+test "the button comes after Save as SVG for the keyboard, and fits on a phone" {
+  tab = open_tab("/")
+  tab.press_in("Save as SVG", "tab")
+  expect tab.is_focused("Open a saved SVG")
+  for width in [320, 390, 600] {
+    tab.resize(width, 740)
+    expect not tab.overflows_horizontally(css("html"))
+    expect not tab.overflows_horizontally("Open a saved SVG")
+    expect not tab.bounding_box("Open a saved SVG").overlaps(tab.bounding_box("Save as SVG"))
+  }
+}
