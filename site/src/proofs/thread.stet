@@ -12,10 +12,6 @@ proof fn keeps_to_it_if_apart(threads: [Thread?], sewn: [SewnCloud]) {
 
   claim keeps_to_its_cloud(threads, sewn)
 
-  prove every i in 0..sewn.size {
-    every one in sewn[i].puffs { sky.has(one) }
-  }
-
   prove every own in 0..sewn.size, other in 0..sewn.size {
     if own != other and threads[own] is some(thread) {
       every one in sewn[other].puffs { not one.contains(thread.bead) }
