@@ -61,7 +61,7 @@ test "among scribbles, each bead hangs in open sky near its lining, before and a
   for _ in 0..7 {
     middle = Vector(F64(rng.between(300, 4500)), F64(rng.between(200, 2300)))
     line = scribble.zigzag(middle, F64(rng.between(300, 900)), 200.0)
-    _ = work.add(scribble.swell(line, puffiness, seed, work.puffs))
+    _ = work.add(scribble.swell(line, puffiness, seed, work.puffs, :hills))
   }
 
   expect_beads_in_place(work.puffs, work.sun)
@@ -75,7 +75,7 @@ test "in a crowd, a bead lies on its own cloud only if there's no room nearby" (
   count: u8,
 ) {
   sky = strewn(seed, 10 + Int(count) % 70).map(it => Puff { ..it, radius: it.radius / 2 })
-  expect_beads_in_place(sky, sheet.nearest_in_sky(sun.x, sun.y))
+  expect_beads_in_place(sky, sheet.nearest_in_sky(sun.x, sun.y, :hills))
 }
 
 test "a cloud that's hemmed in by specks keeps its bead" {
@@ -90,6 +90,6 @@ test "a cloud that's hemmed in by specks keeps its bead" {
 test "a cloud whose lining ends off the sheet has its bead on it" (sun: Point) {
   for x in [sheet.margin, 2400, sheet.width - sheet.margin] {
     sky = List.filled(2, Puff(x, sheet.margin, puff.max_radius))
-    expect_beads_in_place(sky, sheet.nearest_in_sky(sun.x, sun.y))
+    expect_beads_in_place(sky, sheet.nearest_in_sky(sun.x, sun.y, :hills))
   }
 }

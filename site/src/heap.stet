@@ -4,6 +4,7 @@ import math { tau }
 import ./clouds { is_joined }
 import ./outline
 import ./puff { Puff, middle_of }
+import ./sheet { Scenery }
 import ./vector { Vector, average, whole }
 
 const least_radius = 45
@@ -16,10 +17,15 @@ data Disc { at: Vector, radius: F64 }
 
 // The same puffs in the same order, shrunk by `scale` and heaped about their old middle. Each rests
 // on an earlier one, so the heap looks best if the largest come first.
-pub fn heaped(puffs: [Puff], scale: F64, most_area: F64 = F64.infinity()) -> List<Puff> {
+pub fn heaped(
+  puffs: [Puff],
+  scale: F64,
+  scenery: Scenery,
+  most_area: F64 = F64.infinity(),
+) -> List<Puff> {
   require not puffs.is_empty()
   claim result.size == puffs.size and is_joined(result)
-  claim every one in result { one.center.is_in_sky() }
+  claim every one in result { one.center.is_in_sky(scenery) }
 
   var discs = List<Disc>()
   for one in puffs { discs.push(nestled(F64(shrunk(one, scale)), discs)) }
@@ -27,7 +33,7 @@ pub fn heaped(puffs: [Puff], scale: F64, most_area: F64 = F64.infinity()) -> Lis
   // Puffs that lay hidden under others take more room in a heap, so it may have to shrink further.
   var squeeze = 1.0
   loop {
-    heap = laid_out(puffs, discs.map(it => it.at.times(squeeze)), scale * squeeze)
+    heap = laid_out(puffs, discs.map(it => it.at.times(squeeze)), scale * squeeze, scenery)
     if outline.area_of(heap) <= most_area or squeeze < tightest_squeeze { return heap }
     squeeze *= 0.9
   }
@@ -37,15 +43,18 @@ fn shrunk(one: Puff, scale: F64) -> Int {
   max(whole(F64(one.radius) * scale), min(one.radius, least_radius))
 }
 
-fn laid_out(puffs: [Puff], places: [Vector], scale: F64) -> List<Puff> {
+fn laid_out(puffs: [Puff], places: [Vector], scale: F64, scenery: Scenery) -> List<Puff> {
   require not puffs.is_empty()
   claim result.size == puffs.size and is_joined(result)
-  claim every one in result { one.center.is_in_sky() }
+  claim every one in result { one.center.is_in_sky(scenery) }
 
   offset = middle_of(puffs).minus(average(places))
   var heap = List<Puff>()
   for i, one in puffs {
-    var next = Puff { center: places[i].plus(offset).nearest_in_sky(), radius: shrunk(one, scale) }
+    var next = Puff {
+      center: places[i].plus(offset).nearest_in_sky(scenery),
+      radius: shrunk(one, scale),
+    }
 
     // Rounding can shake a speck loose.
     if i > 0 and not heap.any(it => it.overlaps(next)) { next.center = heap[0].center }

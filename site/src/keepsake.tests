@@ -20,7 +20,7 @@ test "whatever is tucked into a drawing is found there again, just as it was" (
   var work = picture.opening()
   work.clear()
   work.move_sun(Vector(F64(sun_move.0), F64(sun_move.1)))
-  _ = work.add(puffs.map(it => Puff { ..it, center: it.middle().nearest_in_sky() }))
+  _ = work.add(puffs.map(it => Puff { ..it, center: it.middle().nearest_in_sky(:hills) }))
   expect comes_back(Keepsake { picture: work, line: line.first_bytes(max_line), has_shadows })
 }
 

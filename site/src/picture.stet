@@ -1,22 +1,33 @@
 // The illustrator's work. Everything else on the sheet is worked out from it.
 import json { Json }
 import ./clouds
+import ./painting { Painting }
 import ./puff { Puff }
 import ./scribble
-import ./sheet { Point }
+import ./sheet { Point, Scenery }
 import ./unravel { Piece }
 import ./vector { Vector }
 
 // With more than this, the lining would lag behind the sun.
 pub const max_puffs = 500
 
-pub type Picture { pub readonly puffs: List<Puff>, pub readonly sun: Point }
+pub type Picture {
+  pub readonly puffs: List<Puff>,
+  pub readonly sun: Point,
+  pub readonly painting: Painting? = none,
+}
   // Nothing can be lost off the edge of the sheet.
-  claim @sun.is_in_sky()
-  claim every each_puff in @puffs { each_puff.center.is_in_sky() }
+  claim @sun.is_in_sky(scenery_of(@painting))
+  claim every each_puff in @puffs { each_puff.center.is_in_sky(scenery_of(@painting)) }
   claim @puffs.size <= max_puffs
 
 pub Picture is Json
+
+fn scenery_of(painting: Painting?) -> Scenery {
+  if painting is none { :hills } else { :painting }
+}
+
+pub fn Picture.scenery(self) -> Scenery { scenery_of(@painting) }
 
 // The picture that greets a first visit. Its large cloud shades part of another.
 pub fn opening() -> Picture {
@@ -28,15 +39,21 @@ pub fn opening() -> Picture {
     (760.0, 1720.0, 900.0, 220.0),
   ] {
     line = scribble.zigzag(Vector(x, y), width, height)
-    _ = picture.add(scribble.swell(line, :fluffy, seed, picture.puffs))
+    _ = picture.add(scribble.swell(line, :fluffy, seed, picture.puffs, :hills))
   }
 
   picture
 }
 
+pub fn Picture.use_painting(edit self, painting: Painting) {
+  claim @painting == painting and @puffs == old @puffs and @sun == old @sun
+
+  @painting = painting
+}
+
 // Returns false if the sky has no room for them.
 pub fn Picture.add(edit self, puffs: [Puff]) -> Bool {
-  require puffs.all(it => it.center.is_in_sky())
+  require puffs.all(it => it.center.is_in_sky(@scenery()))
   claim result == (old @puffs.size + puffs.size <= max_puffs)
   claim @puffs == if result { old @puffs + puffs } else { old @puffs }
 
@@ -47,7 +64,9 @@ pub fn Picture.add(edit self, puffs: [Puff]) -> Bool {
 
 pub fn Picture.clear(edit self) { @puffs.clear() }
 
-pub fn Picture.move_sun(edit self, by: Vector) { @sun = Vector.at(@sun).plus(by).nearest_in_sky() }
+pub fn Picture.move_sun(edit self, by: Vector) {
+  @sun = Vector.at(@sun).plus(by).nearest_in_sky(@scenery())
+}
 
 // When the page chooses a cloud's place, it keeps out of this disc.
 pub fn Picture.halo(self) -> Puff { Puff { center: @sun, radius: 350 } }
@@ -71,7 +90,7 @@ pub fn Picture.move_cloud(edit self, member: Puff, by: Vector) {
   }
 
   cloud = @cloud_of(member)
-  moved = puff.shifted(cloud, by)
+  moved = puff.shifted(cloud, by, @scenery())
   @puffs = @puffs.map(it => if cloud.find(it) is some(i) { moved[i] } else { it })
 }
 
@@ -104,7 +123,7 @@ pub fn Picture.unravel(edit self, member: Puff) -> Parting? {
   others = @puffs.filter(it => not members.has(it))
   proof permutation_size(others + cloud, @puffs)
   if not unravel.can_part(cloud) { return none }
-  pieces = try unravel.scatter(cloud, others + [@halo()])
+  pieces = try unravel.scatter(cloud, others + [@halo()], @scenery())
   @puffs = others + pieces.flat_map(piece => piece.after)
   Parting { others, pieces }
 }

@@ -5,10 +5,12 @@ type Change = scribble(u8) | unravel(u8) | move(u8, Point) | remove(u8)
 
 test "through any run of changes, each puff is in exactly one cloud" (changes: List<Change>) {
   var work = opening()
+  if each(false, true) { work.use_painting(square) }
   for change in changes {
     match change {
-      :scribble(seed) =>
-        _ = work.add(scribble.swell(scribble.at_random(seed, []), :fluffy, seed, work.puffs))
+      :scribble(seed) => _ = work.add(
+        scribble.swell(scribble.at_random(seed, []), :fluffy, seed, work.puffs, work.scenery())
+      )
       _ if work.puffs.is_empty() => continue
       :unravel(choice) => _ = work.unravel(pick(work, choice))
       :move(choice, by) => work.move_cloud(pick(work, choice), Vector.at(by))
@@ -44,7 +46,7 @@ test "a scribble over the whole sky is one cloud, which can still be unraveled" 
   work.clear()
   line =
     List.filled_by(32, i => Vector(100.0 + 148.0 * F64(i), if i % 2 == 0 { 100.0 } else { 2300.0 }))
-  expect work.add(scribble.swell(line, :fluffy, 1, []))
+  expect work.add(scribble.swell(line, :fluffy, 1, [], :hills))
   expect clouds.gather(work.puffs).size == 1
   expect work.unravel(work.puffs[0]) is not none
   expect clouds.gather(work.puffs).size == 5
@@ -55,7 +57,7 @@ fn gone_over(line: [Vector], times: Int, puffiness: scribble.Puffiness, seed: In
   var work = opening()
   work.clear()
   for time in 0..times {
-    _ = work.add(scribble.swell(line, puffiness, seed + time, work.puffs))
+    _ = work.add(scribble.swell(line, puffiness, seed + time, work.puffs, :hills))
   }
 
   work
@@ -147,4 +149,34 @@ test "a cloud that has the sky to itself always finds room, wherever the sun is"
   line = box(rng.between(0, sheet.width - width), rng.between(0, 2700 - height), width, height)
   work = gone_over(line, rng.between(1, 3), puffiness, seed)
   expect_lone_cloud_to_part(work, Point(rng.below(sheet.width), rng.below(sheet.horizon)))
+}
+
+const square = Painting { name: "square", width: 3000, height: 3000 }
+
+fn painted(puffs: [Puff], sun: Point) -> Picture { Picture { puffs, sun, painting: square } }
+
+test "the sun and a cloud go down to 2900 over a painting, and to 2350 over the hills" {
+  var work = opening()
+  lowest = each(2350, 2900)
+  if lowest == 2900 { work.use_painting(square) }
+  member = work.puffs[0]
+  work.move_sun(Vector(0.0, 5000.0))
+  work.move_cloud(member, Vector(0.0, 5000.0))
+  expect work.sun.y == lowest and work.puffs.map(it => Int(it.center.y)).max() == lowest
+}
+
+test "a loop at the foot of a painting is filled in there, and its pieces stay low" {
+  var work = painted([], Point(2400, 200))
+  expect work.add(scribble.swell(box(1500, 2400, 1500, 500), :wispy, 1, [], work.scenery()))
+  expect work.puffs.all(it => it.center.y > 2350)
+  expect work.puffs.any(it => it.contains(Point(2250, 2650)))
+  expect work.unravel(work.puffs[0]) is not none
+  expect work.puffs.count(it => it.center.y > 2350) > work.puffs.size / 2
+}
+
+test "a stored picture may be low only if it has a painting" {
+  low = json.encode(painted([], Point(2400, 2900)))
+  expect json.try_decode<Picture>(low)?.painting == square
+  expect json.try_decode<Picture>(low.cut_text(`,"painting"`).0 + "}") is none
+  expect json.try_decode<Picture>(low.replace("2900", "2901")) is none
 }

@@ -1,6 +1,6 @@
 // A puff is one of the discs that clouds are made of.
 import json { Json }
-import ./sheet { Coordinate, Point }
+import ./sheet { Coordinate, Point, Scenery }
 import ./vector { Vector }
 
 part proofs/puff
@@ -63,23 +63,26 @@ pub spec fn has_same_shape(before: [Puff], after: [Puff]) -> Bool {
 }
 
 // Moves the puffs together, as far as they can go with all of them still in the sky.
-pub fn shifted(puffs: [Puff], by: Vector) -> List<Puff> {
+pub fn shifted(puffs: [Puff], by: Vector, scenery: Scenery) -> List<Puff> {
   claim result.size == puffs.size
-  claim every moved in result { moved.center.is_in_sky() }
-  claim if puffs.all(it => it.center.is_in_sky()) { has_same_shape(puffs, result) }
+  claim every moved in result { moved.center.is_in_sky(scenery) }
+  claim if puffs.all(it => it.center.is_in_sky(scenery)) { has_same_shape(puffs, result) }
 
   var x = vector.whole(by.x), y = vector.whole(by.y)
   for i, one in puffs {
-    invariant if puffs.all(it => it.center.is_in_sky()) {
+    invariant if puffs.all(it => it.center.is_in_sky(scenery)) {
       every earlier in puffs[..i] {
         sheet.margin <= earlier.center.x + x <= sheet.width - sheet.margin
-          and sheet.margin <= earlier.center.y + y <= sheet.horizon
+          and sheet.margin <= earlier.center.y + y <= scenery.lowest
       }
     }
 
     x = x.clamp(sheet.margin - one.center.x, sheet.width - sheet.margin - one.center.x)
-    y = y.clamp(sheet.margin - one.center.y, sheet.horizon - one.center.y)
+    y = y.clamp(sheet.margin - one.center.y, scenery.lowest - one.center.y)
   }
 
-  puffs.map(it => Puff { ..it, center: sheet.nearest_in_sky(it.center.x + x, it.center.y + y) })
+  puffs.map(it => Puff {
+    ..it,
+    center: sheet.nearest_in_sky(it.center.x + x, it.center.y + y, scenery),
+  })
 }

@@ -2,6 +2,7 @@
 import math { pi }
 import random { Rng }
 import ./puff { Puff }
+import ./sheet { Scenery }
 import ./stuffing
 import ./vector { Vector, average, whole }
 
@@ -18,15 +19,22 @@ const stride = 12.0
 const spacing = 0.6
 
 // The new puffs for a line. `sky` has those that are there already.
-pub fn swell(line: [Vector], puffiness: Puffiness, seed: Int, sky: [Puff]) -> List<Puff> {
+pub fn swell(
+  line: [Vector],
+  puffiness: Puffiness,
+  seed: Int,
+  sky: [Puff],
+  scenery: Scenery,
+) -> List<Puff> {
   require not line.is_empty()
 
   var rng = random.new(seed)
   size = puffiness.radius
-  var puffs = puffs_along(evenly_spaced(enlarged_if_dot(line, size)), size, edit rng)
-  puffs.append(stuffing.fill_bays(puffs, size))
-  puffs.append(stuffing.fill_loops(line, puffs, size))
-  puffs + stuffing.plug_chinks(puffs, sky, size)
+  var puffs =
+    puffs_along(evenly_spaced(enlarged_if_dot(line, size, scenery)), size, scenery, edit rng)
+  puffs.append(stuffing.fill_bays(puffs, size, scenery))
+  puffs.append(stuffing.fill_loops(line, puffs, size, scenery))
+  puffs + stuffing.plug_chinks(puffs, sky, size, scenery)
 }
 
 // A scribble that goes from left to right, and is tallest in the middle.
@@ -49,10 +57,10 @@ pub fn at_random(seed: Int, obstacles: [Puff]) -> List<Vector> {
 }
 
 // One puff would look like a ball, so a dot stands for a little scribble.
-fn enlarged_if_dot(line: [Vector], size: F64) -> List<Vector> {
+fn enlarged_if_dot(line: [Vector], size: F64, scenery: Scenery) -> List<Vector> {
   middle = average(line)
   if line.any(place => place.distance(middle) > size) { return line }
-  zigzag(Vector.at(middle.nearest_in_sky()), size * 2.8, size * 0.5)
+  zigzag(Vector.at(middle.nearest_in_sky(scenery)), size * 2.8, size * 0.5)
 }
 
 fn evenly_spaced(line: [Vector]) -> List<Vector> {
@@ -70,14 +78,14 @@ fn evenly_spaced(line: [Vector]) -> List<Vector> {
 
 // Puffs are largest midway across the scribble, and a larger one sits higher. That gives a cloud a
 // humped back and a flatter belly.
-fn puffs_along(places: [Vector], size: F64, edit rng: Rng) -> List<Puff> {
+fn puffs_along(places: [Vector], size: F64, scenery: Scenery, edit rng: Rng) -> List<Puff> {
   across = places.map(place => place.x).sorted()
   (left, width) = (across[0] - stride, across[across.size - 1] - across[0] + 2.0 * stride)
   var puffs = List<Puff>(), whim = rng.float()
   for place in places {
     hump = ((place.x - left) / width * pi).sin()
     radius = size * (0.6 + 0.6 * hump) * (0.75 + 0.5 * whim)
-    center = place.minus(Vector(0.0, 0.7 * (radius - size))).nearest_in_sky()
+    center = place.minus(Vector(0.0, 0.7 * (radius - size))).nearest_in_sky(scenery)
     next = Puff { center, radius: whole(radius) }
     if puffs.any(other => crowds(other, next)) { continue }
     puffs.push(next)

@@ -21,14 +21,22 @@ pub fn Point.squared_distance(self, other: Point) -> Int {
   (@x - other.x) * (@x - other.x) + (@y - other.y) * (@y - other.y)
 }
 
-// The sun and the middle of each puff stay on the sheet, and above the hills.
+// The sun and the middle of each puff stay on the sheet, and above the hills if those are there.
 pub const margin = 100
 pub const horizon = 2350
 
-pub fn Point.is_in_sky(self) -> Bool { margin <= @x <= width - margin and margin <= @y <= horizon }
+// What's behind the clouds, and how far down it lets the sky go.
+pub table Scenery | lowest: Int {
+  hills           | horizon
+  painting        | height - margin
+}
 
-pub fn nearest_in_sky(x: Int, y: Int) -> Point {
-  claim result.is_in_sky()
+pub fn Point.is_in_sky(self, scenery: Scenery) -> Bool {
+  margin <= @x <= width - margin and margin <= @y <= scenery.lowest
+}
 
-  Point(x.clamp(margin, width - margin), y.clamp(margin, horizon))
+pub fn nearest_in_sky(x: Int, y: Int, scenery: Scenery) -> Point {
+  claim result.is_in_sky(scenery)
+
+  Point(x.clamp(margin, width - margin), y.clamp(margin, scenery.lowest))
 }

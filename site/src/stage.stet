@@ -32,7 +32,7 @@ pub live loose_ends =
 // Where one of the saved picture's clouds is now, in case it's being carried.
 pub fn as_carried(cloud: [Puff]) -> List<Puff> {
   if hand.held is some(held) and held.grip is :cloud(member) and cloud.has(member) {
-    return puff.shifted(cloud, held.travel())
+    return puff.shifted(cloud, held.travel(), studio.work.scenery())
   }
 
   cloud

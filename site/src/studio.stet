@@ -122,7 +122,7 @@ fn go_to(next: Version) {
 }
 
 pub fn add_scribble(line: [Vector]) {
-  puffs = scribble.swell(line, @puffiness, new_seed(), @work.puffs)
+  puffs = scribble.swell(line, @puffiness, new_seed(), @work.puffs, @work.scenery())
   var next = copy @work
   if not next.add(puffs) {
     toasts.show("The sky is too full for that one. Rub out a cloud to make room.")

@@ -4,7 +4,7 @@ import ./bead
 import ./clouds
 import ./puff { Puff }
 import ./scene { SewnCloud }
-import ./sheet { Point }
+import ./sheet { Point, Scenery }
 import ./unravel
 import ./vector { Vector }
 
@@ -36,15 +36,15 @@ spec fn keeps_to_its_cloud(threads: [Thread?], sewn: [SewnCloud]) -> Bool {
   }
 }
 
-pub proof fn each_bead_keeps_to_its_cloud(sky: [Puff], sun: Point) {
-  require sky.all(it => it.center.is_in_sky())
+pub proof fn each_bead_keeps_to_its_cloud(sky: [Puff], sun: Point, scenery: Scenery) {
+  require sky.all(it => it.center.is_in_sky(scenery))
 
   claim if scene.compose(sky, sun) returns sewn {
     if hanging_from(sewn) returns threads { keeps_to_its_cloud(threads, sewn) }
   }
 
   if scene.compose(sky, sun) returns sewn {
-    if hanging_from(sewn) returns threads { keeps_to_it_if_apart(threads, sewn) }
+    if hanging_from(sewn) returns threads { keeps_to_it_if_apart(threads, sewn, scenery) }
   }
 }
 

@@ -4,6 +4,7 @@ import ./clouds { are_apart, is_joined }
 import ./heap { heaped }
 import ./outline
 import ./puff { Puff, middle_of, shifted }
+import ./sheet { Scenery }
 import ./vector { Vector }
 
 // A piece comes to rest with at least this much sky between it and anything else.
@@ -35,13 +36,13 @@ pub spec fn have_parted(pieces: [Piece], others: [Puff]) -> Bool {
   }
 }
 
-spec fn lands_in_sky(pieces: [Piece], count: Int) -> Bool {
+spec fn lands_in_sky(pieces: [Piece], count: Int, scenery: Scenery) -> Bool {
   landed = pieces.flat_map(piece => piece.after)
-  landed.size == count and every one in landed { one.center.is_in_sky() }
+  landed.size == count and every one in landed { one.center.is_in_sky(scenery) }
 }
 
 // Returns none if it finds no room among the other clouds' puffs.
-pub fn scatter(cloud: [Puff], others: [Puff]) -> List<Piece>? {
+pub fn scatter(cloud: [Puff], others: [Puff], scenery: Scenery) -> List<Piece>? {
   require can_part(cloud)
   claim if result is some(pieces) {
     pieces.size >= 2
@@ -49,11 +50,11 @@ pub fn scatter(cloud: [Puff], others: [Puff]) -> List<Piece>? {
       and have_parted(pieces, others)
   }
 
-  claim if result is some(pieces) { lands_in_sky(pieces, cloud.size) }
+  claim if result is some(pieces) { lands_in_sky(pieces, cloud.size, scenery) }
 
   row = along_its_length(cloud)
   for attempt in attempts {
-    if settle(row, others, attempt) is some(pieces) { return pieces }
+    if settle(row, others, attempt, scenery) is some(pieces) { return pieces }
   }
 
   none
@@ -73,7 +74,7 @@ fn along_its_length(cloud: [Puff]) -> List<Puff> {
 }
 
 // Cuts a row of puffs into pieces, and finds each a place that the earlier ones have left free.
-fn settle(row: [Puff], others: [Puff], attempt: Attempt) -> List<Piece>? {
+fn settle(row: [Puff], others: [Puff], attempt: Attempt, scenery: Scenery) -> List<Piece>? {
   require can_part(row)
   claim if result is some(pieces) {
     pieces.size >= 2
@@ -81,7 +82,7 @@ fn settle(row: [Puff], others: [Puff], attempt: Attempt) -> List<Piece>? {
       and have_parted(pieces, others)
   }
 
-  claim if result is some(pieces) { lands_in_sky(pieces, row.size) }
+  claim if result is some(pieces) { lands_in_sky(pieces, row.size, scenery) }
 
   count = ((row.size + 1) / 4).clamp(2, 5)
 
@@ -90,13 +91,13 @@ fn settle(row: [Puff], others: [Puff], attempt: Attempt) -> List<Piece>? {
   var pieces = List<Piece>(), used = 0
   for number in 0..count {
     invariant is_permutation(pieces.flat_map(piece => piece.before), row[..used])
-    invariant have_parted(pieces, others) and lands_in_sky(pieces, used)
+    invariant have_parted(pieces, others) and lands_in_sky(pieces, used, scenery)
 
     size = fair_share(row.size - used, count - number)
     before = row[used..used + size].sorted_by(it => -it.radius)
     wish = drift_of(before, middle_of(row), number)
-    piece = heaped(before, attempt.scale, most_area)
-    after = try find_room(piece, wish, attempt.rings, others, pieces)
+    piece = heaped(before, attempt.scale, scenery, most_area)
+    after = try find_room(piece, wish, attempt.rings, others, pieces, scenery)
     pieces.push(Piece { before, after })
     used += size
   }
@@ -125,12 +126,13 @@ fn find_room(
   rings: Int,
   others: [Puff],
   settled: [Piece],
+  scenery: Scenery,
 ) -> List<Puff>? {
-  proved require is_joined(piece) and every one in piece { one.center.is_in_sky() }
+  proved require is_joined(piece) and every one in piece { one.center.is_in_sky(scenery) }
   claim if result is some(moved) {
     moved.size == piece.size
       and is_joined(moved)
-      and (every one in moved { one.center.is_in_sky() })
+      and (every one in moved { one.center.is_in_sky(scenery) })
       and are_apart(others, moved)
       and every earlier in settled { are_apart(earlier.after, moved) }
   }
@@ -139,7 +141,7 @@ fn find_room(
     turns = if ring == 0 { 1 } else { 12 }
     for turn in 0..turns {
       detour = Vector.polar(tau * F64(turn) / F64(turns), 90.0 * F64(ring))
-      moved = shifted(piece, wish.plus(detour))
+      moved = shifted(piece, wish.plus(detour), scenery)
       if has_room(others, moved) and settled.all(it => has_room(it.after, moved)) { return moved }
     }
   }

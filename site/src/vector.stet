@@ -1,5 +1,5 @@
 // Places and directions in fractions of a unit, for the work that needs angles.
-import ./sheet { Point }
+import ./sheet { Point, Scenery }
 
 pub data Vector { x: F64, y: F64 }
 
@@ -23,7 +23,10 @@ pub fn Vector.toward(self, other: Vector, share: F64) -> Vector {
 }
 
 pub fn Vector.rounded(self) -> Point { Point(whole(@x), whole(@y)) }
-pub fn Vector.nearest_in_sky(self) -> Point { sheet.nearest_in_sky(whole(@x), whole(@y)) }
+
+pub fn Vector.nearest_in_sky(self, scenery: Scenery) -> Point {
+  sheet.nearest_in_sky(whole(@x), whole(@y), scenery)
+}
 
 pub fn whole(number: F64) -> Int { number.round().to_int() else panic("a length is finite") }
 

@@ -1,10 +1,10 @@
 // The proof of `each_bead_keeps_to_its_cloud`.
 part of thread
 
-proof fn keeps_to_it_if_apart(threads: [Thread?], sewn: [SewnCloud]) {
+proof fn keeps_to_it_if_apart(threads: [Thread?], sewn: [SewnCloud], scenery: Scenery) {
   spec sky = sewn.flat_map(it => it.puffs)
 
-  require every one in sky { one.center.is_in_sky() }
+  require every one in sky { one.center.is_in_sky(scenery) }
   require threads.size == sewn.size, every i, cloud in sewn { is_thread_of(threads[i], cloud, sky) }
   require every later in 0..sewn.size {
     every earlier in 0..later { clouds.are_apart(sewn[earlier].puffs, sewn[later].puffs) }
