@@ -1,6 +1,6 @@
 // The illustrator's work. Everything else on the sheet is worked out from it.
 import json { Json }
-import ./clouds
+import ./clouds { Cloud }
 import ./painting { Painting }
 import ./puff { Puff }
 import ./scribble
@@ -51,6 +51,54 @@ pub fn Picture.use_painting(edit self, painting: Painting) {
   @painting = painting
 }
 
+// Brings back the hills, and raises whatever is then too low. Returns false if a cloud is too tall.
+pub fn Picture.remove_painting(edit self) -> Bool {
+  claim if not result { identical(self, old self) }
+  claim if result {
+    @painting is none and @sun == Point(old @sun.x, min(old @sun.y, sheet.horizon))
+  }
+
+  // No puff is lost or resized, and none moves but straight up.
+  claim @puffs.size == old @puffs.size
+  claim every i, before in old @puffs {
+    @puffs[i].radius == before.radius
+      and @puffs[i].center.x == before.center.x
+      and @puffs[i].center.y <= before.center.y
+  }
+
+  // Each puff rises by as much as its cloud is too low. It's refused just if that's too far for
+  // one.
+  claim if result {
+    every i, before in old @puffs {
+      @puffs[i].center.y == before.center.y - overhang((old self).cloud_of(before))
+    }
+  }
+
+  claim result == every before in old @puffs {
+    before.center.y - overhang((old self).cloud_of(before)) >= sheet.margin
+  }
+
+  gathered = clouds.gather(@puffs)
+  risen = @puffs.map(it => Puff {
+    ..it,
+    center: Point(it.center.x, it.center.y - overhang(cloud_among(gathered, it))),
+  })
+
+  if risen.any(it => it.center.y < sheet.margin) { return false }
+  self = Picture { puffs: risen, sun: Point(@sun.x, min(@sun.y, sheet.horizon)), painting: none }
+  true
+}
+
+// How far the lowest of a cloud's centers is below the horizon.
+fn overhang(cloud: [Puff]) -> Int {
+  claim result >= 0 and every one in cloud { one.center.y - result <= sheet.horizon }
+  claim result == 0 or any one in cloud { one.center.y - result == sheet.horizon }
+
+  var most = 0
+  for one in cloud { most = max(most, one.center.y - sheet.horizon) }
+  most
+}
+
 // Returns false if the sky has no room for them.
 pub fn Picture.add(edit self, puffs: [Puff]) -> Bool {
   require puffs.all(it => it.center.is_in_sky(@scenery()))
@@ -79,7 +127,11 @@ pub fn Picture.cloud_of(self, member: Puff) -> List<Puff> {
     result.is_empty()
   }
 
-  clouds.gather(@puffs).first_where(it => it.puffs.has(member))?.puffs else []
+  cloud_among(clouds.gather(@puffs), member)
+}
+
+fn cloud_among(gathered: [Cloud], member: Puff) -> List<Puff> {
+  gathered.first_where(it => it.puffs.has(member))?.puffs else []
 }
 
 // The puffs keep their places in the list, so the clouds keep their order.

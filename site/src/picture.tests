@@ -1,4 +1,5 @@
 import random
+import ./samples
 import ./scene
 
 type Change = scribble(u8) | unravel(u8) | move(u8, Point) | remove(u8)
@@ -179,4 +180,43 @@ test "a stored picture may be low only if it has a painting" {
   expect json.try_decode<Picture>(low)?.painting == square
   expect json.try_decode<Picture>(low.cut_text(`,"painting"`).0 + "}") is none
   expect json.try_decode<Picture>(low.replace("2900", "2901")) is none
+}
+
+test "the hills raise the sun and a low cloud just enough, and it joins the one above" {
+  var work = painted(
+    [Puff(2000, 2800, 200), Puff(2250, 2700, 200), Puff(2000, 2100, 150)],
+    Point(4000, 2900),
+  )
+  expect clouds.gather(work.puffs).size == 2 and work.remove_painting()
+  expect work.puffs == [Puff(2000, 2350, 200), Puff(2250, 2250, 200), Puff(2000, 2100, 150)]
+  expect work.sun == Point(4000, 2350) and work.painting is none
+  expect scene.compose(work.puffs, work.sun).map(it => it.stitches.size) == [20]
+}
+
+test "a cloud that's just as tall as the hills' sky fits, and one that's a unit taller doesn't" {
+  top = each(650, 649)
+  before = painted(
+    [Puff(1000, top, 200)] + List.filled_by(8, i => Puff(1000, 800 + 300 * i, 200)),
+    Point(4000, 2900),
+  )
+  var work = copy before
+  expect work.remove_painting() == (top == 650)
+  expect if top == 650 { work.puffs[0].center.y == 100 } else { work == before }
+}
+
+test "the hills keep every cloud's shape, and move only those that were too low" (seed: Int) {
+  before = painted(
+    samples.strewn(seed, 25).map(it => Puff(it.center.x, it.center.y + 1200, it.radius)),
+    Point(300, 200),
+  )
+  var work = copy before
+  expect work.remove_painting() and work.sun == before.sun
+  for cloud in clouds.gather(before.puffs) {
+    rise = max((cloud.puffs.map(it => Int(it.center.y)).max() else 0) - 2350, 0)
+    for i, one in before.puffs {
+      if cloud.puffs.has(one) {
+        expect work.puffs[i] == Puff(one.center.x, one.center.y - rise, one.radius)
+      }
+    }
+  }
 }
