@@ -1,4 +1,5 @@
-// Skies for the tests to share, and plain ways to measure them.
+// Skies and paintings for the tests to share, and plain ways to measure them.
+import crc
 import random
 import ./puff { Puff }
 import ./vector { Vector }
@@ -21,4 +22,40 @@ pub const wreath: List<Puff> = [
 // How far a place is outside the nearest puff. It's negative inside one.
 pub fn clearance(place: Vector, puffs: [Puff]) -> F64 {
   puffs.map(puff => puff.middle().distance(place) - F64(puff.radius)).min() else F64.infinity()
+}
+
+// A PNG that's all one color, such as 0xff0000. It's packed a bit to a pixel, and not compressed.
+pub fn png(width: Int, height: Int, color: Int = 0xff0000) -> List<u8> {
+  var header = List<u8>()
+  header.put_be32(u32(width))
+  header.put_be32(u32(height))
+  header.extend([1, 3, 0, 0, 0])
+
+  size = (width.ceil_div(8) + 1) * height
+  var rows: List<u8> = [0x78, 1]
+  for start in 0..size by 0xffff {
+    length = u16(min(size - start, 0xffff))
+    rows.push(u8(Int(start + 0xffff >= size)))
+    rows.put_le16(length)
+    rows.put_le16(~length)
+    rows.grow_by(Int(length), 0)
+  }
+
+  rows.put_be32(u32(((size % 65521) << 16) | 1))
+  concat([
+    [0x89, 'P', 'N', 'G', 13, 10, 26, 10],
+    chunk("IHDR", header),
+    chunk("PLTE", [16, 8, 0].map(shift => u8.wrap(color >> shift))),
+    chunk("IDAT", rows),
+    chunk("IEND", []),
+  ])
+}
+
+fn chunk(kind: Str, body: [u8]) -> List<u8> {
+  var bytes = List<u8>()
+  bytes.put_be32(u32(body.size))
+  bytes.extend(kind)
+  bytes.extend(body)
+  bytes.put_be32(crc.crc32(0, bytes[4..]))
+  bytes
 }
