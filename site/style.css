@@ -14,7 +14,7 @@ body { background: #f6efe2 url(/felt.svg) }
 /* The sheet is as large as it can be while all of it shows. */
 .desk {
   display: grid;
-  grid-template: "title book" auto "box book" 1fr / 14rem minmax(0, max(30rem, (100dvh - 7rem) * 1.6));
+  grid-template: "title book" auto "box book" 1fr "box files" auto / 14rem minmax(0, max(30rem, (100dvh - 9.5rem) * 1.6));
   gap: 1.2rem 1.6rem;
   justify-content: center;
   padding: 1.5rem;
@@ -38,7 +38,8 @@ h1 span { display: inline-block; padding-bottom: 0.4rem; border-bottom: 2px dash
   box-shadow: 0 1px 2px #4a3a1a40, 0 12px 28px -10px #4a3a1a70;
 }
 
-.leaf::after { content: ""; position: absolute; inset: 0; background: url(/felt.svg); pointer-events: none }
+/* The grain would tint a painting. */
+.leaf:not(.painted)::after { content: ""; position: absolute; inset: 0; background: url(/felt.svg); pointer-events: none }
 
 .footnote { display: flex; flex-wrap: wrap; justify-content: space-between; gap: 0.1rem 1.5rem; margin-top: 0.8rem }
 .hint { margin: 0; font-style: italic }
@@ -51,10 +52,13 @@ h1 span { display: inline-block; padding-bottom: 0.4rem; border-bottom: 2px dash
 
   /* If a longer hint wrapped and moved the sheet, it would move under the pointer. */
   .footnote { align-content: start; height: 2lh }
+
+  /* A message about a file shouldn't cover the button to try another with. */
+  .toasts { --toasts-inset: auto 1rem 6rem auto }
 }
 
 @media (max-width: 800px) {
-  .desk { grid-template: "title" "book" "box" / minmax(0, 1fr); gap: 0.9rem; padding: 0.9rem }
+  .desk { grid-template: "title" "book" "box" "files" / minmax(0, 1fr); gap: 0.9rem; padding: 0.9rem }
   h1 { font-size: 1.75rem }
   .leaf { margin-inline: -0.9rem; border-width: 0.3rem 0; border-radius: 0 }
 

@@ -5,7 +5,7 @@ import ./easel { Easel }
 import ./finishing
 import ./hand
 import ./keeping
-import ./sewing_box { SewingBox }
+import ./sewing_box { FileButtons, SewingBox }
 import ./stage
 import ./studio
 
@@ -47,10 +47,11 @@ view Page() {
       <Notices/>
     </div>
     <div class="book">
-      <div class="leaf"><Easel/></div>
+      <div class="leaf" class.painted={studio.work.painting is not none}><Easel/></div>
       <Footnote/>
     </div>
     <SewingBox/>
+    <FileButtons/>
     <toasts.ToastList/>
     <tooltips.Tooltips/>
   </main>

@@ -1,18 +1,25 @@
 // Draws the picture itself. It's styled by attributes alone, so it can be saved as it stands.
+// A painting isn't part of it, and shows through from behind.
 import ./paint { Paint }
 import ./backdrop
 import ./lining { Stitch }
 import ./paths
 import ./puff
 import ./scene { SewnCloud }
-import ./sheet { Point }
+import ./sheet { Point, Scenery }
 import ./vector { Vector }
 
 const shade_depth = 62.0
 const caption_size = 128
 const caption_width = 4400
 
-pub view Artwork(clouds: [SewnCloud], sun: Point, caption: Str, has_shadows: Bool) {
+pub view Artwork(
+  clouds: [SewnCloud],
+  sun: Point,
+  caption: Str,
+  has_shadows: Bool,
+  scenery: Scenery,
+) {
   <svg
     id="artwork"
     viewBox="0 0 {sheet.width} {sheet.height}"
@@ -22,12 +29,12 @@ pub view Artwork(clouds: [SewnCloud], sun: Point, caption: Str, has_shadows: Boo
     // By itself, an SVG file would show whatever hangs over the sheet's edges.
     <clipPath id="page"><rect width={sheet.width} height={sheet.height}/></clipPath>
     <g clip-path="url(#page)">
-      <backdrop.Sky sun={sun}/>
+      if scenery == :hills { <backdrop.Sky sun={sun}/> }
       if has_shadows {
         <backdrop.Shadows puffs={clouds.flat_map(cloud => cloud.puffs)} sun={sun}/>
       }
       <backdrop.Sun sun={sun}/>
-      <backdrop.Hills sun={sun}/>
+      if scenery == :hills { <backdrop.Hills sun={sun}/> }
       <g id="clouds">
         for number, cloud in clouds key number {
           <g class="cloud">

@@ -11,13 +11,23 @@
 #sheet.with-rub_out, #sheet.with-rub_out .cloud-handle { cursor: cell }
 #sheet.carrying, #sheet.carrying .handle { cursor: grabbing }
 
-.pencil {
+.underlay { position: absolute; inset: 0; background: #b9b6b0; will-change: transform }
+.underlay + #sheet { position: relative; will-change: transform }
+.paper { position: absolute; background: white }
+.paper img { display: block; width: 100%; height: 100%; border-radius: 0 }
+.veil { fill: #1d2440; fill-opacity: 0.35 }
+
+.pencil, .pencil-edge {
   fill: none;
   stroke: #fffdf5;
   stroke-width: 16;
   stroke-linecap: round;
   stroke-linejoin: round;
 }
+
+/* A painting may be as pale as the pencil, or as dark as the ring that shows the focus. */
+.pencil-edge { stroke: #1d2440; stroke-width: 26 }
+.underlay + #sheet .handle:focus-visible { filter: drop-shadow(0 0 8px white) }
 
 .handle {
   fill: transparent;

@@ -8,6 +8,7 @@ import ./lining { Stitch }
 import ./outline
 import ./paths
 import ./playback
+import ./portfolio
 import ./puff { Puff }
 import ./sheet
 import ./stage
@@ -19,7 +20,9 @@ const key_step = 100.0
 pub view Easel() {
   // The keys work on these, and not on the passing shapes that show during a motion.
   live saved_clouds = clouds.gather(studio.work.puffs)
+  live is_painted = studio.work.painting is not none
 
+  if @is_painted { <Underlay/> }
   <svg
     id="sheet"
     viewBox="0 0 {sheet.width} {sheet.height}"
@@ -37,9 +40,13 @@ pub view Easel() {
       sun={stage.sun}
       caption={finishing.caption}
       has_shadows={finishing.has_shadows}
+      scenery={studio.work.scenery()}
     />
+    if @is_painted { <Veil/> }
     if hand.held is some(held) and held.grip == :pencil {
-      <path class="pencil" d={paths.of_line(held.trail)}/>
+      line = paths.of_line(held.trail)
+      if @is_painted { <path class="pencil-edge" d={line}/> }
+      <path class="pencil" d={line}/>
     }
     if playback.playing is some(playing) and not playing.line.is_empty() {
       <path class="pencil fading" key={playing.line[0].rounded()} d={paths.of_line(playing.line)}/>
@@ -58,6 +65,33 @@ pub view Easel() {
       }
     }
   </svg>
+}
+
+// The painting has a layer of its own, so it isn't drawn again whenever something moves over it.
+view Underlay() {
+  <div class="underlay">
+    <div
+      class="paper"
+      style.left="{100.0 * studio.page.left / F64(sheet.width)}%"
+      style.top="{100.0 * studio.page.top / F64(sheet.height)}%"
+      style.width="{100.0 * studio.page.width() / F64(sheet.width)}%"
+      style.height="{100.0 * studio.page.height() / F64(sheet.height)}%"
+    >
+      if portfolio.shown is some(file) {
+        <img key={studio.work.painting} file={file} alt="Your artwork"/>
+      }
+    </div>
+  </div>
+}
+
+// Dims the margin, and whatever is in it.
+view Veil() {
+  live page = studio.page
+
+  <path
+    class="veil"
+    d="M0 0H{sheet.width}V{sheet.height}H0ZM{@page.left} {@page.top}v{@page.height()}h{@page.width()}V{@page.top}Z"
+  />
 }
 
 view LooseThread(number: Int, end: stage.LooseEnd) {

@@ -8,6 +8,7 @@ import ./hand
 import ./keeping
 import ./keepsake { Keepsake }
 import ./playback
+import ./portfolio
 import ./studio
 
 pub data Touches is Json {
@@ -44,17 +45,27 @@ pub fn set_touches(next: Touches) {
   if not @keeper.set(next) { studio.give_way() }
 }
 
+fn warn(sentence: Str) { toasts.show(sentence, kind: :warning, duration: 10s) }
+fn refuse(why: Str) { warn("{why}, so nothing was changed.") }
+
+pub action use_artwork(file: File) {
+  queue if running
+
+  found = await portfolio.examine_file(file) catch why {
+    refuse("That file {why.reason}")
+    return
+  }
+
+  portfolio.take_in(found)
+  studio.use_painting(found.painting)
+}
+
 pub action open(file: File) {
   queue if running
 
   text = await Files.read_text(file)
   found = keepsake.found_in(text else "") else {
-    toasts.show(
-      "That file has no picture that this page can open, so nothing was changed.",
-      kind: :warning,
-      duration: 10s,
-    )
-
+    refuse("That file has no picture that this page can open")
     return
   }
 
@@ -76,10 +87,8 @@ pub action download() {
 
   // The field's limit doesn't hold for a line that was stored by hand, or is still being composed.
   if @caption.utf16_size() > keepsake.max_line {
-    toasts.show(
-      "The line is too long for that file to be opened here again. Shorten it, and save once more.",
-      kind: :warning,
-      duration: 10s,
+    warn(
+      "The line is too long for that file to be opened here again. Shorten it, and save once more."
     )
   }
 }

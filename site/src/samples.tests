@@ -24,6 +24,8 @@ pub fn clearance(place: Vector, puffs: [Puff]) -> F64 {
   puffs.map(puff => puff.middle().distance(place) - F64(puff.radius)).min() else F64.infinity()
 }
 
+pub const small_png = png(40, 50)
+
 // A PNG that's all one color, such as 0xff0000. It's packed a bit to a pixel, and not compressed.
 pub fn png(width: Int, height: Int, color: Int = 0xff0000) -> List<u8> {
   var header = List<u8>()

@@ -55,7 +55,17 @@ legend { margin: 0 0 0.35rem; padding: 0; font-size: 0.9rem; font-weight: 600 }
   resize: none;
 }
 
-.files { display: flex; gap: 0.4rem }
-.files :global(button) { flex: auto; gap: 0.4rem; height: auto; margin: 0; padding: 0.3rem 0.5rem; font-size: 0.85rem; line-height: 1.1; white-space: normal }
+.files { grid-area: files; justify-content: space-between }
+.files, .files > div { display: flex; flex-wrap: wrap; gap: 0.4rem }
+.files :global(button) { flex: auto; gap: 0.4rem; height: auto; margin: 0; padding: 0.4rem 0.7rem; font-size: 0.85rem; white-space: nowrap }
 .files :global(button:not(.primary)) { border: 1px solid #d9cdb6; background: #fffdf8; color: inherit }
-.files :global(button:not(.primary):hover) { border-color: var(--primary) }
+.files :global(button:not(.primary):enabled:hover) { border-color: var(--primary) }
+.files button:disabled { opacity: 0.45 }
+
+@media (min-width: 801px) {
+  .files { margin-top: -1rem }
+}
+
+@media (max-width: 800px) {
+  .files > div { flex: auto }
+}

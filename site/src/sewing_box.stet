@@ -1,4 +1,4 @@
-// The controls beside the sheet.
+// The controls beside the sheet, and under it.
 import icons { Icon }
 import uploads
 import ./finishing
@@ -102,7 +102,25 @@ view Finishing() {
       />
       "Show the shadows"
     </label>
-    <div class="files">
+  </div>
+}
+
+// These go under the sheet, where there's room for their labels.
+pub view FileButtons() {
+  <div class="files">
+    <div>
+      <uploads.FileButton
+        accept="image/png,image/jpeg"
+        multiple={false}
+        on.files={for file in value { finishing.use_artwork(file) }}
+      >
+        <Icon name={icons.image}/>"Use my artwork"
+      </uploads.FileButton>
+      <button disabled={studio.work.painting is none} on.click={studio.remove_painting()}>
+        <Icon name={icons.trees}/>"Back to the hills"
+      </button>
+    </div>
+    <div>
       <button class="primary" on.click={finishing.download()}>
         <Icon name={icons.download}/>"Save as SVG"
       </button>

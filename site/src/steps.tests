@@ -4,7 +4,9 @@ import test_tabs { BrowserTab, css, open_blank_tab, wait }
 import ./keepsake { Keepsake }
 import ./picture
 import ./puff { Puff }
+import ./samples
 import ./sheet { Point }
+import ./vector
 
 // Presses at the first place and moves through the rest, without letting go.
 pub fn hold(tab: BrowserTab, places: [(Int, Int)]) {
@@ -39,6 +41,36 @@ pub fn saved_file(tab: BrowserTab) -> Text {
 pub fn open_file(tab: BrowserTab, contents: [u8]) {
   tab.add_file("sky.svg", "image/svg+xml", contents)
   tab.type("Open a saved SVG", "sky.svg")
+}
+
+pub fn use_artwork(tab: BrowserTab, contents: [u8]) {
+  tab.add_file("sky.png", "image/png", contents)
+  tab.type("Use my artwork", "sky.png")
+  wait(100ms)
+}
+
+// Chooses artwork, and then has another tab put these puffs and this sun over it.
+pub fn paint(tab: BrowserTab, puffs: [Puff], sun: Point, artwork: [u8] = samples.small_png) {
+  use_artwork(tab, artwork)
+  (_, some(rest)) =
+    (tab.stored(:local, "picture") else "").cut_text(`,"painting"`) else panic("it's taken")
+  sky = stored_form(puffs, sun)
+  tab.store(:local, "picture", sky.first_bytes(sky.size - 1) + `,"painting"` + rest)
+}
+
+pub fn tally(tab: BrowserTab) -> Text { tab.texts(css(".tally li")).join(", ") }
+
+pub fn says(tab: BrowserTab, words: Str) -> Bool {
+  tab.texts(css(".toast, .notice")).any(it => it.contains(words))
+}
+
+// The left, right, top and bottom of what's drawn, in the sheet's units, to the nearest ten.
+pub fn edges_of(tab: BrowserTab, target: Str) -> List<Int> {
+  (whole, box) = (tab.bounding_box(css("#sheet")), tab.bounding_box(target))
+  (left, top) = (box.x - whole.x, box.y - whole.y)
+  [left, left + box.width, top, top + box.height].map(
+    it => 10 * vector.whole(it * 480.0 / whole.width)
+  )
 }
 
 // A file with the first visit's picture, and no drawing.

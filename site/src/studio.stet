@@ -3,11 +3,14 @@ import storage
 import extra/undo { History }
 import widgets/toasts
 import ./finishing { Touches }
+import ./frame
 import ./hand
 import ./keeping
 import ./motion
+import ./painting { Painting }
 import ./picture { Picture }
 import ./playback
+import ./portfolio
 import ./puff { Puff }
 import ./scribble { Puffiness }
 import ./vector { Vector }
@@ -17,6 +20,7 @@ const slot_name = "picture"
 live saved = storage.slot(slot_name, picture.opening(), on.outside_change: start_afresh())
 live keeper = keeping.keeper(@saved, slot_name)
 pub live work = @saved.value
+pub live page = frame.of(@work.painting)
 pub live is_unreadable = @keeper.is_unreadable
 
 // Each file that's opened begins an edition. A step within one leaves the touches as they are.
@@ -44,6 +48,7 @@ pub fn hear_of_new_touches() {
 fn end_history() {
   @history.clear()
   @history_holds_touches = false
+  portfolio.forget_others()
 }
 
 // For when a change is dropped, because this tab had missed another's.
@@ -162,5 +167,28 @@ pub fn remove_cloud(member: Puff) {
 pub fn clear_sky() {
   var next = copy @work
   next.clear()
+  commit(next)
+}
+
+pub fn use_painting(painting: Painting) {
+  if not get_ready() { return }
+  var next = copy @work
+  next.use_painting(painting)
+  commit(next)
+}
+
+pub fn remove_painting() {
+  if not get_ready() { return }
+  var next = copy @work
+  if not next.remove_painting() {
+    toasts.show(
+      "A cloud is too tall to fit above the hills, so nothing was changed. Make it shorter first.",
+      kind: :warning,
+      duration: 10s,
+    )
+
+    return
+  }
+
   commit(next)
 }
