@@ -5,12 +5,14 @@ import ./easel { Easel }
 import ./finishing
 import ./hand
 import ./keeping
+import ./portfolio
 import ./sewing_box { FileButtons, SewingBox }
 import ./stage
 import ./studio
 
-// Nothing is stored but by a keeper, which first looks for another tab's change.
-claim never uses Storage.set except [keeping.write]
+// Nothing is stored but by a keeper, which first looks for another tab's change, or as a painting's
+// file, which has a name of its own.
+claim never uses Storage.set except [keeping.write, keeping.write_file]
 
 type Shortcut = undo | redo | let_go | pick_up(hand.Tool)
 
@@ -67,6 +69,16 @@ view Notices() {
   if finishing.is_unreadable {
     <p class="notice alert warning" role="alert">
       "The stored line couldn’t be read. The next change to it or to the shadows will replace it."
+    </p>
+  }
+  if portfolio.is_unreadable {
+    <p class="notice alert warning" role="alert">
+      "Your artwork couldn’t be read, so the page is blank. Choose it again, or go back to the hills."
+    </p>
+  }
+  if portfolio.is_unstored {
+    <p class="notice alert warning" role="alert">
+      "Your artwork couldn’t be stored in this browser, so a reload will lose it. Save as SVG to keep it."
     </p>
   }
 }

@@ -56,7 +56,7 @@ pub action use_artwork(file: File) {
     return
   }
 
-  portfolio.take_in(found)
+  await portfolio.take_in(found)
   studio.use_painting(found.painting)
 }
 
@@ -69,6 +69,7 @@ pub action open(file: File) {
     return
   }
 
+  await until not portfolio.is_loading
   studio.open(found.picture, Touches { caption: found.line, has_shadows: found.has_shadows })
 }
 

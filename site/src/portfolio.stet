@@ -1,13 +1,49 @@
 // The paintings' files. A picture only names its painting, so that Undo and tabs needn't copy it.
+// A name is only ever given to one file, so no tab can write over another's.
 import browser
 import page
+import storage
+import ./keeping
 import ./painting { Painting, Refusal }
 import ./studio
+
+const folder = "painting/"
 
 // The files that this tab has shown since its history began, by their paintings' names.
 var files = Map<Text, File>()
 
-pub live shown: File? = if studio.work.painting is some(it) { @files.get(it.name) } else { none }
+var unreadable: Painting? = none
+var unstored: Painting? = none
+
+live wanted = studio.work.painting
+pub live shown: File? = if @wanted is some(it) { @files.get(it.name) } else { none }
+
+live is_missing = @wanted is not none and @shown is none
+pub live is_unreadable = @is_missing and @unreadable == @wanted
+pub live is_loading = @is_missing and not @is_unreadable
+pub live is_unstored = @shown is not none and @unstored == @wanted
+
+// Another tab may store a file after the picture that names it.
+var stored_elsewhere = 0
+live other_tabs = storage.watch(folder, on.outside_change: @stored_elsewhere += 1)
+
+task load {
+  run while @is_missing
+  restart on @wanted, @stored_elsewhere
+
+  sought = @wanted else return
+  if await stored_file(sought) is some(file) {
+    @files[sought.name] = file
+  } else {
+    @unreadable = sought
+  }
+}
+
+fn stored_file(sought: Painting) -> File? {
+  :found(file) = await Storage.get_file(folder + sought.name) else return none
+  found = await examine_file(file) catch _ { return none }
+  if Painting { ..found.painting, name: sought.name } == sought { found.file } else { none }
+}
 
 pub data Examined { painting: Painting, file: File }
 
@@ -26,8 +62,36 @@ pub fn examine(bytes: [u8]) -> Examined fails Refusal {
   Examined { painting: painting.sized(page.uuid(), width, height), file }
 }
 
-// Makes a file ready for a picture to name.
-pub fn take_in(found: Examined) { @files[found.painting.name] = found.file }
+// Makes a file ready for a picture to name. It's stored first, so that a reload or another tab
+// finds it, and if that fails `tidy` tries again.
+pub fn take_in(found: Examined) {
+  _ = await keeping.write_file(folder + found.painting.name, found.file)
+
+  // Nothing may replace a painting that hasn't been shown, since Undo couldn't bring it back.
+  await until not @is_loading
+  @files[found.painting.name] = found.file
+}
+
+task tidy_on_opening { tidy() }
+
+// Removes the stored files that nothing needs, and then sees that the one that shows is stored.
+// It may not be, since another tab doesn't know what Undo needs here.
+pub action tidy() {
+  queue if running
+
+  keys = (await Storage.files(folder) else []).map(it => it.0)
+  for key in keys {
+    name = key.strip_prefix(folder) else panic("it's in the folder")
+    if not @files.has(name) and not studio.may_have_stored(name) {
+      _ = await keeping.write_file(key, none)
+    }
+  }
+
+  (some(current), some(file)) = (@wanted, @shown) else return
+  key = folder + current.name
+  is_stored = await Storage.get_file(key) is :found(_) or await keeping.write_file(key, file)
+  @unstored = if is_stored { none } else { current }
+}
 
 // For when Undo can't bring the others back any more.
 pub fn forget_others() {

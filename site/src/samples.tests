@@ -24,6 +24,11 @@ pub fn clearance(place: Vector, puffs: [Puff]) -> F64 {
   puffs.map(puff => puff.middle().distance(place) - F64(puff.radius)).min() else F64.infinity()
 }
 
+// Two clouds, one of which is too low for the hills.
+pub const low_puffs: List<Puff> = [
+  Puff(2000, 2800, 200), Puff(2250, 2700, 200), Puff(2000, 2100, 150),
+]
+
 pub const small_png = png(40, 50)
 
 // A PNG that's all one color, such as 0xff0000. It's packed a bit to a pixel, and not compressed.

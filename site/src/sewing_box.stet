@@ -4,6 +4,7 @@ import uploads
 import ./finishing
 import ./hand { Tool }
 import ./keepsake
+import ./portfolio
 import ./scribble { Puffiness }
 import ./studio
 
@@ -116,7 +117,10 @@ pub view FileButtons() {
       >
         <Icon name={icons.image}/>"Use my artwork"
       </uploads.FileButton>
-      <button disabled={studio.work.painting is none} on.click={studio.remove_painting()}>
+      <button
+        disabled={studio.work.painting is none or portfolio.is_loading}
+        on.click={studio.remove_painting()}
+      >
         <Icon name={icons.trees}/>"Back to the hills"
       </button>
     </div>

@@ -1,4 +1,5 @@
 // The picture that's being worked on, and each way to change it.
+import json
 import storage
 import extra/undo { History }
 import widgets/toasts
@@ -70,6 +71,7 @@ fn save(next: Picture) -> ignorable Bool {
   if next.puffs != @work.puffs { playback.finish() }
   is_saved = @keeper.set(next)
   if not is_saved { give_way() }
+  if next.painting is not none { portfolio.tidy() }
   is_saved
 }
 
@@ -168,6 +170,13 @@ pub fn clear_sky() {
   var next = copy @work
   next.clear()
   commit(next)
+}
+
+// Whether the stored picture may name this painting. It may be newer than the one that shows here.
+pub fn may_have_stored(name: Str) -> Bool {
+  text = Storage.get(:local, slot_name) else return false
+  stored = json.try_decode<Picture>(text) else return true
+  stored.painting?.name == name
 }
 
 pub fn use_painting(painting: Painting) {
