@@ -2,6 +2,8 @@
 // A painting isn't part of it, and shows through from behind.
 import ./paint { Paint }
 import ./backdrop
+import ./frame { Frame }
+import ./lettering
 import ./lining { Stitch }
 import ./paths
 import ./puff
@@ -10,14 +12,14 @@ import ./sheet { Point, Scenery }
 import ./vector { Vector }
 
 const shade_depth = 62.0
-const caption_size = 128
-const caption_width = 4400
+const caption_rise = 85.0
 
 pub view Artwork(
   clouds: [SewnCloud],
   sun: Point,
   caption: Str,
   has_shadows: Bool,
+  page: Frame,
   scenery: Scenery,
 ) {
   <svg
@@ -43,42 +45,38 @@ pub view Artwork(
           </g>
         }
       </g>
-      <Caption words={caption}/>
+      <Caption words={caption} page={page} scenery={scenery}/>
     </g>
   </svg>
 }
 
-// SVG text doesn't wrap, so a long line is set smaller, by a generous guess at its width.
-view Caption(words: Str) {
-  narrow = words.bytes.count(byte => byte is 'a'..='l' | 'n'..='v' | 'x'..='z' | ' ' | ',' | '.')
-  emoji = words.chars.list().count(is_emoji)
-  ems = max(words.char_count() - narrow / 2 + emoji / 4, 1)
+// A painting may be of any color, so over one the letters have a dark edge.
+view Caption(words: Str, page: Frame, scenery: Scenery) {
+  live setting = lettering.set(words, page.width(), may_wrap: scenery == :painting)
+  live foot = page.bottom() - caption_rise
 
   <text
     class="caption"
     x={sheet.width / 2}
-    y="2915"
+    y={@foot}
     text-anchor="middle"
     font-family="Iowan Old Style, Palatino Linotype, Palatino, Georgia, serif"
     font-style="italic"
-    font-size={min(caption_width / ems, caption_size)}
+    font-size={@setting.size}
     fill="#fff6e0"
+    stroke={if scenery == :painting { "#1d2440" } else { "none" }}
+    stroke-width={@setting.size / 5}
+    paint-order="stroke"
   >
-    {as_one_line(words)}
+    if @setting.rows is [only] {
+      {only}
+    } else {
+      for i, row in @setting.rows key i {
+        rows_below = @setting.rows.size - 1 - i
+        <tspan x={sheet.width / 2} y={@foot - 1.25 * F64(rows_below * @setting.size)}>{row}</tspan>
+      }
+    }
   </text>
-}
-
-// An emoji is a quarter wider than the widest letter.
-fn is_emoji(sign: Char) -> Bool { sign is '\u{2190}'..='\u{2bff}' | '\u{1f000}'..='\u{1faff}' }
-
-// A file with a control character in it isn't XML, and pasted text may have one for a line break.
-fn as_one_line(words: Str) -> Text {
-  var line = ""
-  for letter in words.chars {
-    line.push_char(if letter < ' ' or letter is '\u{fffe}' | '\u{ffff}' { ' ' } else { letter })
-  }
-
-  line
 }
 
 // The cloud is filled with shade, and then with a lighter copy of itself that leans to the sun.

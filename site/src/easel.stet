@@ -40,6 +40,7 @@ pub view Easel() {
       sun={stage.sun}
       caption={finishing.caption}
       has_shadows={finishing.has_shadows}
+      page={studio.page}
       scenery={studio.work.scenery()}
     />
     if @is_painted { <Veil/> }

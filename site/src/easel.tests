@@ -1,3 +1,4 @@
+import json
 import test_tabs { BrowserTab, css, open_tab }
 import ./samples { png }
 import ./sheet { Point }
@@ -111,4 +112,31 @@ test "the file buttons each take one line, fit a phone, and need no scrolling on
   }
 
   expect tab.bounding_box(css("body")).height == 800.0
+}
+
+test "a line in any script stays inside the narrowest page and the lowest, and has a dark edge" {
+  set_time_limit(120s)
+  tab = open_tab("/")
+  use_artwork(tab, each(png(10, 30), png(30, 10)))
+  page = edges_of(tab, painting)
+  for letters in ["o", "m", "W", "WWWWWW ", "Щ", "ش", "雲", "⛅", "🐑", "the sun "] {
+    for count in [8, 24, 90] {
+      caption = letters.repeat(count / letters.char_count())
+      tab.store(:local, "touches", json.encode(finishing.Touches { caption }))
+      line = edges_of(tab, css(".caption"))
+      expect page[0] < line[0] and line[1] < page[1] and page[2] < line[2] and line[3] < page[3]
+    }
+  }
+
+  expect tab.attribute(css(".caption[fill='#fff6e0']"), "stroke") == "#1d2440"
+}
+
+test "a cloud that's asked for lands on the page" {
+  tab = open_with([], Point(2400, 1500))
+  use_artwork(tab, png(10, 30))
+  tab.set_frame_rate(8)
+  tab.click("Scribble one for me")
+  steps.settle()
+  cloud = edges_of(tab, css(".outline"))
+  expect 1900 < (cloud[0] + cloud[1]) / 2 < 2900
 }

@@ -1,4 +1,5 @@
 import random
+import ./frame
 import ./samples
 import ./scene
 
@@ -10,7 +11,13 @@ test "through any run of changes, each puff is in exactly one cloud" (changes: L
   for change in changes {
     match change {
       :scribble(seed) => _ = work.add(
-        scribble.swell(scribble.at_random(seed, []), :fluffy, seed, work.puffs, work.scenery())
+        scribble.swell(
+          scribble.at_random(seed, [], frame.of(work.painting)),
+          :fluffy,
+          seed,
+          work.puffs,
+          work.scenery(),
+        )
       )
       _ if work.puffs.is_empty() => continue
       :unravel(choice) => _ = work.unravel(pick(work, choice))

@@ -1,6 +1,7 @@
 // Swells a pencil line into puffs.
 import math { pi }
 import random { Rng }
+import ./frame { Frame }
 import ./puff { Puff }
 import ./sheet { Scenery }
 import ./stuffing
@@ -46,10 +47,15 @@ pub fn zigzag(middle: Vector, width: F64, height: F64) -> List<Vector> {
   })
 }
 
-// A scribble in the roomiest of a few places.
-pub fn at_random(seed: Int, obstacles: [Puff]) -> List<Vector> {
+// A scribble in the roomiest of a few places, which are well inside the page.
+pub fn at_random(seed: Int, obstacles: [Puff], page: Frame) -> List<Vector> {
   var rng = random.new(seed)
-  places = List.filled_by(24, _ => Vector(F64(rng.between(650, 4150)), F64(rng.between(450, 2050))))
+  left = whole(page.left + min(650.0, page.width() / 3.0))
+  (top, bottom) = (whole(page.top + 450.0), whole(page.bottom() - min(950.0, page.height() / 3.0)))
+  places = List.filled_by(
+    24,
+    _ => Vector(F64(rng.between(left, sheet.width - left)), F64(rng.between(top, bottom))),
+  )
   roomiest =
     places.max_by(place => stuffing.room_at(place, obstacles)) else panic("there are places")
   width = F64(rng.between(550, 1000))

@@ -1,4 +1,5 @@
 import ./outline
+import ./painting { Painting }
 import ./samples { clearance, wreath }
 import ./sheet
 
@@ -98,4 +99,21 @@ test "a scribble that closes a wide bay in an older cloud leaves the hole open" 
   puffs = swell([Vector(2100.0, 900.0), Vector(2700.0, 900.0)], :wispy, 1, bay, :hills)
   expect outline.around(bay + puffs).count(it => it.is_hole()) == 1
   expect clearance(Vector(2400.0, 1200.0), puffs) > 0.0
+}
+
+test "a scribble that's asked for has its middle on the page, even if the margin has more room" (
+  seed: Int,
+  puffiness: Puffiness,
+  shown: Painting,
+) {
+  page = frame.of(
+    each(
+      shown,
+      Painting { name: "", width: 1, height: 3 },
+      Painting { name: "", width: 3, height: 1 },
+    )
+  )
+  line = at_random(seed, [Puff(2400, 1500, 400)], page)
+  middle = puff.middle_of(swell(line, puffiness, seed, [], :painting))
+  expect page.left < middle.x < page.left + page.width() and page.top < middle.y < page.bottom()
 }

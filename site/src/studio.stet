@@ -142,7 +142,7 @@ pub fn add_scribble(line: [Vector]) {
 
 pub fn add_random_scribble() {
   if not get_ready() { return }
-  add_scribble(scribble.at_random(new_seed(), @work.puffs + [@work.halo()]))
+  add_scribble(scribble.at_random(new_seed(), @work.puffs + [@work.halo()], @page))
 }
 
 fn new_seed() -> Int { Random.below(1_000_000) }

@@ -1,0 +1,55 @@
+// Fits the story's line to its page. SVG text doesn't wrap, so this goes by a generous guess at its
+// width.
+import unicode
+import ./vector { whole }
+
+const full_size = 128
+
+// A line that would be smaller than this is set in several rows.
+const least_size = 72
+
+// The rows, run together, are the whole line.
+pub data Setting { size: Int, rows: List<Text> }
+
+pub fn set(words: Str, page_width: F64, may_wrap: Bool) -> Setting {
+  room = whole(page_width * 11.0 / 12.0)
+  line = as_one_line(words)
+  size = min(room / ems(words), full_size)
+  if size >= least_size or not may_wrap { return Setting { size, rows: [line] } }
+  Setting { size: least_size, rows: wrapped(line, room / least_size) }
+}
+
+// A row ends after its last space, or between two letters if it has none.
+fn wrapped(line: Str, most_ems: Int) -> List<Text> {
+  var rows = List<Text>(), row = "", word = ""
+  for letter in unicode.graphemes(line) {
+    if not row.is_empty() and ems(row + word + letter) > most_ems {
+      rows.push(replace(edit row, ""))
+    }
+
+    if not word.is_empty() and ems(word + letter) > most_ems { rows.push(replace(edit word, "")) }
+    word += letter
+    if letter == " " { row += replace(edit word, "") }
+  }
+
+  rows + [row + word]
+}
+
+fn ems(words: Str) -> Int {
+  narrow = words.bytes.count(byte => byte is 'a'..='l' | 'n'..='v' | 'x'..='z' | ' ' | ',' | '.')
+  emoji = words.chars.list().count(is_emoji)
+  max(words.char_count() - narrow / 2 + emoji / 4, 1)
+}
+
+// An emoji is a quarter wider than the widest letter.
+fn is_emoji(sign: Char) -> Bool { sign is '\u{2190}'..='\u{2bff}' | '\u{1f000}'..='\u{1faff}' }
+
+// A file with a control character in it isn't XML, and pasted text may have one for a line break.
+fn as_one_line(words: Str) -> Text {
+  var line = ""
+  for letter in words.chars {
+    line.push_char(if letter < ' ' or letter is '\u{fffe}' | '\u{ffff}' { ' ' } else { letter })
+  }
+
+  line
+}
