@@ -48,46 +48,78 @@ pub fn set_touches(next: Touches) {
 fn warn(sentence: Str) { toasts.show(sentence, kind: :warning, duration: 10s) }
 fn refuse(why: Str) { warn("{why}, so nothing was changed.") }
 
-pub action use_artwork(file: File) {
+pub type Purpose = artwork | saved_picture
+
+// Files take effect in the order that they were chosen, however long each takes to read.
+pub action bring_in(file: File, purpose: Purpose) {
   queue if running
 
-  found = await portfolio.examine_file(file) catch why {
-    refuse("That file {why.reason}")
-    return
+  match purpose {
+    :artwork => await use_artwork(file) catch why { refuse("That file {why.reason}") }
+    :saved_picture => await open(file) catch why { refuse("That file’s artwork {why.reason}") }
   }
+}
 
+fn use_artwork(file: File) {
+  found = await portfolio.examine_file(file)
   await portfolio.take_in(found)
   studio.use_painting(found.painting)
 }
 
-pub action open(file: File) {
-  queue if running
-
-  text = await Files.read_text(file)
-  found = keepsake.found_in(text else "") else {
+fn open(file: File) {
+  text = await Files.read_text(file) else ""
+  var found = keepsake.found_in(text) else {
     refuse("That file has no picture that this page can open")
     return
+  }
+
+  if found.painting_in(text) is some(bytes) {
+    examined = await portfolio.examine(bytes)
+    await portfolio.take_in(examined)
+    found.picture.use_painting(examined.painting)
   }
 
   await until not portfolio.is_loading
   studio.open(found.picture, Touches { caption: found.line, has_shadows: found.has_shadows })
 }
 
-// The file is the very drawing that's on the page, once that has come to rest.
-pub action download() {
-  skip if running
-
+// A file is the very drawing that's on the page, once that has come to rest.
+fn come_to_rest() {
   hand.finish_tug()
   hand.let_go()
   playback.finish()
   await next_draw()
-  drawing = XMLSerializer().serialize_to_string(document.element("svg#artwork"))
+}
+
+// A copy of the drawing, with the margin cut off.
+fn copy_of_page() -> Element {
+  drawing = document.element("svg#artwork").clone_node(true).as<Element>() else panic("it's a copy")
+  edge = drawing.query_selector("#page > rect") else panic("a drawing is cut to the sheet")
+  page = studio.page
+  drawing.set_attribute("viewBox", "{page.left} {page.top} {page.width()} {page.height()}")
+  edge.set_attribute("x", page.left)
+  edge.set_attribute("y", page.top)
+  edge.set_attribute("width", page.width())
+  edge.set_attribute("height", page.height())
+  drawing
+}
+
+pub action download() {
+  skip if running
+
+  await until not portfolio.is_loading
+  await come_to_rest()
+  drawing = XMLSerializer().serialize_to_string(copy_of_page())
   kept = Keepsake { picture: studio.work, line: @caption, has_shadows: @has_shadows }
-  svg = kept.tucked_into(with_plain_colors(drawing))
+  bytes = if portfolio.shown is some(file) { await Files.read_bytes(file) } else { none }
+  svg = kept.tucked_into(with_plain_colors(drawing), bytes: bytes)
   Files.download(File([svg], "stitched-clouds.svg", type: "image/svg+xml"))
+  if kept.picture.painting is not none and bytes is none {
+    warn("Your artwork couldn’t be read, so that file has your clouds on a blank page.")
+  }
 
   // The field's limit doesn't hold for a line that was stored by hand, or is still being composed.
-  if @caption.utf16_size() > keepsake.max_line {
+  if kept.line.utf16_size() > keepsake.max_line {
     warn(
       "The line is too long for that file to be opened here again. Shorten it, and save once more."
     )

@@ -1,3 +1,4 @@
+import codec
 import json
 import test_tabs { BrowserTab, css, open_tab }
 import ./puff { Puff }
@@ -222,4 +223,93 @@ test "the button comes after Save as SVG for the keyboard, and fits on a phone" 
     expect not tab.overflows_horizontally("Open a saved SVG")
     expect not tab.bounding_box("Open a saved SVG").overlaps(tab.bounding_box("Save as SVG"))
   }
+}
+
+fn low_tab() -> BrowserTab {
+  tab = open_tab("/")
+  steps.paint(tab, samples.low_puffs, Point(4000, 2900))
+  tab.type(field, "  Rain  ")
+  tab
+}
+
+fn is_low_picture(tab: BrowserTab) -> Bool {
+  steps.settle()
+  sky = steps.stored_form(samples.low_puffs, Point(4000, 2900))
+  (tab.stored(:local, "picture") else "").starts_with(sky.first_bytes(sky.size - 1))
+    and tab.value(field) == "  Rain  "
+    and steps.edges_of(tab, css(".paper img")) == [1200, 3600, 0, 3000]
+}
+
+test "a file brings its artwork to another browser, and an older file brings back the hills" {
+  set_time_limit(120s)
+  file = saved_file(low_tab())
+  expect file.contains(codec.base64(samples.small_png))
+  tab = tab_before()
+  open_file(tab, file)
+  expect is_low_picture(tab)
+  tab.click("Undo")
+  expect shown(tab) == before and tab.count(css(".paper")) == 0 and tab.is_disabled("Undo")
+  tab.click("Redo")
+  tab.reload()
+  expect is_low_picture(tab) and saved_file(tab) == file
+
+  open_file(tab, first_visit_svg)
+  expect steps.tally(tab) == "4 clouds, 28 puffs, 89 stitches" and tab.count(css("#gingham")) == 1
+  tab.click("Undo")
+  expect is_low_picture(tab) and saved_file(tab) == file
+}
+
+// The page saved this on a first visit, before it took artwork.
+const first_visit_svg: [u8] = embed "golden/first-visit.svg"
+
+test "a file shows just the page, and still carries the clouds in its margin" {
+  first = open_tab("/")
+  steps.paint(first, [Puff(700, 1500, 300), Puff(2400, 1500, 200)], Point(200, 1500))
+  file = saved_file(first)
+  expect file.contains(`viewBox="1200 0 2400 3000"`) and not file.contains("veil")
+  expect file.contains(`<clipPath id="page"><rect width="2400" height="3000" x="1200" y="0"/>`)
+  expect file.contains(`<image x="1200" y="0" width="2400" height="3000"`)
+  tab = tab_before()
+  open_file(tab, file)
+  expect steps.tally(tab) == "2 clouds, 2 puffs, 13 stitches"
+}
+
+test "a file whose artwork would be refused, or is only a link, changes nothing" {
+  set_time_limit(120s)
+  file = saved_file(low_tab())
+  start = "data:image/png;base64,"
+  tab = tab_before()
+  for (link, reason) in [
+    ("sky.png", "is only a link"),
+    (start + codec.base64(samples.png(301, 100)), "more than three times"),
+    (start + codec.base64(samples.small_png[..60]), "is damaged"),
+    ("data:image/svg+xml;base64," + codec.base64("<svg/>"), "isn’t a PNG or a JPEG"),
+  ] {
+    open_file(tab, file.replace(start + codec.base64(samples.small_png), link))
+    expect steps.says(tab, reason) and shown(tab) == before and tab.is_disabled("Undo")
+    tab.click("Dismiss")
+  }
+}
+
+test "a picture can be saved while its artwork can't be stored" {
+  tab = open_tab("/")
+  tab.set_storage_full(true)
+  steps.use_artwork(tab, samples.small_png)
+  expect saved_file(tab).contains(codec.base64(samples.small_png))
+}
+
+test "a picture whose artwork was lost is saved with a warning, and opens with every cloud" {
+  set_time_limit(120s)
+  first = low_tab()
+  first.store_file(steps.stored_key(first), none)
+  first.reload()
+  file = saved_file(first)
+  expect steps.says(first, "on a blank page")
+  tab = tab_before()
+  open_file(tab, file)
+  expect shown_sky(tab) == shown_sky(first) and steps.says(tab, "the page is blank")
+}
+
+fn shown_sky(tab: BrowserTab) -> (List<Text>, List<Int>, List<Int>) {
+  (drawn(tab, "outline"), sun_place(tab), steps.edges_of(tab, css(".paper")))
 }

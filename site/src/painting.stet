@@ -31,6 +31,11 @@ pub table Format | media_type: Str {
 const png_start: [u8] = [0x89, 'P', 'N', 'G', 13, 10, 26, 10]
 const jpeg_start: [u8] = [0xff, 0xd8, 0xff]
 
+pub fn format_of(bytes: [u8]) -> Format? {
+  if bytes.starts_with(png_start) { return :png }
+  if bytes.starts_with(jpeg_start) { :jpeg } else { none }
+}
+
 pub fn sized(name: Str, width: Int, height: Int) -> Painting fails Refusal {
   claim succeeds
     == (1 <= width <= 8000 and 1 <= height <= 8000 and width <= 3 * height and height <= 3 * width)
@@ -53,13 +58,8 @@ pub fn screen(bytes: [u8]) -> Format fails Refusal {
 
   if bytes.is_empty() { fail Refusal.empty }
   if bytes.size > max_bytes { fail Refusal.too_heavy }
-  (format, sides) = if bytes.starts_with(png_start) {
-    (Format.png, png_sides(bytes))
-  } else if bytes.starts_with(jpeg_start) {
-    (Format.jpeg, jpeg_sides(bytes))
-  } else {
-    fail Refusal.other_format
-  }
+  format = format_of(bytes) else fail Refusal.other_format
+  sides = if format == :png { png_sides(bytes) } else { jpeg_sides(bytes) }
 
   // A quarter turn makes no difference to the limits.
   (width, height) = sides else fail Refusal.damaged

@@ -1,10 +1,8 @@
-import json
 import random
 import test_tabs { BrowserTab, css, open_tab, wait }
-import ./picture { Picture }
 import ./samples { png }
 import ./sheet { Point }
-import ./steps { edges_of, says, stored_form, sun_place, tally, use_artwork }
+import ./steps { edges_of, says, stored_form, stored_key, sun_place, tally, use_artwork }
 
 with test_tabs
 
@@ -23,12 +21,6 @@ fn showing(tab: BrowserTab) -> Text {
     1800 => "blue"
     else => "another"
   }
-}
-
-// Where the stored picture's artwork is kept.
-fn stored_key(tab: BrowserTab) -> Text {
-  stored = json.try_decode<Picture>(tab.stored(:local, "picture") else "")
-  folder + (stored?.painting?.name else panic("it has artwork"))
 }
 
 test "artwork is still there after Undo, Redo and a reload, and shows in another tab" {

@@ -113,7 +113,7 @@ pub view FileButtons() {
       <uploads.FileButton
         accept="image/png,image/jpeg"
         multiple={false}
-        on.files={for file in value { finishing.use_artwork(file) }}
+        on.files={for file in value { finishing.bring_in(file, :artwork) }}
       >
         <Icon name={icons.image}/>"Use my artwork"
       </uploads.FileButton>
@@ -131,7 +131,7 @@ pub view FileButtons() {
       <uploads.FileButton
         accept=".svg,image/svg+xml"
         multiple={false}
-        on.files={for file in value { finishing.open(file) }}
+        on.files={for file in value { finishing.bring_in(file, :saved_picture) }}
       >
         <Icon name={icons.folder_open}/>"Open a saved SVG"
       </uploads.FileButton>

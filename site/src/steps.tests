@@ -115,3 +115,9 @@ pub fn open_with(puffs: [Puff], sun: Point, browser: Str = "tab") -> BrowserTab 
   tab.visit("/")
   tab
 }
+
+// Where the stored picture's artwork is kept.
+pub fn stored_key(tab: BrowserTab) -> Text {
+  stored = json.try_decode<picture.Picture>(tab.stored(:local, "picture") else "")
+  "painting/" + (stored?.painting?.name else panic("it has artwork"))
+}
