@@ -9,7 +9,9 @@ import ./keeping
 import ./keepsake { Keepsake }
 import ./playback
 import ./portfolio
+import ./sheet
 import ./studio
+import ./tracing
 
 pub data Touches is Json {
   caption: Text = "Every morning, the sun got out her sewing.",
@@ -124,6 +126,20 @@ pub action download() {
       "The line is too long for that file to be opened here again. Shorten it, and save once more."
     )
   }
+}
+
+pub action download_clouds() {
+  skip if running
+
+  await come_to_rest()
+  shown = studio.work.painting
+  (width, height) = (shown?.width else sheet.width, shown?.height else sheet.height)
+  png = await tracing.png_of(document.element("g#clouds"), studio.page, width, height) catch _ {
+    warn("This browser couldn’t make a PNG of {width} by {height} pixels.")
+    return
+  }
+
+  Files.download(File([png], "stitched-clouds.png", type: "image/png"))
 }
 
 // The page writes a color as #rrggbbaa, which a drawing program that reads SVG 1.1 doesn't know.

@@ -1,6 +1,7 @@
 import json
-import test_tabs { BrowserTab, css, open_tab }
+import test_tabs { BrowserTab, becomes_true, css, open_tab }
 import ./picture
+import ./samples
 import ./steps { drawn, hold, saved_file, settle }
 import ./sheet
 
@@ -131,4 +132,34 @@ test "making colors plain changes nothing outside a tag" (typed: Text) {
   words = typed.replace("<", "&lt;").replace(">", "&gt;") + `"#102030ff"`
   expect with_plain_colors(`<text fill="#102030ff">` + words + "</text>")
     == `<text fill="#102030">` + words + "</text>"
+}
+
+// test/pixels.mjs looks at what's in the PNG.
+fn saved_png(tab: BrowserTab) -> List<u8> {
+  count = tab.downloads().size
+  tab.press_in("Save clouds as PNG", "enter")
+  expect becomes_true(10s, () => tab.downloads().size > count)
+  expect tab.downloads()[count].name == "stitched-clouds.png"
+  tab.downloads()[count].body
+}
+
+test "the PNG has the artwork's size in pixels, or the sheet's with the hills" {
+  tab = open_tab("/")
+  plain = saved_png(tab)
+  expect plain.be32(16) == 4800 and plain.be32(20) == 3000
+  steps.use_artwork(tab, samples.png(333, 777))
+  painted = saved_png(tab)
+  expect painted.be32(16) == 333 and painted.be32(20) == 777
+}
+
+test "a PNG that's saved while a cloud is swelling has it finished, and has no line or shadows" {
+  tab = open_tab("/")
+  steps.use_artwork(tab, samples.png(480, 300))
+  before = saved_png(tab)
+  tab.click("Scribble one for me")
+  early = saved_png(tab)
+  settle()
+  tab.type("A line of the story", "Other")
+  tab.click("Show the shadows")
+  expect early != before and early == saved_png(tab)
 }

@@ -125,6 +125,9 @@ pub view FileButtons() {
       </button>
     </div>
     <div>
+      <button on.click={finishing.download_clouds()}>
+        <Icon name={icons.cloud_download}/>"Save clouds as PNG"
+      </button>
       <button class="primary" on.click={finishing.download()}>
         <Icon name={icons.download}/>"Save as SVG"
       </button>
