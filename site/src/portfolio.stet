@@ -63,7 +63,7 @@ pub fn examine(bytes: [u8]) -> Examined fails Refusal {
 }
 
 // Makes a file ready for a picture to name. It's stored first, so that a reload or another tab
-// finds it, and if that fails `tidy` tries again.
+// finds it, and if that fails `keep_stored` tries again.
 pub fn take_in(found: Examined) {
   _ = await keeping.write_file(folder + found.painting.name, found.file)
 
@@ -72,25 +72,25 @@ pub fn take_in(found: Examined) {
   @files[found.painting.name] = found.file
 }
 
-task tidy_on_opening { tidy() }
-
-// Removes the stored files that nothing needs, and then sees that the one that shows is stored.
-// It may not be, since another tab doesn't know what Undo needs here.
-pub action tidy() {
+// Stores the file that shows, if it couldn't be before, or if another tab has cleared it away.
+pub action keep_stored() {
   queue if running
-
-  keys = (await Storage.files(folder) else []).map(it => it.0)
-  for key in keys {
-    name = key.strip_prefix(folder) else panic("it's in the folder")
-    if not @files.has(name) and not studio.may_have_stored(name) {
-      _ = await keeping.write_file(key, none)
-    }
-  }
 
   (some(current), some(file)) = (@wanted, @shown) else return
   key = folder + current.name
   is_stored = await Storage.get_file(key) is :found(_) or await keeping.write_file(key, file)
   @unstored = if is_stored { none } else { current }
+}
+
+// This is done only as the page loads. At a change, it could remove a file that another tab was
+// about to name.
+task clear_away {
+  for (key, _) in await Storage.files(folder) else [] {
+    name = key.strip_prefix(folder) else panic("it's in the folder")
+    if not @files.has(name) and not studio.may_have_stored(name) {
+      _ = await keeping.write_file(key, none)
+    }
+  }
 }
 
 // For when Undo can't bring the others back any more.

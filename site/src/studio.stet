@@ -71,7 +71,7 @@ fn save(next: Picture) -> ignorable Bool {
   if next.puffs != @work.puffs { playback.finish() }
   is_saved = @keeper.set(next)
   if not is_saved { give_way() }
-  if next.painting is not none { portfolio.tidy() }
+  portfolio.keep_stored()
   is_saved
 }
 
