@@ -52,7 +52,8 @@ pub view Artwork(
 
 // A painting may be of any color, so over one the letters have a dark edge.
 view Caption(words: Str, page: Frame, scenery: Scenery) {
-  live setting = lettering.set(words, page.width(), may_wrap: scenery == :painting)
+  live is_painted = scenery == :painting
+  live setting = lettering.set(words, page.width(), may_wrap: @is_painted)
   live foot = page.bottom() - caption_rise
 
   <text
@@ -64,9 +65,9 @@ view Caption(words: Str, page: Frame, scenery: Scenery) {
     font-style="italic"
     font-size={@setting.size}
     fill="#fff6e0"
-    stroke={if scenery == :painting { "#1d2440" } else { "none" }}
-    stroke-width={@setting.size / 5}
-    paint-order="stroke"
+    stroke={if @is_painted { "#1d2440" } else { none }}
+    stroke-width={if @is_painted { @setting.size / 3 } else { none }}
+    paint-order={if @is_painted { "stroke" } else { none }}
   >
     if @setting.rows is [only] {
       {only}

@@ -93,9 +93,11 @@ fn come_to_rest() {
   await next_draw()
 }
 
-// A copy of the drawing, with the margin cut off.
-fn copy_of_page() -> Element {
-  drawing = document.element("svg#artwork").clone_node(true).as<Element>() else panic("it's a copy")
+// The drawing, with any margin cut off.
+fn drawing_of_page() -> Element {
+  whole = document.element("svg#artwork")
+  if studio.work.painting is none { return whole }
+  drawing = whole.clone_node(true).as<Element>() else panic("it's a copy")
   edge = drawing.query_selector("#page > rect") else panic("a drawing is cut to the sheet")
   page = studio.page
   drawing.set_attribute("viewBox", "{page.left} {page.top} {page.width()} {page.height()}")
@@ -111,7 +113,7 @@ pub action download() {
 
   await until not portfolio.is_loading
   await come_to_rest()
-  drawing = XMLSerializer().serialize_to_string(copy_of_page())
+  drawing = XMLSerializer().serialize_to_string(drawing_of_page())
   kept = Keepsake { picture: studio.work, line: @caption, has_shadows: @has_shadows }
   bytes = if portfolio.shown is some(file) { await Files.read_bytes(file) } else { none }
   svg = kept.tucked_into(with_plain_colors(drawing), bytes: bytes)

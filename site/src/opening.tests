@@ -262,6 +262,17 @@ test "a file brings its artwork to another browser, and an older file brings bac
 // The page saved this on a first visit, before it took artwork.
 const first_visit_svg: [u8] = embed "golden/first-visit.svg"
 
+test "a picture with the hills is saved just as it was before the page took artwork" {
+  tab = open_tab("/")
+  steps.use_artwork(tab, samples.small_png)
+  tab.click("Back to the hills")
+
+  // The line's y is worked out now, so it comes later in its tag.
+  expect saved_file(tab) == first_visit_svg.utf8_lossy()
+    .replace(` y="2915"`, "")
+    .replace(` font-size=`, ` y="2915" font-size=`)
+}
+
 test "a file shows just the page, and still carries the clouds in its margin" {
   first = open_tab("/")
   steps.paint(first, [Puff(700, 1500, 300), Puff(2400, 1500, 200)], Point(200, 1500))
