@@ -1,7 +1,9 @@
 // Skies and paintings for the tests to share, and plain ways to measure them.
 import crc
+import math { tau }
 import random
-import ./puff { Puff }
+import ./puff { Puff, Radius }
+import ./sheet { Point }
 import ./vector { Vector }
 
 // Puffs that are strewn thickly enough to make clouds of every size, and holes.
@@ -18,6 +20,14 @@ pub const wreath: List<Puff> = [
   Puff(2000, 800, 250), Puff(2400, 800, 250), Puff(2800, 800, 250), Puff(2800, 1200, 250),
   Puff(2800, 1600, 250), Puff(2400, 1600, 250), Puff(2000, 1600, 250), Puff(2000, 1200, 250),
 ]
+
+// Puffs that are evenly spaced, at this distance from a place.
+pub fn ring_of(count: Size, middle: Point, distance: F64, radius: Radius) -> List<Puff> {
+  List.filled_by(count, i => Puff {
+    center: Vector.at(middle).plus(Vector.polar(tau * F64(i) / F64(count), distance)).rounded(),
+    radius,
+  })
+}
 
 // How far a place is outside the nearest puff. It's negative inside one.
 pub fn clearance(place: Vector, puffs: [Puff]) -> F64 {

@@ -1,0 +1,70 @@
+import random
+import ./samples { clearance, ring_of, strewn }
+
+const mound = Puff(2400, 1500, 400)
+const middle = Point(2400, 1200)
+
+test "a sun is clear until a cloud is over its face, and hidden once it's over all of it" {
+  phases = [900, 910, 911, 1090, 1150, 1250, 1270, 1290, 1300].map(y => {
+    Light([mound], Point(2400, y)).phase
+  })
+
+  expect phases
+    == [:clear, :clear, :peeping, :peeping, :peeping, :peeping, :peeping, :hidden, :hidden]
+}
+
+test "two puffs can hide a face that neither would" {
+  (pair, sun) = ([Puff(2250, 1500, 300), Puff(2550, 1500, 300)], Point(2400, 1500))
+  expect Light(pair, sun).phase == :hidden
+  expect pair.all(it => Light([it], sun).phase == :peeping)
+}
+
+test "a sliver of 20 units shows on any side, and one of 5 doesn't" {
+  angle = F64(each(0..360)).to_radians()
+  expect Light([mound], mound.rim(angle, outset: 20.0 - 190.0).rounded()).phase == :peeping
+  expect Light([mound], mound.rim(angle, outset: 5.0 - 190.0).rounded()).phase == :hidden
+}
+
+test "a hole of 20 units shows anywhere on the face, and one of 5 only at its center" (
+  angle: u8,
+  distance: u8,
+) {
+  sun = Vector.at(middle).plus(Vector.polar(F64(angle), F64(distance % 180))).rounded()
+  expect Light(ring_of(12, middle, 410.0, 400), sun).phase == :peeping
+  pinhole = ring_of(12, middle, 402.0, 400)
+  expect (Light(pinhole, sun).phase == :hidden) == (clearance(Vector.at(sun), pinhole) < 0.0)
+}
+
+test "the light spreads from the center little by little, as a cloud comes over the face" {
+  sun = Point(2400, each(900..1100))
+  top = Light([mound], sun).sources.map(it => it.y).min() else panic("it shows")
+  expect (sun.y - top - max(sun.y - 910, 0)).abs() <= 4
+}
+
+// How much open face there is round the roomiest place on it, trying every other unit.
+fn most_room(sky: [Puff], sun: Point) -> F64 {
+  near = sky.filter(it => it.middle().distance(Vector.at(sun)) < F64(it.radius) + 200.0)
+  var most = -1000.0
+  for y in -190..=190 by 2 {
+    for x in -190..=190 by 2 {
+      offset = Vector(F64(x), F64(y))
+      most = max(most, min(190.0 - offset.length(), clearance(Vector.at(sun).plus(offset), near)))
+    }
+  }
+
+  most
+}
+
+test "in a crowd, the sun is hidden just when next to none of its face shows" (seed: Int) {
+  sky = strewn(seed, 70)
+  (phase, room) = (Light(sky, middle).phase, most_room(sky, middle))
+  if room > 8.5 { expect phase != :hidden }
+  if room < -1.5 { expect phase == :hidden }
+}
+
+test "the order of the puffs makes no difference" (seed: Int) {
+  var sky = strewn(seed, 30), rng = random.new(seed)
+  before = Light(sky, middle)
+  rng.shuffle(edit sky)
+  expect Light(sky, middle) == before
+}
