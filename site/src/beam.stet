@@ -33,14 +33,14 @@ pub spec fn is_clear_all_along(path: [Point], sun: Point, puffs: [Puff]) -> Bool
   }
 }
 
-pub fn lights_all_of(path: [Point], sun: Point, puffs: [Puff]) -> Bool {
-  claim result == is_clear_all_along(path, sun, puffs)
+// A puff that shades one line is likely to shade the next, so it's moved to the front of the list.
+pub fn lights_line(from: Point, to: Point, sun: Point, edit puffs: List<Puff>) -> Bool {
+  claim result == is_clear_all_along([from, to], sun, old puffs)
+  claim is_permutation(puffs, old puffs)
 
-  for i in 1..path.size {
-    if puffs.any(puff => is_cut_by(puff, path[i - 1], path[i], sun)) { return false }
-  }
-
-  true
+  found = puffs.find_where(puff => is_cut_by(puff, from, to, sun)) else return true
+  if found > 0 { puffs.insert(0, puffs.remove(found)) }
+  false
 }
 
 // A puff that reaches into a triangle either crosses a side, or has its center within.

@@ -1,5 +1,6 @@
 // How much of the sun's face shows, and the places on it that the light comes from.
 import math { tau }
+import ./beam
 import ./puff { Puff }
 import ./sheet { Point }
 import ./sunlight
@@ -42,6 +43,40 @@ pub fn Light.new(sky: [Puff], sun: Point) -> Light {
 }
 
 pub fn face_of(sun: Point) -> Puff { Puff { center: sun, radius: face_radius } }
+
+// One of the sources sees the whole of this short line. A line that crosses a peeping sun's face
+// needs none of them, since it has the face right beside it.
+pub spec fn Light.reaches(self, from: Point, to: Point, sky: [Puff]) -> Bool {
+  (any source in @sources { beam.is_clear_all_along([from, to], source, sky) })
+    or (@is_crossed_by(from, to) and sunlight.has_clear_line(from, to, sky))
+}
+
+fn Light.is_crossed_by(self, from: Point, to: Point) -> Bool {
+  @phase == :peeping and (face_of(@sun).contains(from) or face_of(@sun).contains(to))
+}
+
+// This only changes the sky's order, to make the next call quicker.
+pub fn Light.falls_along(self, path: [Point], edit sky: List<Puff>) -> Bool {
+  claim result == every i in 1..path.size { @reaches(path[i - 1], path[i], old sky) }
+  claim is_permutation(sky, old sky)
+
+  for i in 1..path.size {
+    if not @falls_on(path[i - 1], path[i], edit sky) { return false }
+  }
+
+  true
+}
+
+fn Light.falls_on(self, from: Point, to: Point, edit sky: List<Puff>) -> Bool {
+  claim result == @reaches(from, to, old sky)
+  claim is_permutation(sky, old sky)
+
+  for source in @sources {
+    if beam.lights_line(from, to, source, edit sky) { return true }
+  }
+
+  @is_crossed_by(from, to) and sunlight.is_lit(from, to, sky)
+}
 
 // The place is on the face, and no puff is over it.
 fn is_open(place: Point, sun: Point, puffs: [Puff]) -> Bool {

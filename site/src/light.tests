@@ -68,3 +68,10 @@ test "the order of the puffs makes no difference" (seed: Int) {
   rng.shuffle(edit sky)
   expect Light(sky, middle) == before
 }
+
+test "shade on a path's last line counts too" {
+  var sky: List<Puff> = [Puff(100, 600, 1)]
+  light = Light(sky, Point(1000, 0))
+  expect light.falls_along([Point(0, 0), Point(0, 400)], edit sky)
+  expect not light.falls_along([Point(0, 0), Point(0, 400), Point(0, 800)], edit sky)
+}

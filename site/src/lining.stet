@@ -1,9 +1,8 @@
 // Sews stitches along the edges that the sun can reach.
 import ./arcs { Arc }
-import ./beam
+import ./light { Light }
 import ./puff { Puff }
 import ./sheet { Point }
-import ./sunlight { has_clear_line, is_lit }
 import ./vector { whole }
 
 // A stitch and the gap after it take about this much of an edge.
@@ -15,35 +14,32 @@ const bite_depth = 42.0
 // The edge is curved, and `bends` has the points by which a path follows it round.
 pub data Stitch { from: Point, bends: List<Point>, to: Point, bite: Point }
 
-pub spec fn is_sunlit(stitch: Stitch, sun: Point, sky: [Puff]) -> Bool {
-  has_clear_line(stitch.from, sun, sky)
-    and has_clear_line(stitch.to, sun, sky)
-    and beam.is_clear_all_along([stitch.from] + stitch.bends + [stitch.to], sun, sky)
+pub fn Stitch.path(self) -> List<Point> { [@from] + @bends + [@to] }
+
+pub spec fn is_sunlit(stitch: Stitch, light: Light, sky: [Puff]) -> Bool {
+  path = stitch.path()
+  every i in 1..path.size { light.reaches(path[i - 1], path[i], sky) }
 }
 
 // Of the stitches that these edges have room for, it has each sunlit one once, and no other.
-pub spec fn is_lining_of(stitches: [Stitch], edges: [Arc], sun: Point, sky: [Puff]) -> Bool {
-  is_permutation(stitches, edges.flat_map(mark_out).filter(it => is_sunlit(it, sun, sky)))
+pub spec fn is_lining_of(stitches: [Stitch], edges: [Arc], light: Light, sky: [Puff]) -> Bool {
+  is_permutation(stitches, edges.flat_map(mark_out).filter(it => is_sunlit(it, light, sky)))
 }
 
 // The stitches along these edges, in the order that they're sewn. `sky` has the puffs of every
 // cloud, including this one, which shades its own far side.
-pub fn sew(edges: [Arc], sun: Point, sky: [Puff]) -> List<Stitch> {
-  claim every stitch in result { is_sunlit(stitch, sun, sky) }
-  claim is_lining_of(result, edges, sun, sky)
+pub fn sew(edges: [Arc], light: Light, sky: [Puff]) -> List<Stitch> {
+  claim every stitch in result { is_sunlit(stitch, light, sky) }
+  claim is_lining_of(result, edges, light, sky)
 
-  in_sewing_order(keep_sunlit(edges.flat_map(mark_out), sun, sky))
+  in_sewing_order(keep_sunlit(edges.flat_map(mark_out), light, sky))
 }
 
-fn keep_sunlit(marked: [Stitch], sun: Point, sky: [Puff]) -> List<Stitch> {
-  claim result == marked.filter(it => is_sunlit(it, sun, sky))
+fn keep_sunlit(marked: [Stitch], light: Light, sky: [Puff]) -> List<Stitch> {
+  claim result == marked.filter(it => is_sunlit(it, light, sky))
 
-  // The ends are quick to try, and they rule out nearly every stitch that's in shade.
-  marked.filter(
-    stitch => is_lit(stitch.from, sun, sky)
-      and is_lit(stitch.to, sun, sky)
-      and beam.lights_all_of([stitch.from] + stitch.bends + [stitch.to], sun, sky)
-  )
+  var obstacles: List<Puff> = sky
+  marked.filter(stitch => light.falls_along(stitch.path(), edit obstacles))
 }
 
 // Spaces stitches evenly along an arc. They don't depend on the sun, so they stay put as it moves.

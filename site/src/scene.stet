@@ -2,6 +2,7 @@
 import ./arcs { Arc }
 import ./clouds
 import ./folds
+import ./light { Light }
 import ./lining { Stitch }
 import ./outline { Chain }
 import ./puff { Puff }
@@ -28,28 +29,29 @@ pub fn compose(sky: [Puff], sun: Point) -> List<SewnCloud> {
 
   // No puff of any cloud comes between a stitch and the sun.
   claim every cloud in result {
-    every stitch in cloud.stitches { lining.is_sunlit(stitch, sun, sky) }
+    every stitch in cloud.stitches { lining.is_sunlit(stitch, Light(sky, sun), sky) }
   }
 
   // No sunlit stitch is left out, on any of the chains.
   claim every cloud in result {
-    lining.is_lining_of(cloud.stitches, outline.arcs_of(cloud.chains), sun, sky)
+    lining.is_lining_of(cloud.stitches, outline.arcs_of(cloud.chains), Light(sky, sun), sky)
   }
 
+  light = Light(sky, sun)
   gathered = clouds.gather(sky)
-  sewn = gathered.map(cloud => sew_cloud(cloud.puffs, sun, sky))
+  sewn = gathered.map(cloud => sew_cloud(cloud.puffs, light, sky))
   proof flat_map_same(sewn, cloud => cloud.puffs, gathered, cloud => cloud.puffs)
   sewn
 }
 
-fn sew_cloud(puffs: [Puff], sun: Point, sky: [Puff]) -> SewnCloud {
+fn sew_cloud(puffs: [Puff], light: Light, sky: [Puff]) -> SewnCloud {
   claim result.puffs == puffs
   claim outline.is_outline_of(result.chains, puffs)
-  claim every stitch in result.stitches { lining.is_sunlit(stitch, sun, sky) }
-  claim lining.is_lining_of(result.stitches, outline.arcs_of(result.chains), sun, sky)
+  claim every stitch in result.stitches { lining.is_sunlit(stitch, light, sky) }
+  claim lining.is_lining_of(result.stitches, outline.arcs_of(result.chains), light, sky)
 
   chains = outline.around(puffs)
-  stitches = lining.sew(chains.flat_map(chain => chain.arcs()), sun, sky)
+  stitches = lining.sew(chains.flat_map(chain => chain.arcs()), light, sky)
   SewnCloud { puffs, chains, folds: folds.choose(puffs, chains), stitches }
 }
 

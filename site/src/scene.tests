@@ -1,5 +1,6 @@
 import math { tau }
-import ./samples { clearance, strewn, wreath }
+import random
+import ./samples { clearance, ring_of, strewn, wreath }
 import ./vector { Vector }
 
 fn stitch_counts(sky: [Puff], sun: Point) -> List<Int> {
@@ -28,8 +29,8 @@ test "a cloud in another's shadow has no lining" {
   expect stitch_counts(sky, Point(600, 1000)) == [0, 10]
 }
 
-test "a sun behind a cloud sews nothing anywhere" {
-  expect stitch_counts([ball, Puff(1000, 1000, 200)], Point(1900, 1000)) == [0, 0]
+test "a hidden sun sews nothing anywhere" {
+  expect stitch_counts([ball, Puff(1000, 1000, 200)], Point(1995, 1000)) == [0, 0]
 }
 
 test "a sun in a hole has that hole sewn all round, and none of the outside" {
@@ -68,16 +69,39 @@ fn can_walk_to(sun: Vector, from: Vector, sky: [Puff]) -> Bool {
   true
 }
 
+// The light of a clear face comes from its center, and that of any other from somewhere on it.
+fn sees_sun(from: Vector, sun: Point, sky: [Puff], obstacles: [Puff]) -> Bool {
+  center = Vector.at(sun)
+  if clearance(center, sky) >= 190.0 { return can_walk_to(center, from, obstacles) }
+  places = [from] + Light(sky, sun).sources.map(Vector.at)
+  places.any(it => it.distance(center) < 190.0 and can_walk_to(it, from, obstacles))
+    or (from.distance(center) < 230.0 and sees_face_nearby(from, center, obstacles))
+}
+
+// A stitch that's half on the face may see just the part of it that's along its own edge.
+fn sees_face_nearby(from: Vector, center: Vector, sky: [Puff]) -> Bool {
+  List.filled_by(81 * 81, i => from.plus(Vector(F64(i % 81 - 40), F64(i / 81 - 40)))).any(it => {
+    it.distance(center) < 190.0 and clearance(it, sky) >= 0.0 and can_walk_to(it, from, sky)
+  })
+}
+
 test "every stitch is on its cloud's edge, with open sky all the way to the sun" (
   seed: Int,
   sun: Point,
 ) {
-  sky = strewn(seed, 16)
+  expect_stitches_see_sun(strewn(seed, 16), sun)
+}
+
+test "so is every stitch of a sun that's among the clouds" (seed: Int) {
+  expect_stitches_see_sun(strewn(seed, 24), Point(2400, 1200))
+}
+
+fn expect_stitches_see_sun(sky: [Puff], sun: Point) {
   for cloud in compose(sky, sun) {
     for stitch in cloud.stitches {
       for hole in [Vector.at(stitch.from), Vector.at(stitch.to)] {
         expect 0.0 <= clearance(hole, cloud.puffs) < 2.0
-        expect can_walk_to(Vector.at(sun), hole, sky)
+        expect sees_sun(hole, sun, sky, sky)
       }
     }
   }
@@ -93,25 +117,29 @@ test "among specks, the middle of every stitch sees the sun too" (seed: Int, sun
     if clearance(Vector.at(stitch.bite), [ball]) > -40.0 { continue }
     for share in [0.2, 0.4, 0.6, 0.8] {
       angle = ball.middle().angle_to(Vector.at(stitch.from).toward(Vector.at(stitch.to), share))
-      expect can_walk_to(Vector.at(sun), ball.rim(angle, outset: 1.0), cores)
+      expect sees_sun(ball.rim(angle, outset: 1.0), sun, [ball] + specks, cores)
     }
   }
 }
 
 // This looks only at the puffs' rims, so it owes nothing to the arcs or to how they're marked out.
 // A stitch takes under 63 of an edge, so one is due wherever a rim is lit for 66 to either side.
-fn expect_sunlit_edges_sewn(sky: [Puff], sun: Point) {
+fn expect_edges_sewn(sky: [Puff], sun: Point, is_in_light: fn(Vector, Puff) -> Bool) {
   stitches = compose(sky, sun).flat_map(cloud => cloud.stitches)
   holes = stitches.flat_map(it => [Vector.at(it.from), Vector.at(it.to)])
   for puff in sky {
     steps = vector.whole((tau * F64(puff.radius) / 3.0).floor())
     rim = List.filled_by(steps, step => puff.rim(tau * F64(step) / F64(steps)))
-    is_lit = rim.map(place => is_well_lit(place, puff, sun, sky))
+    is_lit = rim.map(place => is_in_light(place, puff))
     for step, place in rim {
       is_due = List.filled_by(45, i => is_lit[(step + i - 22).floor_mod(steps)]).all(it => it)
       if is_due { expect holes.any(hole => hole.distance(place) < 27.0) }
     }
   }
+}
+
+fn expect_sunlit_edges_sewn(sky: [Puff], sun: Point) {
+  expect_edges_sewn(sky, sun, (place, own) => is_well_lit(place, own, sun, sky))
 }
 
 // The place faces the sun, and would see it even if the other puffs were a little larger.
@@ -136,4 +164,64 @@ test "a cloud of some ninety arcs is sewn from end to end" {
   expect_sunlit_edges_sewn(row, sun)
   [cloud] = compose(row, sun) else panic("one cloud")
   expect row.all(puff => cloud.stitches.any(it => (it.from.x - puff.center.x).abs() < 50))
+}
+
+const mound = Puff(2400, 1500, 400)
+
+fn stitches_of(sky: [Puff], sun: Point) -> List<Stitch> {
+  compose(sky, sun).flat_map(cloud => cloud.stitches)
+}
+
+test "a sun that sinks behind a puff lines the top of it, until it's hidden" {
+  expect stitch_counts([mound], Point(2400, 900)) == [16]
+  for (y, least) in [(1090, 8), (1150, 8), (1250, 6)] {
+    stitches = stitches_of([mound], Point(2400, y))
+    expect stitches.count(it => [it.from, it.to].all(end => 2210 <= end.x <= 2590)) >= least
+    expect stitches.all(it => it.from.y < 1300)
+  }
+
+  expect stitch_counts([mound], Point(2400, 1300)) == [0]
+  expect stitch_counts([Puff(2250, 1500, 300), Puff(2550, 1500, 300)], Point(2400, 1500)) == [0]
+}
+
+test "a peeping sun lines the clouds that can see it, and not one that's behind its own" {
+  sky = [mound, Puff(1200, 600, 200), Puff(1450, 600, 200), Puff(2400, 2300, 200)]
+  [_, above, below] = stitch_counts(sky, Point(2400, 1150)) else panic("three clouds")
+  expect above >= 12 and below == 0
+}
+
+test "a face that shows all round a small cloud lines that, and clouds on every side" {
+  sun = Point(2400, 1200)
+  sky = [Puff(2400, 1200, 160)] + ring_of(9, sun, 900.0, 150)
+  counts = stitch_counts(sky, sun)
+  expect counts[0] == 24 and counts.all(it => it >= 7)
+}
+
+test "a face that shows on both sides of a thin cloud lights both, wherever its center is" {
+  bar = List.filled_by(100, i => Puff(400 + 40 * i, 1200, 40))
+  sky = bar + [Puff(2400, 500, 150), Puff(2400, 1900, 150)]
+  expect stitch_counts(sky, Point(2400, 1200 + each(-130, -60, 0, 60, 130))).all(it => it >= 7)
+}
+
+test "a sun that shows only through a hole lines all of that, and nothing else" {
+  hole = Point(2400, 1200)
+  sky = ring_of(4, hole, 430.0, 400) + [Puff(4000, 1200, 200)]
+  stitches = stitches_of(sky, Point(2400 + each(0, 60, 120), 1200))
+  expect stitches.size == 4 and stitches.all(it => it.from.squared_distance(hole) < 50 * 50)
+}
+
+test "no stretch of edge that crosses the face is left without silver" (seed: Int) {
+  (sky, sun) = (strewn(seed, 30), Point(2400, 1200))
+  if Light(sky, sun).phase == :hidden { return }
+  expect_edges_sewn(sky, sun, (place, own) => {
+    place.distance(Vector.at(sun)) < 188.0 and clearance(place, sky.filter(it => it != own)) > 4.0
+  })
+}
+
+test "the same puffs have the same stitches in any order" (seed: Int) {
+  var sky = strewn(seed, 24), rng = random.new(seed)
+  before = stitches_of(sky, Point(2400, 1200))
+  rng.shuffle(edit sky)
+  after = stitches_of(sky, Point(2400, 1200))
+  expect after.size == before.size and before.all(it => after.has(it))
 }
