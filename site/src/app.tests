@@ -41,7 +41,7 @@ test "the sun can't be dragged off the sheet" {
   expect sun_place(tab) == [100, 2350]
 }
 
-test "a sun behind a cloud sews nothing, and can be fetched out again" {
+test "a hidden sun sews nothing, and can be fetched out again" {
   tab = open_tab("/")
   linings = drawn(tab, "lining")
   stroke(tab, [(1900, 450), (2500, 1400)])

@@ -4,6 +4,7 @@ import ./paint { Paint }
 import ./backdrop
 import ./frame { Frame }
 import ./lettering
+import ./light { Light }
 import ./lining { Stitch }
 import ./paths
 import ./puff
@@ -16,7 +17,7 @@ const caption_rise = 85.0
 
 pub view Artwork(
   clouds: [SewnCloud],
-  sun: Point,
+  light: Light,
   caption: Str,
   has_shadows: Bool,
   page: Frame,
@@ -31,16 +32,16 @@ pub view Artwork(
     // By itself, an SVG file would show whatever hangs over the sheet's edges.
     <clipPath id="page"><rect width={sheet.width} height={sheet.height}/></clipPath>
     <g clip-path="url(#page)">
-      if scenery == :hills { <backdrop.Sky sun={sun}/> }
+      if scenery == :hills { <backdrop.Sky sun={light.sun}/> }
       if has_shadows {
-        <backdrop.Shadows puffs={clouds.flat_map(cloud => cloud.puffs)} sun={sun}/>
+        <backdrop.Shadows puffs={clouds.flat_map(cloud => cloud.puffs)} sources={light.sources}/>
       }
-      <backdrop.Sun sun={sun}/>
-      if scenery == :hills { <backdrop.Hills sun={sun}/> }
+      <backdrop.Sun sun={light.sun}/>
+      if scenery == :hills { <backdrop.Hills sun={light.sun}/> }
       <g id="clouds">
         for number, cloud in clouds key number {
           <g class="cloud">
-            <Felt number={number} cloud={cloud} sun={sun}/>
+            <Felt number={number} cloud={cloud} sun={light.sun}/>
             <Lining stitches={cloud.stitches}/>
           </g>
         }

@@ -1,10 +1,9 @@
 // What's behind the clouds: the sky, a button for a sun, and hills cut from printed cloth.
+import ./light { Light, face_radius }
 import ./paint { Paint }
 import ./paths
 import ./puff { Puff }
 import ./sheet { Point }
-
-pub const sun_radius = 190
 
 pub view Sky(sun: Point) {
   <linearGradient id="sky" x2="0" y2="1">
@@ -22,9 +21,21 @@ pub view Sky(sun: Point) {
   <circle cx={sun.x} cy={sun.y} r="2000" fill="url(#glow)"/>
 }
 
-// The shadows show why an edge has no stitches.
-pub view Shadows(puffs: [Puff], sun: Point) {
-  <path class="shadows" d={paths.of_shadows(puffs, sun)} fill="#1c2a66" fill-opacity="0.15"/>
+// The shadows show why an edge has no stitches. A place is in them only if it's shaded from every
+// source of light, so each source cuts down the shadows of those before it.
+pub view Shadows(puffs: [Puff], sources: [Point]) {
+  if sources.size > 1 {
+    last = sources.size - 1
+    <clipPath id="shade-{last}"><path d={paths.of_unlit(puffs, sources[last])}/></clipPath>
+    <g clip-path="url(#shade-{last})"><Shadows puffs={puffs} sources={sources[..last]}/></g>
+  } else {
+    <path
+      class="shadows"
+      d={paths.of_shadows(puffs, sources.first())}
+      fill="#1c2a66"
+      fill-opacity="0.15"
+    />
+  }
 }
 
 pub view Sun(sun: Point) {
@@ -41,7 +52,7 @@ pub view Sun(sun: Point) {
         stroke-width="18"
       />
     }
-    <circle r={sun_radius} fill={@face} stroke={@rim} stroke-width="12"/>
+    <circle r={face_radius} fill={@face} stroke={@rim} stroke-width="12"/>
     <circle r="138" fill={@rim} fill-opacity="0.22" stroke={@rim} stroke-width="10"/>
     <path d="M-152 -62A164 164 0 0 1 -50 -156" fill="none" stroke="#fff8dc" stroke-width="14"/>
     <path d="M-42 -42h0M42 -42h0M-42 42h0M42 42h0" stroke="#a85a1c" stroke-width="42"/>

@@ -1,9 +1,9 @@
 // The sheet as something to work on: the artwork, with the pencil line and the handles over it.
 import ./artwork { Artwork }
-import ./backdrop
 import ./clouds
 import ./finishing
 import ./hand
+import ./light
 import ./lining { Stitch }
 import ./outline
 import ./paths
@@ -37,7 +37,7 @@ pub view Easel() {
   >
     <Artwork
       clouds={stage.clouds}
-      sun={stage.sun}
+      light={stage.light}
       caption={finishing.caption}
       has_shadows={finishing.has_shadows}
       page={studio.page}
@@ -152,7 +152,7 @@ view SunHandle() {
     class.eclipsed={stage.is_sun_hidden}
     cx={stage.sun.x}
     cy={stage.sun.y}
-    r={backdrop.sun_radius}
+    r={light.face_radius}
     tabindex="0"
     role="application"
     aria-label="The sun, which the arrow keys move"

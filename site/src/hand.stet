@@ -1,7 +1,7 @@
 // Follows the pointer and the arrow keys. A gesture changes the picture only when it ends, so one
 // that's interrupted leaves no trace.
-import ./backdrop
 import ./gesture { Gesture, Grip, Holder }
+import ./light
 import ./playback
 import ./puff { Puff }
 import ./sheet
@@ -151,7 +151,7 @@ fn grip_at(place: Vector, reach: F64) -> Grip? {
     return :thread(end.member)
   }
 
-  if from_sun <= max(F64(backdrop.sun_radius), reach) { return :sun }
+  if from_sun <= max(F64(light.face_radius), reach) { return :sun }
   match @tool {
     :scribble => :pencil
     :rub_out => :eraser

@@ -5,6 +5,7 @@ import ./lining { Stitch }
 import ./outline { Chain }
 import ./puff { Puff }
 import ./sheet { Point }
+import ./sight
 import ./vector { Vector, whole }
 
 pub fn of_outline(chains: [Chain]) -> Text {
@@ -31,9 +32,17 @@ pub fn of_binding(stitches: [Stitch]) -> Text {
   stitches.map(stitch => "M{point(stitch.from)}L{point(stitch.to)}").join("")
 }
 
-pub fn of_shadows(puffs: [Puff], sun: Point) -> Text {
-  if puffs.any(it => it.contains(sun)) { return "M0 0H{sheet.width}V{sheet.height}H0Z" }
+// With no source of light, the whole sheet is in shadow.
+pub fn of_shadows(puffs: [Puff], source: Point?) -> Text {
+  sun = source else return "M0 0H{sheet.width}V{sheet.height}H0Z"
   puffs.map(it => shadow(it, Vector.at(sun))).join("")
+}
+
+// Outside the clouds, this covers just what the source's shadows do, with far fewer edges. The
+// light goes round the other way from the square, and so makes a hole in it.
+pub fn of_unlit(puffs: [Puff], source: Point) -> Text {
+  far = 3 * sheet.width
+  "M-{far} -{far}V{far}H{far}V-{far}Z" + of_line(sight.around(Vector.at(source), puffs)) + "Z"
 }
 
 // A shadow lies between the two rays that graze a puff, and runs off the sheet.

@@ -9,8 +9,8 @@ test "a shadow starts where the rays graze its puff, and points away from the su
     == "M320 -240L7680 -5760L9600 0L7680 5760L320 240Z"
 }
 
-test "a sun behind a cloud leaves the whole sky in shadow" {
-  expect of_shadows([Puff(500, 0, 300)], Point(500, 0)) == "M0 0H4800V3000H0Z"
+test "a sun that gives no light leaves the whole sky in shadow" {
+  expect of_shadows([Puff(500, 0, 300)], none) == "M0 0H4800V3000H0Z"
 }
 
 test "a fold bends the way that it sweeps" {

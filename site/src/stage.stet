@@ -1,6 +1,7 @@
 // What the sheet shows at this moment, partway through any gesture or motion.
 import ./gesture { Gesture }
 import ./hand
+import ./light { Light }
 import ./playback
 import ./puff { Puff }
 import ./scene { SewnCloud }
@@ -18,7 +19,8 @@ live moving = playback.playing?.moving() else []
 
 pub live sun = @handled.sun
 pub live puffs = playback.playing?.puffs() else @handled.puffs
-pub live is_sun_hidden = @puffs.any(it => it.contains(@sun))
+pub live light = Light(@puffs, @sun)
+pub live is_sun_hidden = @light.phase == :hidden
 
 live composed = scene.compose(@puffs, @sun)
 pub live clouds = @composed.map(cloud => cloud.partly_sewn(sewn_share(cloud)))
