@@ -41,14 +41,25 @@ pub spec fn lies_on(place: Point, cloud: [Puff]) -> Bool {
   any one in cloud { one.center == place }
 }
 
-// A bead hangs at the wished-for place, or close by. Failing that, it lies on its own cloud.
-pub fn resting_place(wish: Point, root: Point, own: [Puff], obstacles: [Puff]) -> Point {
+// A bead hangs at the wished-for place, or close by. Failing that, it lies on its own cloud,
+// and if it can, on a part that isn't over anything in `shunned`.
+pub fn resting_place(
+  wish: Point,
+  root: Point,
+  own: [Puff],
+  obstacles: [Puff],
+  shunned: [Puff],
+) -> Point {
   require not own.is_empty()
   claim hangs_free(result, root, obstacles) or lies_on(result, own)
 
   if has_room(wish, root, obstacles) { return wish }
   if room_near(wish, root, obstacles) is some(place) { return place }
-  own.min_by(it => it.center.squared_distance(root))?.center else panic("a cloud has puffs")
+  nearest = own.min_by(one => {
+    (shunned.any(it => it.overlaps(disc_at(one.center))), one.center.squared_distance(root))
+  })
+
+  nearest?.center else panic("a cloud has puffs")
 }
 
 fn has_room(place: Point, root: Point, obstacles: [Puff]) -> Bool {

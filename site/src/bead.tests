@@ -1,5 +1,6 @@
 import math { tau }
 import random
+import ./light { Light }
 import ./picture
 import ./puff { Puff }
 import ./samples { clearance, strewn }
@@ -31,7 +32,9 @@ fn has_room_near(end: Vector, sky: [Puff], beads: [Vector]) -> Bool {
 
 fn expect_beads_in_place(sky: [Puff], sun: Point) {
   clouds = scene.compose(sky, sun)
-  threads = thread.hanging_from(clouds)
+  light = Light(sky, sun)
+  threads = thread.hanging_from(clouds, light)
+  face: List<Puff> = if light.phase == :peeping { [Puff(sun.x, sun.y, 190)] } else { [] }
   beads = threads.filter_map(it => it?.bead).map(Vector.at)
   for i, cloud in clouds {
     expect (threads[i] is none) == (cloud.stitches.is_empty() or cloud.puffs.size == 1)
@@ -40,9 +43,12 @@ fn expect_beads_in_place(sky: [Puff], sun: Point) {
     expect clearance(bead, sky.filter(it => not cloud.puffs.has(it))) >= 0.0
     expect is_well_on_sheet(bead, touching)
     if clearance(bead, cloud.puffs) < 0.0 {
-      expect not has_room_near(end, sky, beads)
+      expect not has_room_near(end, sky + face, beads)
+      if clearance(bead, face) < 36.0 {
+        expect cloud.puffs.all(it => clearance(it.middle(), face) < 36.0)
+      }
     } else {
-      expect clearance(bead, sky) > touching and bead.distance(end) < 400.0
+      expect clearance(bead, sky + face) > touching and bead.distance(end) < 400.0
       neighbors = beads.filter(it => it.distance(bead) < 2.0 * touching)
       expect neighbors.count(it => clearance(it, sky) > 0.0) == 1
     }
@@ -92,4 +98,19 @@ test "a cloud whose lining ends off the sheet has its bead on it" (sun: Point) {
     sky = List.filled(2, Puff(x, sheet.margin, puff.max_radius))
     expect_beads_in_place(sky, sheet.nearest_in_sky(sun.x, sun.y, :hills))
   }
+}
+
+test "beads keep off the face of a sun that's among the clouds" (seed: Int) {
+  expect_beads_in_place(
+    strewn(seed, 40).map(it => Puff { ..it, radius: it.radius / 2 }),
+    Point(2400, 1200),
+  )
+}
+
+test "a bead that has to lie on its cloud keeps off the face that shows through it" {
+  sun = Point(2400, 1200)
+  sky = samples.ring_of(6, sun, 150.0, 100) + samples.ring_of(8, sun, 480.0, 330)
+  [some(hung)] =
+    thread.hanging_from(scene.compose(sky, sun), Light(sky, sun)) else panic("a thread")
+  expect sky[6..].any(it => it.center == hung.bead)
 }

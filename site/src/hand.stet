@@ -146,12 +146,15 @@ fn unravel(member: Puff) {
 // The beads and the sun can be taken with any tool.
 fn grip_at(place: Vector, reach: F64) -> Grip? {
   from_sun = place.distance(Vector.at(stage.sun))
+  is_on_face = from_sun <= F64(light.face_radius)
+  if is_on_face and stage.light.phase == :peeping { return :sun }
+
   nearest = stage.loose_ends.min_by(it => it.bead().distance(place))
   if nearest is some(end) and end.bead().distance(place) <= min(reach, from_sun) {
     return :thread(end.member)
   }
 
-  if from_sun <= max(F64(light.face_radius), reach) { return :sun }
+  if is_on_face or from_sun <= reach { return :sun }
   match @tool {
     :scribble => :pencil
     :rub_out => :eraser

@@ -4,6 +4,7 @@ import ./puff { Puff }
 import ./samples
 import ./sheet { Point }
 import ./steps { drawn, hold, numbers_in, open_with, stroke, sun_place, tally }
+import ./vector { Vector }
 
 with test_tabs
 
@@ -102,4 +103,28 @@ test "the silver is the same over artwork, in the saved SVG, and when that's ope
   steps.open_file(other, file)
   expect becomes_true(10s, () => sun_place(other) == [x, 1150])
   expect drawn(other, "lining") == [lining] and other.is_visible(css(".paper img"))
+}
+
+test "a peeping sun is dragged by the part of its face that's covered, with any tool" {
+  tab = open_with([mound], peeping)
+  tab.click(each("Scribble", "Move", "Rub out"))
+  stroke(tab, [(2400, 1300), (2000, 700)])
+  expect sun_place(tab) == [2000, 550] and tally(tab).starts_with("1 cloud, 1 puff")
+  expect drawn(tab, "outline")[0].starts_with("M2800 1500")
+}
+
+test "a bead that's beside a peeping sun doesn't take a press on its face, and can be pulled" {
+  sun = Point(2400, 1200)
+  tab = open_with([Puff(2300, 1050, 60), Puff(2260, 1000, 60)], sun)
+  (x, y) = steps.bead_place(tab, 1)
+  bead = Vector(F64(x), F64(y))
+  press = Vector.at(sun).plus(Vector.polar(Vector.at(sun).angle_to(bead), 185.0)).rounded()
+  expect bead.distance(Vector.at(sun)) > 226.0 and bead.distance(Vector.at(press)) < 100.0
+  hold(tab, [(press.x, press.y), (press.x, press.y - 500)])
+  expect sun_place(tab) == [2400, 700]
+
+  tab.press("escape")
+  tab.pointer_up()
+  hold(tab, [(x, y), (x, y + 300)])
+  expect tab.has_text(css(".hint"), "Keep pulling") and sun_place(tab) == [2400, 1200]
 }

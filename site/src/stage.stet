@@ -26,7 +26,7 @@ live composed = scene.compose(@puffs, @sun)
 pub live clouds = @composed.map(cloud => cloud.partly_sewn(sewn_share(cloud)))
 
 // These hang from the whole linings, so that pulling one thread doesn't stir the others.
-live threads = thread.hanging_from(@composed)
+live threads = thread.hanging_from(@composed, @light)
 
 pub live loose_ends =
   List.filled_by(@clouds.size, i => loose_end(@clouds[i], @threads[i])).filter_map(it => it)

@@ -2,6 +2,7 @@
 import math { pi, tau }
 import ./bead
 import ./clouds
+import ./light { Light, face_of }
 import ./puff { Puff }
 import ./scene { SewnCloud }
 import ./sheet { Point, Scenery }
@@ -40,25 +41,29 @@ pub proof fn each_bead_keeps_to_its_cloud(sky: [Puff], sun: Point, scenery: Scen
   require sky.all(it => it.center.is_in_sky(scenery))
 
   claim if scene.compose(sky, sun) returns sewn {
-    if hanging_from(sewn) returns threads { keeps_to_its_cloud(threads, sewn) }
+    if hanging_from(sewn, Light(sky, sun)) returns threads { keeps_to_its_cloud(threads, sewn) }
   }
 
   if scene.compose(sky, sun) returns sewn {
-    if hanging_from(sewn) returns threads { keeps_to_it_if_apart(threads, sewn, scenery) }
+    if hanging_from(sewn, Light(sky, sun)) returns threads {
+      keeps_to_it_if_apart(threads, sewn, scenery)
+    }
   }
 }
 
-// Each cloud's thread, at rest.
-pub fn hanging_from(sewn: [SewnCloud]) -> List<Thread?> {
+// Each cloud's thread, at rest. A press on a peeping sun's face takes the sun, so beads keep off
+// it.
+pub fn hanging_from(sewn: [SewnCloud], light: Light) -> List<Thread?> {
   claim result.size == sewn.size
   claim every i, cloud in sewn {
     is_thread_of(result[i], cloud, sewn.flat_map(it => it.puffs))
   }
 
-  var obstacles = sewn.flat_map(cloud => cloud.puffs)
+  shunned: List<Puff> = if light.phase == :peeping { [face_of(light.sun)] } else { [] }
+  var obstacles = sewn.flat_map(cloud => cloud.puffs) + shunned
   var threads = List<Thread?>()
   for cloud in sewn {
-    thread = hang(cloud, obstacles)
+    thread = hang(cloud, obstacles, shunned)
     if thread is some(hung) { obstacles.push(bead.disc_at(hung.bead)) }
     threads.push(thread)
   }
@@ -66,7 +71,7 @@ pub fn hanging_from(sewn: [SewnCloud]) -> List<Thread?> {
   threads
 }
 
-fn hang(cloud: SewnCloud, obstacles: [Puff]) -> Thread? {
+fn hang(cloud: SewnCloud, obstacles: [Puff], shunned: [Puff]) -> Thread? {
   claim is_thread_of(result, cloud, obstacles)
 
   if not unravel.can_part(cloud.puffs) { return none }
@@ -76,7 +81,10 @@ fn hang(cloud: SewnCloud, obstacles: [Puff]) -> Thread? {
   side = if root.x < puff.middle_of(cloud.puffs).x { -1.0 } else { 1.0 }
   droop = Vector(side * 110.0, 120.0 * min(1.0 + outward.y, 1.0))
   wish = bead.nearest_on_sheet(root.plus(outward.times(170.0)).plus(droop).rounded())
-  Thread { root: last.from, bead: bead.resting_place(wish, last.from, cloud.puffs, obstacles) }
+  Thread {
+    root: last.from,
+    bead: bead.resting_place(wish, last.from, cloud.puffs, obstacles, shunned),
+  }
 }
 
 // Places along the thread. It has a curl while it's slack. As it's pulled, that straightens out,

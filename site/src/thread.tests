@@ -217,8 +217,8 @@ test "a bead shows whole, by any edge of the sheet and under any sun" (sun: Poin
   for x in [sheet.margin, 2400, sheet.width - sheet.margin] {
     for y in [sheet.margin, sheet.horizon, sheet.Scenery.painting.lowest] {
       twins = List.filled(2, Puff(x, y, puff.max_radius))
-      clouds = scene.compose(twins, sheet.nearest_in_sky(sun.x, sun.y, each(sheet.Scenery.all)))
-      bead = hanging_from(clouds)[0]?.bead else continue
+      place = sheet.nearest_in_sky(sun.x, sun.y, each(sheet.Scenery.all))
+      bead = hanging_from(scene.compose(twins, place), Light(twins, place))[0]?.bead else continue
       expect 40 <= bead.x <= sheet.width - 40 and 40 <= bead.y <= sheet.height - 40
     }
   }
