@@ -6,6 +6,8 @@ import ./sheet { Point }
 import ./sunlight
 import ./vector { Vector }
 
+part proofs/light
+
 pub const face_radius = 190
 
 // A place shows if it has this much open sky round it, so a hairline or a pinhole doesn't count.
@@ -31,28 +33,54 @@ pub type Light {
   pub readonly phase: Phase,
   pub readonly sources: List<Point>,
 }
+  claim every source in @sources { face_of(@sun).contains(source) }
+  claim (@phase == :hidden) == @sources.is_empty()
+  claim if @phase == :clear { @sources == [@sun] }
+
+spec fn is_covered(sun: Point, sky: [Puff]) -> Bool {
+  every place: Point { not is_open(place, sun, sky) }
+}
+
+// A disc of open face that's 18 units across. One of 20 holds such a disc, wherever its center is.
+spec fn is_gap(place: Point, sun: Point, sky: [Puff]) -> Bool {
+  place.squared_distance(sun) < (190 - 9) * (190 - 9)
+    and every one in sky { not one.overlaps(Puff { center: place, radius: 9 }) }
+}
 
 pub fn Light.new(sky: [Puff], sun: Point) -> Light {
+  claim result.sun == sun
+  claim (result.phase == :clear) == every one in sky { not one.overlaps(face_of(sun)) }
+  claim if is_covered(sun, sky) { result.phase == :hidden }
+  claim every place: Point {
+    if is_gap(place, sun, sky) { result.phase != :hidden }
+  }
+
+  claim if not sky.any(it => it.contains(sun)) { result.sources.has(sun) }
+
   covers = sky.filter(it => it.overlaps(face_of(sun)))
   if covers.is_empty() { return Light { sun, phase: :clear, sources: [sun] } }
 
-  // Any line from the face to the rest of the sky crosses the rim, so the rim can stand for it all.
-  var sources = ([sun] + round_the_rim(sun, covers)).filter(it => is_open(it, sun, covers))
-  if sources.is_empty() and find_hole(sun, covers) is some(place) { sources.push(place) }
+  sources = find_sources(sun, covers)
+  prove every source in sources { is_open(source, sun, sky) } by {
+    is_open_if_clear_of_covers(source, sun, covers, sky)
+  }
+
+  prove if not sources.is_empty() { is_open(sources[0], sun, sky) and not is_covered(sun, sky) }
   Light { sun, phase: if sources.is_empty() { :hidden } else { :peeping }, sources }
 }
 
 pub fn face_of(sun: Point) -> Puff { Puff { center: sun, radius: face_radius } }
 
 // One of the sources sees the whole of this short line. A line that crosses a peeping sun's face
-// needs none of them, since it has the face right beside it.
+// needs none of them, since it's lit by the part of the face that it lies on.
 pub spec fn Light.reaches(self, from: Point, to: Point, sky: [Puff]) -> Bool {
   (any source in @sources { beam.is_clear_all_along([from, to], source, sky) })
-    or (@is_crossed_by(from, to) and sunlight.has_clear_line(from, to, sky))
+    or (@end_on_face(from, to) is some(end) and beam.is_clear_all_along([from, to], end, sky))
 }
 
-fn Light.is_crossed_by(self, from: Point, to: Point) -> Bool {
-  @phase == :peeping and (face_of(@sun).contains(from) or face_of(@sun).contains(to))
+fn Light.end_on_face(self, from: Point, to: Point) -> Point? {
+  if @phase != :peeping { return none }
+  [from, to].first_where(it => face_of(@sun).contains(it))
 }
 
 // This only changes the sky's order, to make the next call quicker.
@@ -75,7 +103,21 @@ fn Light.falls_on(self, from: Point, to: Point, edit sky: List<Puff>) -> Bool {
     if beam.lights_line(from, to, source, edit sky) { return true }
   }
 
-  @is_crossed_by(from, to) and sunlight.is_lit(from, to, sky)
+  @end_on_face(from, to) is some(end) and beam.lights_line(from, to, end, edit sky)
+}
+
+fn find_sources(sun: Point, covers: [Puff]) -> List<Point> {
+  claim every source in result { is_open(source, sun, covers) }
+  claim if is_open(sun, sun, covers) { result.has(sun) }
+  claim every place: Point {
+    if is_gap(place, sun, covers) { not result.is_empty() }
+  }
+
+  // Any line from the face to the rest of the sky crosses the rim, so the rim can stand for it all.
+  var sources = round_the_rim(sun, covers).filter(it => is_open(it, sun, covers))
+  if is_open(sun, sun, covers) { sources.insert(0, sun) }
+  if sources.is_empty() and find_hole(sun, covers) is some(place) { sources.push(place) }
+  sources
 }
 
 // The place is on the face, and no puff is over it.
@@ -104,13 +146,28 @@ fn round_the_rim(sun: Point, covers: [Puff]) -> List<Point> {
 }
 
 fn find_hole(sun: Point, covers: [Puff]) -> Point? {
+  claim if result is some(place) { is_open(place, sun, covers) }
+  claim every place: Point {
+    if is_gap(place, sun, covers) { result is not none }
+  }
+
   inner_face = Puff { center: sun, radius: face_radius - spot_radius }
   most = face_radius / stride
   for row in -most..=most {
+    invariant every above in -most..row {
+      every column in -most..=most { not is_spot(column, above, sun, covers) }
+    }
+
     for column in -most..=most {
+      invariant every left in -most..column { not is_spot(left, row, sun, covers) }
+
       place = Point(sun.x + column * stride, sun.y + row * stride)
       if inner_face.contains(place) and shows(place, covers) { return place }
     }
+  }
+
+  prove every place: Point { not is_gap(place, sun, covers) } by {
+    if is_gap(place, sun, covers) { gap_holds_a_spot(place, sun, covers) }
   }
 
   none

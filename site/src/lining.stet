@@ -1,6 +1,7 @@
 // Sews stitches along the edges that the sun can reach.
 import ./arcs { Arc }
-import ./light { Light }
+import ./beam
+import ./light { Light, face_of }
 import ./puff { Puff }
 import ./sheet { Point }
 import ./vector { whole }
@@ -21,6 +22,33 @@ pub spec fn is_sunlit(stitch: Stitch, light: Light, sky: [Puff]) -> Bool {
   every i in 1..path.size { light.reaches(path[i - 1], path[i], sky) }
 }
 
+// From each line of the stitch's path, some one place on the sun's face is in full view.
+pub spec fn sees_face(stitch: Stitch, sun: Point, sky: [Puff]) -> Bool {
+  path = stitch.path()
+  every i in 1..path.size {
+    any place: Point {
+      face_of(sun).contains(place) and beam.is_clear_all_along([path[i - 1], path[i]], place, sky)
+    }
+  }
+}
+
+// What it comes to for a stitch to be sunlit, wherever on the face the sources are.
+pub proof fn sunlit_means(stitch: Stitch, light: Light, sky: [Puff]) {
+  spec path = stitch.path()
+  spec is_sewn = is_sunlit(stitch, light, sky)
+  spec sees_center = beam.is_clear_all_along(path, light.sun, sky)
+  spec lies_open_on_face = every i in 1..path.size {
+    face_of(light.sun).contains(path[i - 1])
+      and beam.is_clear_all_along([path[i - 1], path[i]], path[i - 1], sky)
+  }
+
+  claim if is_sewn { sees_face(stitch, light.sun, sky) }
+  claim if light.phase == :clear { is_sewn == sees_center }
+  claim if light.sources.has(light.sun) and sees_center { is_sewn }
+  claim if light.phase == :peeping and lies_open_on_face { is_sewn }
+  claim if light.phase == :hidden { not is_sewn }
+}
+
 // Of the stitches that these edges have room for, it has each sunlit one once, and no other.
 pub spec fn is_lining_of(stitches: [Stitch], edges: [Arc], light: Light, sky: [Puff]) -> Bool {
   is_permutation(stitches, edges.flat_map(mark_out).filter(it => is_sunlit(it, light, sky)))
@@ -39,7 +67,15 @@ fn keep_sunlit(marked: [Stitch], light: Light, sky: [Puff]) -> List<Stitch> {
   claim result == marked.filter(it => is_sunlit(it, light, sky))
 
   var obstacles: List<Puff> = sky
-  marked.filter(stitch => light.falls_along(stitch.path(), edit obstacles))
+  var kept = List<Stitch>()
+  for i, stitch in marked {
+    invariant is_permutation(obstacles, sky)
+    invariant kept == marked[..i].filter(it => is_sunlit(it, light, sky))
+
+    if light.falls_along(stitch.path(), edit obstacles) { kept.push(stitch) }
+  }
+
+  kept
 }
 
 // Spaces stitches evenly along an arc. They don't depend on the sun, so they stay put as it moves.

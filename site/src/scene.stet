@@ -27,7 +27,7 @@ pub fn compose(sky: [Puff], sun: Point) -> List<SewnCloud> {
   // Each cloud has its whole outline, holes and all. A Chain is always closed.
   claim every cloud in result { outline.is_outline_of(cloud.chains, cloud.puffs) }
 
-  // No puff of any cloud comes between a stitch and the sun.
+  // No puff of any cloud comes between a stitch and the part of the sun that lights it.
   claim every cloud in result {
     every stitch in cloud.stitches { lining.is_sunlit(stitch, Light(sky, sun), sky) }
   }

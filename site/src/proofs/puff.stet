@@ -27,7 +27,7 @@ proof fn overlap_at(place: Place, one: Puff, other: Puff) {
   triangle_inequality(x, y, one.radius * scale, u, v, other.radius * scale)
 }
 
-proof fn triangle_inequality(x: Int, y: Int, a: Int, u: Int, v: Int, b: Int) {
+pub proof fn triangle_inequality(x: Int, y: Int, a: Int, u: Int, v: Int, b: Int) {
   require a > 0, b > 0, x * x + y * y < a * a, u * u + v * v < b * b
 
   spec slack = (a + b) * (a + b) - (x - u) * (x - u) - (y - v) * (y - v)
