@@ -37,7 +37,6 @@ proof fn gap_holds_a_spot(place: Point, sun: Point, covers: [Puff]) {
 
   (x, y) = (place.x - sun.x - column * stride, place.y - sun.y - row * stride)
   prove -4 <= x <= 4 and -4 <= y <= 4
-  prove is_within(x, y, 6)
   puff.triangle_inequality(place.x - sun.x, place.y - sun.y, face_radius - 9, x, y, 6)
   prove every one in covers {
     not is_within(place.x - x - one.center.x, place.y - y - one.center.y, one.radius + spot_radius)
