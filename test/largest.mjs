@@ -1,5 +1,6 @@
 #!/usr/bin/env node
-// Takes the largest artwork through the built page, and has two tabs choose artwork at once.
+// Takes the largest artwork and a full sky through the built page, and has two tabs choose artwork
+// at once.
 import assert from "node:assert/strict";
 import { randomFillSync } from "node:crypto";
 import { sleep, until, withChromium } from "./support/chromium.mjs";
@@ -31,6 +32,14 @@ await withChromium(process.env.SITE, async (open) => {
   const [tab, stranger] = [await open(), await open()];
   const overHills = await frameTime(tab);
   const fullSky = Array.from({ length: 500 }, (_, i) => [300 + (i % 10) * 460 + Math.floor(i / 50) * 15, 900 + (Math.floor(i / 10) % 5) * 340, 90]);
+
+  // A row of puffs is either below the sun's path, or over its face all along it.
+  const row = (y) => Array.from({ length: 10 }, (_, i) => [1850 + 150 * i, y, 120]);
+  const inFullSky = async (y) => { await stranger.begin([...row(y), ...fullSky.slice(10)], [1900, 450]); return frameTime(stranger); };
+  const [clear, peeping] = [await inFullSky(770), await inFullSky(530)];
+  console.log(`A frame in a full sky: ${peeping.toFixed(1)} ms if the sun peeps, and ${clear.toFixed(1)} ms if it's clear`);
+  assert(peeping < 2 * clear + 17);
+
   for (const [width, height, puffs] of [[8000, 4000, null], [8000, 8000, fullSky]]) {
     const noise = Math.floor(18_000_000 / height);
     const artwork = png(width, height, (row) => randomFillSync(row, 0, noise), 20_000_000);
