@@ -16,7 +16,7 @@ const spot_radius = 3
 // The whole face is searched at places this far apart.
 const stride = 8
 
-// Each sector of the rim gives light from one place: its middle, or the nearest step that shows.
+// Each sector of the rim gives light from its middle, or else from the nearest step that shows.
 const sectors = 12
 const steps_in_sector = [0, 1, -1, 2, -2, 3, -3, 4, -4, 5, -5]
 
@@ -130,19 +130,29 @@ fn shows(place: Point, covers: [Puff]) -> Bool {
   not covers.any(it => it.overlaps(spot))
 }
 
-// If the light leapt to the rim as soon as a cloud touched it, every shadow would jump. So where
-// the center has a clear line to the rim, the light goes only as far out as the clouds have come
-// in.
+// If the light leapt to the rim as soon as a cloud touched it, every shadow would jump. So toward
+// any place that the center can see, it spreads only as far out as the clouds have come in.
 fn round_the_rim(sun: Point, covers: [Puff]) -> List<Point> {
   center = Vector.at(sun)
   room = covers.map(it => it.middle().distance(center) - F64(it.radius)).min() else return []
   spread = 1.0 - room / F64(face_radius)
-  rim.filter_map(sector => {
-    places = sector.map(offset => Point(sun.x + offset.x, sun.y + offset.y))
-    place = try places.first_where(it => shows(it, covers))
+  rim.flat_map(sector => openings_in(sector, sun, covers)).map(place => {
     if not sunlight.is_lit(place, sun, covers) { return place }
     center.toward(Vector.at(place), spread).rounded()
   })
+}
+
+// One place will do for a sector, unless a cloud divides it.
+fn openings_in(sector: [Point], sun: Point, covers: [Puff]) -> List<Point> {
+  var found = List<Point>()
+  for offset in sector {
+    place = Point(sun.x + offset.x, sun.y + offset.y)
+    if shows(place, covers) and not found.any(it => sunlight.is_lit(place, it, covers)) {
+      found.push(place)
+    }
+  }
+
+  found
 }
 
 fn find_hole(sun: Point, covers: [Puff]) -> Point? {

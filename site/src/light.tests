@@ -75,3 +75,11 @@ test "shade on a path's last line counts too" {
   expect light.falls_along([Point(0, 0), Point(0, 400)], edit sky)
   expect not light.falls_along([Point(0, 0), Point(0, 400), Point(0, 800)], edit sky)
 }
+
+test "a hole that shows the rim doesn't take the light from an opening that's right beside it" {
+  // A wall runs out along y = 1208. Above it there's a pocket, and below it a way out.
+  wall = List.filled_by(24, i => Puff(2560 + 5 * i, 1208, 8))
+  pocket = [Puff(2586, 880, 300), Puff(2680, 1150, 60), Puff(2380, 1200, 190)]
+  sky = wall + pocket + [Puff(2586, 1550, 300)]
+  expect Light(sky, middle).sources.any(it => sunlight.is_lit(Point(4000, 1232), it, sky))
+}
