@@ -69,7 +69,12 @@ pub fn Light.new(sky: [Puff], sun: Point) -> Light {
   Light { sun, phase: if sources.is_empty() { :hidden } else { :peeping }, sources }
 }
 
-pub fn face_of(sun: Point) -> Puff { Puff { center: sun, radius: face_radius } }
+// The claims share this with the code, so it has one of its own.
+pub fn face_of(sun: Point) -> Puff {
+  claim result.center == sun and result.radius == 190
+
+  Puff { center: sun, radius: face_radius }
+}
 
 // One of the sources sees the whole of this short line. A line that crosses a peeping sun's face
 // needs none of them, since it's lit by the part of the face that it lies on.

@@ -15,7 +15,7 @@ const bite_depth = 42.0
 // The edge is curved, and `bends` has the points by which a path follows it round.
 pub data Stitch { from: Point, bends: List<Point>, to: Point, bite: Point }
 
-pub fn Stitch.path(self) -> List<Point> { [@from] + @bends + [@to] }
+spec fn Stitch.path(self) -> [Point] { [@from] + @bends + [@to] }
 
 pub spec fn is_sunlit(stitch: Stitch, light: Light, sky: [Puff]) -> Bool {
   path = stitch.path()
@@ -72,10 +72,18 @@ fn keep_sunlit(marked: [Stitch], light: Light, sky: [Puff]) -> List<Stitch> {
     invariant is_permutation(obstacles, sky)
     invariant kept == marked[..i].filter(it => is_sunlit(it, light, sky))
 
-    if light.falls_along(stitch.path(), edit obstacles) { kept.push(stitch) }
+    if is_in_light(stitch, light, edit obstacles, sky) { kept.push(stitch) }
   }
 
   kept
+}
+
+fn is_in_light(stitch: Stitch, light: Light, edit obstacles: List<Puff>, sky: [Puff]) -> Bool {
+  proved require is_permutation(obstacles, sky)
+  claim result == is_sunlit(stitch, light, sky)
+  claim is_permutation(obstacles, sky)
+
+  light.falls_along([stitch.from] + stitch.bends + [stitch.to], edit obstacles)
 }
 
 // Spaces stitches evenly along an arc. They don't depend on the sun, so they stay put as it moves.
