@@ -1,0 +1,41 @@
+#!/usr/bin/env node
+// Gets about the built page by finger, with flicks, which a page test doesn't have.
+import assert from "node:assert/strict";
+import { until, withChromium } from "./support/chromium.mjs";
+import { openPhone, scrollingPatch, slide } from "./support/touch.mjs";
+
+const opening = "4 clouds, 28 puffs, 89 stitches", title = "Clouds with Stitched Linings";
+const scrolled = (tab) => tab.run(() => scrollY);
+
+// How far the page has to scroll for the title or a button to show whole.
+const distanceTo = (tab, label) => tab.run((label) => {
+  const box = [...document.querySelectorAll("h1, button")].find((it) => it.textContent === label).getBoundingClientRect();
+  return Math.min(box.top, 0) + Math.max(box.bottom - innerHeight, 0);
+}, label);
+
+async function swipeTo(tab, label) {
+  for (let swipes = 0, distance; distance = await distanceTo(tab, label); swipes++) {
+    const patch = await scrollingPatch(tab);
+    assert(patch && swipes < 12, `${label} is out of reach, at ${await scrolled(tab)} pixels down`);
+    await slide(tab, [[patch, [patch[0], patch[1] - 145 * Math.sign(distance)]]]);
+  }
+}
+
+await withChromium(process.env.SITE, async (open) => {
+  for (const [width, height] of [[800, 360], [568, 320], [667, 375], [740, 360], [780, 300], [844, 390]]) {
+    console.log(`${width} by ${height}`);
+    const tab = await openPhone(open, width, height);
+    await slide(tab, [[[120, 62], [120, 2]]], { isFlick: true });
+    assert(await scrolled(tab) > 0);
+    for (const label of ["Undo", "Save as SVG", title]) await swipeTo(tab, label);
+    assert.equal(await tab.tally(), opening);
+    assert(await tab.run(() => [...document.querySelectorAll("button")].find((it) => it.textContent === "Undo").disabled));
+
+    const [box, before] = [await tab.sheetBox(), await scrolled(tab)];
+    const onScreen = (x, y) => [box.x + x * box.width / 4800, box.y + y * box.width / 4800];
+    await slide(tab, [[onScreen(2000, 2100), onScreen(2700, 2150)]]);
+    await until("a fifth cloud", async () => (await tab.tally()).startsWith("5 clouds"));
+    assert.equal(await scrolled(tab), before);
+    await tab.call("Page.close");
+  }
+});
