@@ -48,7 +48,9 @@ h1 span { display: inline-block; padding-bottom: 0.4rem; border-bottom: 2px dash
 
 @media (min-width: 801px) {
   body { display: grid; align-content: center; min-height: 100dvh }
-  .book { position: sticky; top: 1rem; align-self: start }
+
+  /* A grid item that was sticky itself would slide out of its area, and over the file buttons. */
+  .spread { position: sticky; top: 1rem }
 
   /* If a longer hint wrapped and moved the sheet, it would move under the pointer. */
   .footnote { align-content: start; height: 2lh }
@@ -64,4 +66,15 @@ h1 span { display: inline-block; padding-bottom: 0.4rem; border-bottom: 2px dash
 
   /* A hint may take one line or two, and the controls below it shouldn't jump. */
   .hint { flex-basis: 100%; min-height: 2lh }
+}
+
+/* A finger on the sheet draws, so there has to be room to scroll by. An upright screen has that above
+   or below the sheet, and a sideways one has it at each side. */
+@media (max-width: 800px) and (orientation: landscape) {
+  .leaf {
+    max-width: min(100vw - 2 * 48px, (100svh - 1rem) * 1.6);
+    margin-inline: auto;
+    border-width: 0.3rem;
+    border-radius: 6px;
+  }
 }

@@ -49,8 +49,10 @@ view Page() {
       <Notices/>
     </div>
     <div class="book">
-      <div class="leaf" class.painted={studio.work.painting is not none}><Easel/></div>
-      <Footnote/>
+      <div class="spread">
+        <div class="leaf" class.painted={studio.work.painting is not none}><Easel/></div>
+        <Footnote/>
+      </div>
     </div>
     <SewingBox/>
     <FileButtons/>

@@ -103,3 +103,13 @@ test "the page stands up to someone who presses things at random" {
   tab.set_frame_rate(8)
   tab.run_random_steps(60)
 }
+
+test "the sheet is as wide as an upright phone, and beside the tools on a laptop" {
+  tab = open_tab("/")
+  tab.resize(390, 844)
+  upright = tab.bounding_box(css("#sheet"))
+  expect upright.x == 0.0 and upright.width == 390.0
+  tab.resize(1280, 800)
+  wide = tab.bounding_box(css("#sheet"))
+  expect [wide.x, wide.y, wide.width].map(it => it.round()) == [282.0, 50.0, 966.0]
+}

@@ -4,6 +4,9 @@ import { sleep, until } from "./chromium.mjs";
 export async function resize(tab, width, height) {
   await tab.call("Emulation.setDeviceMetricsOverride", { width, height, deviceScaleFactor: 1, mobile: true });
   await until("the new size", () => tab.run((width, height) => innerWidth === width && innerHeight === height, width, height));
+
+  // Chromium can hang if it's resized again before it has drawn a frame.
+  await tab.call("Page.captureScreenshot", { format: "jpeg", quality: 0 });
 }
 
 export async function openPhone(open, width, height) {
@@ -37,11 +40,11 @@ export async function slide(tab, fingers, { isFlick = false } = {}) {
 export const scrollingPatch = (tab) => tab.run(() => {
   const drawnOn = [...document.querySelectorAll("*")]
     .filter((it) => !/auto|manipulation|pan-y/.test(getComputedStyle(it).touchAction))
-    .map((it) => it.getBoundingClientRect());
-  const patches = [];
-  for (let y = 0; y + 40 <= innerHeight; y += 4) for (let x = 0; x + 40 <= innerWidth; x += 4) {
+    .map((it) => it.getBoundingClientRect().toJSON());
+  const [width, height, patches] = [innerWidth, innerHeight, []];
+  for (let y = 0; y + 40 <= height; y += 4) for (let x = 0; x + 40 <= width; x += 4) {
     if (drawnOn.every((box) => x + 40 <= box.left || box.right <= x || y + 40 <= box.top || box.bottom <= y)) patches.push([x + 20, y + 20]);
   }
-  const offMiddle = ([, y]) => Math.abs(y - innerHeight / 2);
+  const offMiddle = ([, y]) => Math.abs(y - height / 2);
   return patches.reduce((best, it) => offMiddle(it) < offMiddle(best) ? it : best, patches[0]);
 });
