@@ -38,4 +38,16 @@ await withChromium(process.env.SITE, async (open) => {
     assert.equal(await scrolled(tab), before);
     await tab.call("Page.close");
   }
+
+  // Zooming in can put the sheet over the whole of any screen. Two fingers then get out again.
+  const tab = await openPhone(open, 800, 360);
+  const seen = () => tab.run(() => {
+    const [box, { scale, offsetLeft, offsetTop, width, height }] = [document.querySelector("#sheet").getBoundingClientRect(), visualViewport];
+    return { scale, isAllSheet: box.left <= offsetLeft && offsetLeft + width <= box.right && box.top <= offsetTop && offsetTop + height <= box.bottom };
+  });
+  await slide(tab, [[[360, 30], [290, 30]], [[440, 30], [510, 30]]]);
+  await slide(tab, [[[400, 60], [400, -200]]]);
+  assert((await seen()).isAllSheet);
+  await slide(tab, [[[100, 200], [370, 200]], [[700, 200], [430, 200]]]);
+  assert.deepEqual([await seen(), await tab.tally()], [{ scale: 1, isAllSheet: false }, opening]);
 });

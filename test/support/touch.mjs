@@ -20,11 +20,13 @@ export async function openPhone(open, width, height) {
 // Slides each finger from one place to another. Unless it's a flick, they rest before they lift.
 export async function slide(tab, fingers, { isFlick = false } = {}) {
   const start = Date.now() / 1000, steps = 6;
-  const touch = (type, step, time) => tab.call("Input.dispatchTouchEvent", {
-    type,
-    timestamp: start + time,
-    touchPoints: type === "touchEnd" ? [] : fingers.map(([[x, y], [toX, toY]], id) => ({ id, x: x + (toX - x) * step / steps, y: y + (toY - y) * step / steps })),
-  });
+  async function touch(type, step, time) {
+    // Chromium takes a finger's place in the page's own pixels, which grow as it's zoomed.
+    const scale = await tab.run(() => new Promise(requestAnimationFrame).then(() => visualViewport.scale));
+    const along = (from, to) => (from + (to - from) * step / steps) / scale;
+    const touchPoints = type === "touchEnd" ? [] : fingers.map(([from, to], id) => ({ id, x: along(from[0], to[0]), y: along(from[1], to[1]) }));
+    await tab.call("Input.dispatchTouchEvent", { type, timestamp: start + time, touchPoints });
+  }
   for (let step = 0; step <= steps; step++) await touch(step ? "touchMove" : "touchStart", step, step / 100);
   if (!isFlick) await sleep(200);
   await touch("touchEnd", steps, steps / 100 + (isFlick ? 0 : 0.2));
