@@ -50,4 +50,10 @@ await withChromium(process.env.SITE, async (open) => {
   assert((await seen()).isAllSheet);
   await slide(tab, [[[100, 200], [370, 200]], [[700, 200], [430, 200]]]);
   assert.deepEqual([await seen(), await tab.tally()], [{ scale: 1, isAllSheet: false }, opening]);
+
+  // One finger still draws.
+  await slide(tab, [[[40, 100], [40, 60]], [[40, 200], [40, 240]]]);
+  await slide(tab, [[[400, 180], [600, 200]]]);
+  assert((await seen()).scale > 1);
+  await until("more puffs", async () => !(await tab.tally()).includes(" 28 puffs"));
 });

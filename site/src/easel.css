@@ -7,6 +7,7 @@
   user-select: none;
 }
 
+#sheet.zoomed { touch-action: pinch-zoom }
 #sheet.with-move { cursor: default }
 #sheet.with-rub_out, #sheet.with-rub_out .cloud-handle { cursor: cell }
 #sheet.carrying, #sheet.carrying .handle { cursor: grabbing }

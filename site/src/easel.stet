@@ -1,4 +1,5 @@
 // The sheet as something to work on: the artwork, with the pencil line and the handles over it.
+import browser
 import ./artwork { Artwork }
 import ./clouds
 import ./finishing
@@ -17,6 +18,18 @@ import ./vector { Vector }
 
 const key_step = 100.0
 
+// While the page is zoomed in, the sheet may cover the whole of a touch screen.
+var is_zoomed = false
+
+task follow_zoom {
+  if not Window.matches_media("(any-pointer: coarse)") { return }
+  viewport = window.visual_viewport else return
+  loop {
+    @is_zoomed = viewport.scale > 1.0
+    _ = await viewport.next_resize()
+  }
+}
+
 pub view Easel() {
   // The keys work on these, and not on the passing shapes that show during a motion.
   live saved_clouds = clouds.gather(studio.work.puffs)
@@ -30,6 +43,7 @@ pub view Easel() {
     aria-label="The sky"
     class="with-{hand.tool.name}"
     class.carrying={hand.held is some(held) and held.grip is :sun | :cloud(_) | :thread(_)}
+    class.zoomed={@is_zoomed}
     on.pointerdown={hand.press(event)}
     on.pointermove={hand.drag(event)}
     on.pointerup={hand.release(event)}
