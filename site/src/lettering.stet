@@ -19,6 +19,21 @@ pub fn set(words: Str, page_width: F64, may_wrap: Bool) -> Setting {
   Setting { size: least_size, rows: wrapped(line, room / least_size) }
 }
 
+// These are named as in HTML and SVG.
+pub type Direction = ltr | rtl
+
+// A line reads the way that its first letter does. Digits and marks have no say.
+pub fn direction_of(words: Str) -> Direction {
+  first = words.chars.list().first_where(unicode.is_letter) else return :ltr
+  if is_right_to_left(first) { :rtl } else { :ltr }
+}
+
+// Unicode keeps these blocks for the scripts that are written from right to left.
+fn is_right_to_left(letter: Char) -> Bool {
+  letter is '\u{590}'..='\u{8ff}' | '\u{fb1d}'..='\u{fdff}' | '\u{fe70}'..='\u{feff}'
+    or letter is '\u{10800}'..='\u{10fff}' | '\u{1e800}'..='\u{1efff}'
+}
+
 // A row ends after its last space, or between two letters if it has none.
 fn wrapped(line: Str, most_ems: Int) -> List<Text> {
   var rows = List<Text>(), row = "", word = ""

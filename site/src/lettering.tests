@@ -20,3 +20,10 @@ test "the rows have the whole line" (words: List<Text>) {
   line = words.join(" ")
   expect set(line, each(1000.0, 2400.0), true).rows.join("") == as_one_line(line)
 }
+
+test "a line reads in the direction of its first letter, whatever comes before that" {
+  lead = each("", "3 ", "٣ ", "؟", "“", "🐑 ", "\n", "\u{200e}", "\u{200f}")
+  expect direction_of("{lead}שלום, world") == :rtl and direction_of("{lead}صباح") == :rtl
+  expect direction_of("{lead}Hello, עולם") == :ltr and direction_of("{lead}雲") == :ltr
+  expect direction_of(lead) == :ltr
+}

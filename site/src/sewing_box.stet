@@ -4,6 +4,7 @@ import uploads
 import ./finishing
 import ./hand { Tool }
 import ./keepsake
+import ./lettering
 import ./portfolio
 import ./scribble { Puffiness }
 import ./studio
@@ -89,6 +90,7 @@ view Finishing() {
       "A line of the story"
       <textarea
         rows="2"
+        dir={lettering.direction_of(finishing.caption).name}
         maxlength={keepsake.max_line}
         value={finishing.caption}
         on.input={finishing.write_caption(value)}
