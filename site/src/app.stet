@@ -87,7 +87,7 @@ view Notices() {
 
 live hint = if stage.puffs.is_empty() {
   "Not a cloud in the sky. Scribble where you’d like one."
-} else if stage.is_sun_hidden {
+} else if stage.is_sun_lost {
   "The sun is behind a cloud, so nothing is sewn. Drag it out by its ring."
 } else if hand.held is some(held) and held.grip is :thread(_) {
   "Keep pulling, until the last stitch is out."

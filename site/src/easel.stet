@@ -163,7 +163,7 @@ view CloudHandle(number: Int, puffs: [Puff]) {
 view SunHandle() {
   <circle
     class="handle sun-handle"
-    class.eclipsed={stage.is_sun_hidden}
+    class.eclipsed={stage.is_sun_lost}
     cx={stage.sun.x}
     cy={stage.sun.y}
     r={light.face_radius}

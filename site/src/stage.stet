@@ -1,5 +1,6 @@
 // What the sheet shows at this moment, partway through any gesture or motion.
 import ./gesture { Gesture }
+import ./glimpse
 import ./hand
 import ./light { Light }
 import ./playback
@@ -20,7 +21,7 @@ live moving = playback.playing?.moving() else []
 pub live sun = @handled.sun
 pub live puffs = playback.playing?.puffs() else @handled.puffs
 pub live light = Light(@puffs, @sun)
-pub live is_sun_hidden = @light.phase == :hidden
+pub live is_sun_lost = glimpse.is_sun_lost(@puffs, @sun, @handled.scenery())
 
 live composed = scene.compose(@puffs, @sun)
 pub live clouds = @composed.map(cloud => cloud.partly_sewn(sewn_share(cloud)))
