@@ -87,6 +87,8 @@ view Notices() {
 
 live hint = if stage.puffs.is_empty() {
   "Not a cloud in the sky. Scribble where you’d like one."
+} else if stage.is_sun_lost and stage.has_stitches {
+  "The sun is peeping where you can’t see it. Drag it out by its ring."
 } else if stage.is_sun_lost {
   "The sun is behind a cloud, so nothing is sewn. Drag it out by its ring."
 } else if hand.held is some(held) and held.grip is :thread(_) {

@@ -17,7 +17,7 @@ fn holes(tab: BrowserTab, cloud: Int) -> List<Point> {
   List.filled_by(numbers.size / 4, i => Point(numbers[4 * i], numbers[4 * i + 1]))
 }
 
-// The ring, the hint and a sky that's all in shadow come together, or not at all.
+// In these skies the ring, the hint and a sky that's all in shadow come together, or not at all.
 fn shows_as_hidden(tab: BrowserTab) -> Bool {
   has_ring = tab.count(css(".sun-handle.eclipsed")) == 1
   expect tab.has_text(css(".hint"), "nothing is sewn") == has_ring

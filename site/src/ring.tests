@@ -61,3 +61,10 @@ test "the ring isn't in the saved SVG" {
   expect has_ring(tab) and file.contains(`class="sun"`)
   expect not file.contains("handle") and not file.contains("eclipsed")
 }
+
+test "the hills are all below 2400, where the ring's rule takes them to be" {
+  tab = open_with([], low_sun)
+  for cloth in ["dots", "gingham"] {
+    expect steps.edges_of(tab, css("path[fill='url(#{cloth})']"))[2] >= 2400
+  }
+}

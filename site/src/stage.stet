@@ -24,6 +24,7 @@ pub live light = Light(@puffs, @sun)
 pub live is_sun_lost = glimpse.is_sun_lost(@puffs, @sun, @handled.scenery())
 
 live composed = scene.compose(@puffs, @sun)
+pub live has_stitches = @composed.any(cloud => not cloud.stitches.is_empty())
 pub live clouds = @composed.map(cloud => cloud.partly_sewn(sewn_share(cloud)))
 
 // These hang from the whole linings, so that pulling one thread doesn't stir the others.
