@@ -1,5 +1,7 @@
 // Where the keys go after a press on the sheet.
 import test_tabs { BrowserTab, css, open_tab }
+import ./puff { Puff }
+import ./sheet { Point }
 import ./steps { settle, tally }
 
 with test_tabs
@@ -26,4 +28,33 @@ test "after a finger's scribble or drag, the keys have left the story's field" {
   finger_stroke(tab, [(1900, 450), (2500, 450)])
   tab.press("m")
   expect tab.attribute("Move", "aria-pressed") == "true" and tab.value(field) == "rain"
+}
+
+const sky: List<Puff> = [Puff(2000, 1200, 200), Puff(2250, 1200, 200), Puff(4000, 1800, 200)]
+const sun = Point(2100, 300)
+
+fn focused(tab: BrowserTab) -> Text {
+  if tab.count(css(":focus")) == 0 { "nothing" } else { tab.name_of(css(":focus")) }
+}
+
+// Where the keys go after a stroke, whether that's marked, and where Tab goes from there.
+fn focus_after(tab: BrowserTab, before: Str, stroke: fn()) -> (Text, Int, Text) {
+  tab.store(:local, "picture", steps.stored_form(sky, sun))
+  tab.press_in(before, "x")
+  stroke()
+  (holder, marks) = (focused(tab), tab.count(css(":focus-visible")))
+  tab.press("tab")
+  (holder, marks, focused(tab))
+}
+
+test "wherever the keys were, a finger's press leaves them just where a mouse's does" {
+  set_time_limit(120s)
+  tab = steps.open_with(sky, sun)
+  tab.click(each("Scribble", "Move", "Rub out"))
+  (x, y) = each((600, 2000), (2100, 300), (4000, 1800), steps.bead_place(tab, 1))
+  for before in [field, "Clear sky", "Pull thread 1"] {
+    places = [(x, y), (x + 400, y + 100)]
+    expect focus_after(tab, before, () => finger_stroke(tab, places))
+      == focus_after(tab, before, () => steps.stroke(tab, places))
+  }
 }
