@@ -44,7 +44,10 @@ pub view Easel() {
     class="with-{hand.tool.name}"
     class.carrying={hand.held is some(held) and held.grip is :sun | :cloud(_) | :thread(_)}
     class.zoomed={@is_zoomed}
-    on.pointerdown={hand.press(event)}
+    on.pointerdown={
+      if event.touch or event.pen { focus_as_a_mouse_would(event) }
+      hand.press(event)
+    }
     on.pointermove={hand.drag(event)}
     on.pointerup={hand.release(event)}
     on.pointercancel={hand.cancel(event)}
@@ -57,6 +60,7 @@ pub view Easel() {
       page={studio.page}
       scenery={studio.work.scenery()}
     />
+    <g id="before-handles" tabindex="-1"/>
     if @is_painted { <Veil/> }
     if hand.held is some(held) and held.grip == :pencil {
       line = paths.of_line(held.trail)
@@ -80,6 +84,15 @@ pub view Easel() {
       }
     }
   </svg>
+}
+
+// A browser doesn't move the focus for a finger that slides. A mouse gives it to the handle that's
+// pressed, or else to nothing, and Tab then goes on to the first handle.
+fn focus_as_a_mouse_would(event: PointerEvent) {
+  handle = browser.event_of(event.handle)?.target?.as<Element>()?.closest(".handle")
+  target = handle else document.element("g#before-handles")
+  target.focus(focus_visible: false, prevent_scroll: true)
+  if handle is none { target.blur() }
 }
 
 // The painting has a layer of its own, so it isn't drawn again whenever something moves over it.

@@ -26,8 +26,11 @@ test "after a finger's scribble or drag, the keys have left the story's field" {
 
   tab.click(field)
   finger_stroke(tab, [(1900, 450), (2500, 450)])
+  expect tab.is_focused(css(".sun-handle")) and tab.count(css(":focus-visible")) == 0
   tab.press("m")
   expect tab.attribute("Move", "aria-pressed") == "true" and tab.value(field) == "rain"
+  tab.press("left")
+  expect steps.sun_place(tab) == [2400, 450]
 }
 
 const sky: List<Puff> = [Puff(2000, 1200, 200), Puff(2250, 1200, 200), Puff(4000, 1800, 200)]
@@ -37,19 +40,20 @@ fn focused(tab: BrowserTab) -> Text {
   if tab.count(css(":focus")) == 0 { "nothing" } else { tab.name_of(css(":focus")) }
 }
 
-// Where the keys go after a stroke, whether that's marked, and where Tab goes from there.
-fn focus_after(tab: BrowserTab, before: Str, stroke: fn()) -> (Text, Int, Text) {
+// Where the keys go after a stroke, and where Tab goes from there.
+fn focus_after(tab: BrowserTab, before: Str, stroke: fn()) -> (Text, Text) {
   tab.store(:local, "picture", steps.stored_form(sky, sun))
   tab.press_in(before, "x")
   stroke()
-  (holder, marks) = (focused(tab), tab.count(css(":focus-visible")))
+  holder = focused(tab)
   tab.press("tab")
-  (holder, marks, focused(tab))
+  (holder, focused(tab))
 }
 
 test "wherever the keys were, a finger's press leaves them just where a mouse's does" {
   set_time_limit(120s)
   tab = steps.open_with(sky, sun)
+  tab.set_reduced_motion(true)
   tab.click(each("Scribble", "Move", "Rub out"))
   (x, y) = each((600, 2000), (2100, 300), (4000, 1800), steps.bead_place(tab, 1))
   for before in [field, "Clear sky", "Pull thread 1"] {
