@@ -137,6 +137,19 @@ test "whatever follows a pull does the same, whether or not it waits for the thr
   expect after_pull(300ms, next, "hasty") == after_pull(5s, next, "patient")
 }
 
+test "Clear sky first brings out a thread that's pulling itself, as a step of its own" {
+  tab = open_tab("/")
+  tab.press_in("Pull thread 1", "enter")
+  wait(300ms)
+  tab.click("Clear sky")
+  settle()
+  expect steps.tally(tab) == "0 clouds, 0 puffs, 0 stitches"
+  tab.click("Undo")
+  expect steps.tally(tab) == "6 clouds, 28 puffs, 90 stitches"
+  tab.click("Undo")
+  expect steps.tally(tab) == "4 clouds, 28 puffs, 89 stitches" and tab.is_disabled("Undo")
+}
+
 test "a double tap on a bead is one pull, and draws nothing" {
   tab = open_with(pair, Point(2100, 300))
   bead = bead_place(tab, 1)
