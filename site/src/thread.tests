@@ -1,4 +1,4 @@
-import test_tabs { css, open_tab, wait }
+import test_tabs { BrowserTab, css, open_tab, wait }
 import ./puff { Puff }
 import ./samples
 import ./sheet { Point }
@@ -148,6 +148,66 @@ test "Clear sky first brings out a thread that's pulling itself, as a step of it
   expect steps.tally(tab) == "6 clouds, 28 puffs, 90 stitches"
   tab.click("Undo")
   expect steps.tally(tab) == "4 clouds, 28 puffs, 89 stitches" and tab.is_disabled("Undo")
+}
+
+// Pulls the pair's thread, does something else before it's out, and returns whether the parted pair
+// is then among the steps of Undo and Redo.
+fn keeps_pull(tab: BrowserTab, interrupt: fn()) -> Bool {
+  steps.paint(tab, pair, Point(2100, 300))
+  tab.set_frame_rate(8)
+  tab.press_in("Pull thread 1", "enter")
+  wait(300ms)
+  expect tab.has_text(css(".hint"), "Keep pulling")
+  interrupt()
+  settle()
+  while tab.is_enabled("Redo") { tab.click("Redo") }
+  loop {
+    if steps.tally(tab).starts_with("2 clouds, 2 puffs") { return true }
+    if tab.is_disabled("Undo") { return false }
+    tab.click("Undo")
+  }
+}
+
+// The buttons are read from the page, so one that's added later is tried too.
+test "no button drops a thread that's pulling itself" {
+  set_time_limit(120s)
+  tab = open_tab("/")
+  labels = tab.texts(css("button"))
+  expect labels.has("Clear sky") and labels.has("Back to the hills")
+  var droppers = List<Text>()
+  for label in labels {
+    keeps_it = keeps_pull(tab, () => match label {
+      "Undo" => tab.press("ctrl+z")
+      "Redo" => tab.press("ctrl+shift+z")
+      "Use my artwork" => steps.use_artwork(tab, samples.small_png)
+      "Open a saved SVG" => steps.open_file(tab, steps.file_with("Rain", true))
+      else => tab.click(label)
+    })
+
+    if not keeps_it { droppers.push(label) }
+  }
+
+  expect droppers == []
+}
+
+// The dialog for choosing a file takes the window's focus too.
+test "leaving the window doesn't drop a thread that's pulling itself" {
+  tab = open_tab("/")
+  expect keeps_pull(tab, () => {
+    tab.hide()
+    tab.show()
+  })
+}
+
+test "Redo stops a thread that's pulling itself, if it has a step to redo" {
+  tab = open_with(pair, Point(2100, 300))
+  tab.press_in(css(".sun-handle"), "up")
+  tab.click("Undo")
+  tab.press_in("Pull thread 1", "enter")
+  wait(300ms)
+  tab.click("Redo")
+  settle()
+  expect cloud_count(tab) == 1 and steps.sun_place(tab) == [2100, 200]
 }
 
 test "a double tap on a bead is one pull, and draws nothing" {
