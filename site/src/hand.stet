@@ -31,6 +31,7 @@ pub fn pick_up(choice: Tool) { @tool = choice }
 task let_go_on_leaving {
   loop {
     await Window.wait_for(["blur"])
+    finish_tug()
     let_go()
   }
 }

@@ -167,6 +167,7 @@ pub fn remove_cloud(member: Puff) {
 }
 
 pub fn clear_sky() {
+  if not get_ready() { return }
   var next = copy @work
   next.clear()
   commit(next)
