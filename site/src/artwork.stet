@@ -62,7 +62,7 @@ view Caption(words: Str, page: Frame, scenery: Scenery) {
     x={sheet.width / 2}
     y={@foot}
     text-anchor="middle"
-    direction={lettering.direction_of(words).name}
+    direction={if lettering.direction_of(words) == :rtl { "rtl" } else { none }}
     font-family="Iowan Old Style, Palatino Linotype, Palatino, Georgia, serif"
     font-style="italic"
     font-size={@setting.size}

@@ -19,7 +19,7 @@ pub fn set(words: Str, page_width: F64, may_wrap: Bool) -> Setting {
   Setting { size: least_size, rows: wrapped(line, room / least_size) }
 }
 
-// These are named as in HTML and SVG.
+// These are named as in HTML.
 pub type Direction = ltr | rtl
 
 // A line reads the way that its first letter does. Digits and marks have no say.
