@@ -69,6 +69,16 @@ test "Escape drops a scribble, or puts the sun back" {
   expect cloud_count(tab) == 4 and sun_place(tab) == [1900, 450]
 }
 
+test "leaving the window puts back the sun that's being dragged" {
+  tab = open_tab("/")
+  hold(tab, [(1900, 450), (2500, 450)])
+  expect sun_place(tab) == [2500, 450]
+  tab.hide()
+  tab.show()
+  tab.pointer_up()
+  expect sun_place(tab) == [1900, 450] and tab.is_disabled("Undo")
+}
+
 test "a second finger doesn't join in, and an interrupted touch leaves nothing" {
   tab = open_tab("/")
   tab.finger_down(css("#sheet"), 300.0, 400.0)

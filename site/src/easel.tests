@@ -40,6 +40,20 @@ test "the margin is worked in, and a cloud there shades the page" {
   expect tally(tab) == "1 cloud, 1 puff, 14 stitches"
 }
 
+test "Clear sky picks up the pencil, and leaves a low sun, the artwork and the line" {
+  tab = open_tab("/")
+  use_artwork(tab, png(1200, 1500))
+  tab.type("A line of the story", "Rain")
+  tab.click("Move")
+  stroke(tab, [(1900, 450), (1900, 2990)])
+  expect sun_place(tab) == [1900, 2900]
+
+  tab.click("Clear sky")
+  expect steps.cloud_count(tab) == 0 and tab.attribute("Scribble", "aria-pressed") == "true"
+  expect sun_place(tab) == [1900, 2900] and edges_of(tab, painting) == [1200, 3600, 0, 3000]
+  expect tab.texts(css(".caption")) == ["Rain"]
+}
+
 test "Back to the hills raises what's too low, and one Undo puts it all back" {
   tab = open_with(
     [Puff(2000, 1300, 200), Puff(2250, 1200, 200), Puff(2000, 2100, 150)],

@@ -1,5 +1,5 @@
 import json
-import test_tabs { BrowserTab, css, wait }
+import test_tabs { BrowserTab, css, open_tab, wait }
 import ./clouds
 import ./picture { Picture }
 import ./sheet { Point }
@@ -65,6 +65,19 @@ test "the keys work on the cloud that has the focus, and not on the oldest" {
   expect drawn(tab, "outline")[1].starts_with("M3200 1300A")
   tab.press("delete")
   expect drawn(tab, "outline") == [oldest]
+}
+
+test "Backspace removes a cloud with Rub out too, and a second one changes nothing" {
+  tab = open_tab("/")
+  tab.click("Rub out")
+  tab.focus("Cloud 1, which the arrow keys move and Delete removes")
+  for _ in 0..2 {
+    tab.press("backspace")
+    expect steps.tally(tab) == "3 clouds, 17 puffs, 67 stitches"
+  }
+
+  tab.click("Undo")
+  expect tab.is_disabled("Undo")
 }
 
 const bystander = Puff(4000, 1900, 200)

@@ -99,6 +99,15 @@ test "no way of changing the picture writes over a change that this tab missed" 
   expect says_changed(tab) and tab.is_disabled("Undo") and tab.is_disabled("Redo")
 }
 
+test "a missed change goes unnoticed by Undo, Redo or a press that has nothing to store" {
+  tab = open_with(pair, noon)
+  tab.store(:local, "picture", stored_form(theirs, noon), is_heard: false)
+  for key in ["ctrl+z", "ctrl+shift+z"] { tab.press(key) }
+  steps.stroke(tab, [(2400, 400)])
+  expect puff_count(tab) == 2 and not says_changed(tab)
+  expect tab.stored(:local, "picture") == stored_form(theirs, noon)
+}
+
 type Event = nudge | undo | heard_change | missed_change | fill_storage | free_storage
 
 test "through any run of changes and full storage, a tab only replaces what it has shown" (

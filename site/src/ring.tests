@@ -55,6 +55,17 @@ test "a low sun in an empty sky has no ring, and nor has one that peeps over a c
   expect has_ring(tab) and tab.has_text(css(".hint"), "nothing is sewn")
 }
 
+test "a sun that sinks behind a cloud gets its ring before it loses its last stitches" {
+  (y, stitches, hint) = each(
+    (1260, 10, "Scribble a cloud, drag the sun, or pull a loose thread by its bead."),
+    (1280, 4, "The sun is peeping where you can’t see it. Drag it out by its ring."),
+    (1285, 0, "The sun is behind a cloud, so nothing is sewn. Drag it out by its ring."),
+  )
+  tab = open_with([mound], Point(2400, y))
+  expect tally(tab) == "1 cloud, 1 puff, {stitches} stitches" and has_ring(tab) == (y > 1260)
+  expect tab.texts(css(".hint")) == [hint]
+}
+
 test "the ring isn't in the saved SVG" {
   tab = open_with(low_pair, low_sun)
   file = steps.saved_file(tab)

@@ -33,6 +33,22 @@ test "a few sweeps of the sun by key don't put earlier work beyond Undo" {
   expect cloud_count(tab) == 4
 }
 
+test "Undo keeps just 200 steps" {
+  set_time_limit(120s)
+  tab = steps.open_with([], sheet.Point(1900, 450))
+  tab.press_in(css(".sun-handle"), "down")
+  for _ in 0..100 {
+    for key in ["left", "right"] { tab.press(key) }
+  }
+
+  for _ in 0..200 {
+    expect tab.is_enabled("Undo")
+    tab.press("ctrl+z")
+  }
+
+  expect tab.is_disabled("Undo") and sun_place(tab) == [1900, 550]
+}
+
 test "a press on the sun that goes nowhere isn't a step" {
   tab = open_tab("/")
   stroke(tab, [(1900, 450)])

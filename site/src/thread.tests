@@ -150,14 +150,18 @@ test "Clear sky first brings out a thread that's pulling itself, as a step of it
   expect steps.tally(tab) == "4 clouds, 28 puffs, 89 stitches" and tab.is_disabled("Undo")
 }
 
-// Pulls the pair's thread, does something else before it's out, and returns whether the parted pair
-// is then among the steps of Undo and Redo.
-fn keeps_pull(tab: BrowserTab, interrupt: fn()) -> Bool {
-  steps.paint(tab, pair, Point(2100, 300))
+fn begin_pull(tab: BrowserTab) {
   tab.set_frame_rate(8)
   tab.press_in("Pull thread 1", "enter")
   wait(300ms)
   expect tab.has_text(css(".hint"), "Keep pulling")
+}
+
+// Pulls the pair's thread, does something else before it's out, and returns whether the parted pair
+// is then among the steps of Undo and Redo.
+fn keeps_pull(tab: BrowserTab, interrupt: fn()) -> Bool {
+  steps.paint(tab, pair, Point(2100, 300))
+  begin_pull(tab)
   interrupt()
   settle()
   while tab.is_enabled("Redo") { tab.click("Redo") }
@@ -208,6 +212,41 @@ test "Redo stops a thread that's pulling itself, if it has a step to redo" {
   tab.click("Redo")
   settle()
   expect cloud_count(tab) == 1 and steps.sun_place(tab) == [2100, 200]
+}
+
+test "a thread goes on pulling itself if Redo has no step to redo" {
+  tab = open_tab("/")
+  begin_pull(tab)
+  tab.press("ctrl+shift+z")
+  expect tab.has_text(css(".hint"), "Keep pulling")
+  settle()
+  expect steps.tally(tab) == "6 clouds, 28 puffs, 90 stitches"
+}
+
+test "a change to the sky in another tab stops a thread that's pulling itself, with no warning" {
+  (tab, other) = (open_tab("/"), open_tab("/"))
+  begin_pull(tab)
+  other.press_in(css(".sun-handle"), "right")
+  settle()
+  for each_tab in [tab, other] {
+    expect steps.tally(each_tab) == "4 clouds, 28 puffs, 91 stitches"
+    expect steps.sun_place(each_tab) == [2000, 450]
+  }
+
+  expect tab.is_disabled("Undo") and tab.count(css(".toast, .notice")) == 0
+}
+
+test "Save as SVG first brings out a thread that's pulling itself, as a step of its own" {
+  set_time_limit(120s)
+  tab = open_tab("/")
+  begin_pull(tab)
+  file = steps.saved_file(tab)
+  expect steps.tally(tab) == "6 clouds, 28 puffs, 90 stitches"
+  other = open_tab("/", browser: "other")
+  steps.open_file(other, file)
+  expect steps.tally(other) == "6 clouds, 28 puffs, 90 stitches"
+  tab.click("Undo")
+  expect steps.tally(tab) == "4 clouds, 28 puffs, 89 stitches" and tab.is_disabled("Undo")
 }
 
 test "a double tap on a bead is one pull, and draws nothing" {
