@@ -2,19 +2,9 @@
 import test_tabs { BrowserTab, css, open_tab, wait }
 import ./puff { Puff }
 import ./samples
-import ./steps { drawn, hold, numbers_in, open_with, sun_place }
+import ./steps { drawn, hold, numbers_in, open_with, strokes_of, sun_place, tally }
 
 with test_tabs
-
-// For each stroke of a path, the points that its commands end at.
-fn strokes_of(path: Str) -> List<List<Point>> {
-  path.split('M').list()[1..].map(one => {
-    one.replace("L", "A").split('A').list().map(command => {
-      numbers = numbers_in(command)
-      Point(numbers[numbers.size - 2], numbers[numbers.size - 1])
-    })
-  })
-}
 
 fn side(from: Point, to: Point, of: Point) -> Int {
   ((to.x - from.x) * (of.y - from.y) - (to.y - from.y) * (of.x - from.x)).clamp(-1, 1)
@@ -28,7 +18,7 @@ fn expect_rules_kept(tab: BrowserTab) {
   [x, y] = sun_place(tab) else panic("the sun has a place")
   outlines = drawn(tab, "outline").flat_map(it => strokes_of(it))
   stitches = drawn(tab, "lining").flat_map(it => strokes_of(it))
-  expect stitches.size > 1 and tab.texts(css(".tally li"))[2] == "{stitches.size} stitches"
+  expect stitches.size > 1 and tally(tab).ends_with(", {stitches.size} stitches")
   for corners in outlines {
     expect corners.first() == corners.last()
 
@@ -87,7 +77,7 @@ test "every arc and stitch is drawn, even while the sun, a cloud or the eraser i
 
 test "the nearer of two clouds is stitched on its sunny side, and shades the other" {
   tab = open_with([Puff(2000, 1000, 200), Puff(1000, 1000, 200)], Point(2400, 1000))
-  expect tab.texts(css(".tally li")) == ["2 clouds", "2 puffs", "10 stitches"]
+  expect tally(tab) == "2 clouds, 2 puffs, 10 stitches"
   expect strokes_of(drawn(tab, "outline")[1]) == [
     [Point(1200, 1000), Point(1000, 1200), Point(800, 1000), Point(1000, 800), Point(1200, 1000)],
   ]
@@ -102,7 +92,7 @@ test "a hole is drawn open, with an outline and a lining of its own" {
   sun = Point(2400, 1200)
   tab = open_with(samples.wreath, sun)
   expect_rules_kept(tab)
-  expect tab.texts(css(".tally li")) == ["1 cloud", "8 puffs", "52 stitches"]
+  expect tally(tab) == "1 cloud, 8 puffs, 52 stitches"
 
   // SVG leaves a hole unfilled when its stroke goes round the other way.
   [outline] = drawn(tab, "outline") else panic("one cloud")

@@ -34,7 +34,7 @@ test "artwork takes the hills' place and moves nothing, as one step of Undo" {
 test "the margin is worked in, and a cloud there shades the page" {
   tab = open_with([Puff(700, 1500, 300), Puff(2400, 1500, 200)], Point(200, 1500))
   use_artwork(tab, png(1200, 1500))
-  expect steps.drawn(tab, "lining").map(it => it.bytes.count(byte => byte == 'M')) == [13, 0]
+  expect steps.drawn(tab, "lining").map(it => steps.strokes_of(it).size) == [13, 0]
   tab.click("Rub out")
   stroke(tab, [(700, 1500)])
   expect tally(tab) == "1 cloud, 1 puff, 14 stitches"

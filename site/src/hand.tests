@@ -3,7 +3,7 @@ import test_tabs { BrowserTab, css, open_tab, wait }
 import ./clouds
 import ./picture { Picture }
 import ./sheet { Point }
-import ./steps { cloud_count, drawn, hold, open_with, stroke }
+import ./steps { cloud_count, drawn, hold, open_with, puff_count, stroke, tally }
 
 with test_tabs
 
@@ -21,7 +21,7 @@ test "a cloud that's dropped on another merges with it, but not one that only pa
   expect drawn(tab, "outline")[1].starts_with("M2000 2000A200 200")
 
   stroke(tab, [(1800, 2000), (1800, 1300)])
-  expect tab.texts(css(".tally li"))[..2] == ["1 cloud", "4 puffs"]
+  expect tally(tab).starts_with("1 cloud, 4 puffs,")
 }
 
 test "a cloud keeps its shape when it's pushed against the edge" {
@@ -44,7 +44,7 @@ test "a quick rub through a cloud's middle cuts it in two" {
   tab = open_with(row, noon)
   tab.click("Rub out")
   stroke(tab, [(1300, 1900), (1300, 600)])
-  expect tab.texts(css(".tally li"))[..2] == ["2 clouds", "2 puffs"]
+  expect tally(tab).starts_with("2 clouds, 2 puffs,")
 }
 
 test "the keys move a cloud, and remove it" {
@@ -54,7 +54,7 @@ test "the keys move a cloud, and remove it" {
   tab.press("right")
   expect drawn(tab, "outline")[0].starts_with("M3300 1300A")
   tab.press("delete")
-  expect tab.texts(css(".tally li"))[..2] == ["1 cloud", "3 puffs"]
+  expect tally(tab).starts_with("1 cloud, 3 puffs,")
 }
 
 test "the keys work on the cloud that has the focus, and not on the oldest" {
@@ -73,7 +73,7 @@ test "Backspace removes a cloud with Rub out too, and a second one changes nothi
   tab.focus("Cloud 1, which the arrow keys move and Delete removes")
   for _ in 0..2 {
     tab.press("backspace")
-    expect steps.tally(tab) == "3 clouds, 17 puffs, 67 stitches"
+    expect tally(tab) == "3 clouds, 17 puffs, 67 stitches"
   }
 
   tab.click("Undo")
@@ -112,7 +112,7 @@ test "Delete removes a cloud that's still swelling" {
   tab.click("Scribble one for me")
   wait(100ms)
   tab.press_in("Cloud 1, which the arrow keys move and Delete removes", "delete")
-  expect tab.texts(css(".tally li"))[1] == "0 puffs"
+  expect puff_count(tab) == 0
 }
 
 test "holding an arrow does just what a drag does, and is one step" {
@@ -194,7 +194,7 @@ test "choosing a size of puff picks up the pencil, and smaller puffs come in gre
     tab.click("Rub out")
     tab.click(size)
     stroke(tab, [(500, 1200), (4000, 1200)])
-    counts.append(steps.numbers_in(tab.texts(css(".tally li"))[1]))
+    counts.push(puff_count(tab))
     tab.click("Clear sky")
   }
 

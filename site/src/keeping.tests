@@ -3,17 +3,12 @@ import test_tabs { BrowserTab, css, open_blank_tab, open_tab, wait }
 import ./picture
 import ./puff { Puff }
 import ./sheet { Point }
-import ./steps { hold, open_with, stored_form, sun_place }
+import ./steps { hold, open_with, puff_count, says, stored_form, sun_place }
 
 with test_tabs
 
 const noon = Point(2400, 400)
-
-fn says_changed(tab: BrowserTab) -> Bool {
-  tab.texts(css(".toast")).any(it => it.contains("picture was changed in another tab"))
-}
-
-fn puff_count(tab: BrowserTab) -> Int { steps.numbers_in(tab.texts(css(".tally li"))[1])[0] }
+const gave_way = "picture was changed in another tab"
 
 test "a drag in a tab that missed a new cloud is dropped, and then works" {
   both: List<Puff> = [Puff(1000, 1500, 200), Puff(3500, 1500, 200)]
@@ -22,7 +17,7 @@ test "a drag in a tab that missed a new cloud is dropped, and then works" {
   hold(tab, [(2400, 400), (2600, 400)])
   tab.pointer_up()
   expect tab.stored(:local, "picture") == stored_form(both, noon)
-  expect says_changed(tab) and tab.is_disabled("Undo")
+  expect says(tab, gave_way) and tab.is_disabled("Undo")
   expect puff_count(tab) == 2 and sun_place(tab) == [2400, 400]
 
   hold(tab, [(2400, 400), (2600, 400)])
@@ -96,7 +91,7 @@ test "no way of changing the picture writes over a change that this tab missed" 
 
   // It shows at once, with nothing left swelling or drifting.
   expect puff_count(tab) == 3 and steps.cloud_count(tab) == 2 and sun_place(tab) == [2400, 400]
-  expect says_changed(tab) and tab.is_disabled("Undo") and tab.is_disabled("Redo")
+  expect says(tab, gave_way) and tab.is_disabled("Undo") and tab.is_disabled("Redo")
 }
 
 test "a missed change goes unnoticed by Undo, Redo or a press that has nothing to store" {
@@ -104,7 +99,7 @@ test "a missed change goes unnoticed by Undo, Redo or a press that has nothing t
   tab.store(:local, "picture", stored_form(theirs, noon), is_heard: false)
   for key in ["ctrl+z", "ctrl+shift+z"] { tab.press(key) }
   steps.stroke(tab, [(2400, 400)])
-  expect puff_count(tab) == 2 and not says_changed(tab)
+  expect puff_count(tab) == 2 and not says(tab, gave_way)
   expect tab.stored(:local, "picture") == stored_form(theirs, noon)
 }
 
@@ -139,7 +134,7 @@ test "through any run of changes and full storage, a tab only replaces what it h
     if event == :nudge {
       expect puff_count(tab) == their_count
       expect sun_place(tab) == if has_shown { [sun[0] - 100, 400] } else { [2400, 400] }
-      expect has_shown or (says_changed(tab) and tab.is_disabled("Undo"))
+      expect has_shown or (says(tab, gave_way) and tab.is_disabled("Undo"))
     }
   }
 }
@@ -153,7 +148,7 @@ test "a tab that once found the storage full doesn't write over another's change
   tab.store(:local, "picture", stored_form(theirs, noon), is_heard: each(true, false))
   tab.press_in(css(".sun-handle"), "left")
   expect tab.stored(:local, "picture") == stored_form(theirs, noon)
-  expect puff_count(tab) == 3 and says_changed(tab)
+  expect puff_count(tab) == 3 and says(tab, gave_way)
 }
 
 const their_touches = `{"caption":"Theirs","has_shadows":true}`
@@ -163,7 +158,7 @@ test "typing doesn't write over a line that this tab missed" {
   tab.store(:local, "touches", their_touches, is_heard: false)
   tab.paste(line, "Mine")
   expect tab.stored(:local, "touches") == their_touches and tab.value(line) == "Theirs"
-  expect says_changed(tab) and tab.is_disabled("Undo")
+  expect says(tab, gave_way) and tab.is_disabled("Undo")
 }
 
 test "opening a file, or undoing or redoing that, changes nothing if any part was missed" {
@@ -182,7 +177,7 @@ test "opening a file, or undoing or redoing that, changes nothing if any part wa
 
   expect (tab.stored(:local, "picture"), tab.stored(:local, "touches")) == before
   expect if key == "touches" { tab.value(line) == "Theirs" } else { puff_count(tab) == 3 }
-  expect says_changed(tab) and tab.is_disabled("Undo") and tab.is_disabled("Redo")
+  expect says(tab, gave_way) and tab.is_disabled("Undo") and tab.is_disabled("Redo")
 }
 
 test "another tab's line ends the history only if Undo or Redo could write over it" {
@@ -211,14 +206,14 @@ test "a change goes ahead if what this tab missed is some other part of the work
   tab.store(:local, "touches", their_touches, is_heard: false)
   tab.type(line, "Mine")
   expect tab.stored(:local, "touches") == `{"caption":"Mine","has_shadows":true}`
-  expect sun_place(tab) == [2300, 500] and tab.is_enabled("Undo") and not says_changed(tab)
+  expect sun_place(tab) == [2300, 500] and tab.is_enabled("Undo") and not says(tab, gave_way)
 }
 
 test "a change goes ahead if the other tab left the picture just as it shows here" {
   tab = open_tab("/")
   tab.store(:local, "picture", json.encode(picture.opening()), is_heard: false)
   tab.click("Clear sky")
-  expect puff_count(tab) == 0 and not says_changed(tab)
+  expect puff_count(tab) == 0 and not says(tab, gave_way)
 }
 
 const out_of_bounds = `{"puffs":[],"sun":{"x":5900,"y":100}}`

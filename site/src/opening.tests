@@ -4,7 +4,7 @@ import test_tabs { BrowserTab, css, open_tab }
 import ./puff { Puff }
 import ./samples
 import ./sheet { Point }
-import ./steps { drawn, file_with, open_file, open_with, saved_file, sun_place }
+import ./steps { drawn, file_with, open_file, open_with, saved_file, sun_place, tally }
 
 with test_tabs
 
@@ -17,7 +17,7 @@ fn shown(tab: BrowserTab) -> Shown {
   (line, has_shadows) = (tab.value(field), tab.is_checked("Show the shadows"))
   expect tab.count(css(".shadows")) == Int(has_shadows)
   expect line.is_empty() or tab.texts(css(".caption")) == [line]
-  Shown { tally: tab.texts(css(".tally li")).join(", "), sun: sun_place(tab), line, has_shadows }
+  Shown { tally: tally(tab), sun: sun_place(tab), line, has_shadows }
 }
 
 const rainy = Shown {
@@ -254,7 +254,7 @@ test "a file brings its artwork to another browser, and an older file brings bac
   expect is_low_picture(tab) and saved_file(tab) == file
 
   open_file(tab, first_visit_svg)
-  expect steps.tally(tab) == "4 clouds, 28 puffs, 89 stitches" and tab.count(css("#gingham")) == 1
+  expect tally(tab) == "4 clouds, 28 puffs, 89 stitches" and tab.count(css("#gingham")) == 1
   tab.click("Undo")
   expect is_low_picture(tab) and saved_file(tab) == file
 }
@@ -282,7 +282,7 @@ test "a file shows just the page, and still carries the clouds in its margin" {
   expect file.contains(`<image x="1200" y="0" width="2400" height="3000"`)
   tab = tab_before()
   open_file(tab, file)
-  expect steps.tally(tab) == "2 clouds, 2 puffs, 13 stitches"
+  expect tally(tab) == "2 clouds, 2 puffs, 13 stitches"
 }
 
 test "a file whose artwork would be refused, or is only a link, changes nothing" {

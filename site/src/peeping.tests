@@ -3,7 +3,7 @@ import test_tabs { BrowserTab, becomes_true, css, open_tab }
 import ./puff { Puff }
 import ./samples
 import ./sheet { Point }
-import ./steps { drawn, hold, numbers_in, open_with, stroke, sun_place, tally }
+import ./steps { drawn, has_ring, hold, open_with, stroke, strokes_of, sun_place, tally }
 import ./vector { Vector }
 
 with test_tabs
@@ -13,16 +13,15 @@ const peeping = Point(2400, 1150)
 
 // Where each of a cloud's stitches comes up.
 fn holes(tab: BrowserTab, cloud: Int) -> List<Point> {
-  numbers = numbers_in(drawn(tab, "lining")[cloud])
-  List.filled_by(numbers.size / 4, i => Point(numbers[4 * i], numbers[4 * i + 1]))
+  strokes_of(drawn(tab, "lining")[cloud]).map(stitch => stitch[0])
 }
 
-// In these skies the ring, the hint and a sky that's all in shadow come together, or not at all.
+// In these skies, a sun that has the ring also sews nothing, and leaves the whole sky in shadow.
 fn shows_as_hidden(tab: BrowserTab) -> Bool {
-  has_ring = tab.count(css(".sun-handle.eclipsed")) == 1
-  expect tab.has_text(css(".hint"), "nothing is sewn") == has_ring
-  expect (tab.attribute(css(".shadows"), "d") == "M0 0H4800V3000H0Z") == has_ring
-  has_ring
+  is_ringed = has_ring(tab)
+  expect tab.has_text(css(".hint"), "nothing is sewn") == is_ringed
+  expect (tab.attribute(css(".shadows"), "d") == "M0 0H4800V3000H0Z") == is_ringed
+  is_ringed
 }
 
 test "a stored picture whose sun is peeping opens with silver, and with no ring or hint" {

@@ -3,20 +3,13 @@ import test_tabs { BrowserTab, css }
 import ./puff { Puff }
 import ./samples
 import ./sheet { Point }
-import ./steps { hold, open_with, stroke, sun_place, tally }
+import ./steps { has_ring, hold, open_with, stroke, sun_place, tally }
 
 with test_tabs
 
 const low_pair = [Puff(500, 2200, 300), Puff(700, 2200, 300)]
 const low_sun = Point(600, 2350)
 const mound = Puff(2400, 1500, 400)
-
-// The ring and its hint come together, or not at all.
-fn has_ring(tab: BrowserTab) -> Bool {
-  has_it = tab.count(css(".sun-handle.eclipsed")) == 1
-  expect tab.has_text(css(".hint"), "Drag it out by its ring") == has_it
-  has_it
-}
 
 test "a sun that peeps only behind the hills, off the sheet or in a pinhole has the ring" {
   skies: List<(List<Puff>, Point, Int)> = [

@@ -60,8 +60,17 @@ pub fn paint(tab: BrowserTab, puffs: [Puff], sun: Point, artwork: [u8] = samples
 
 pub fn tally(tab: BrowserTab) -> Text { tab.texts(css(".tally li")).join(", ") }
 
+pub fn puff_count(tab: BrowserTab) -> Int { numbers_in(tally(tab))[1] }
+
 pub fn says(tab: BrowserTab, words: Str) -> Bool {
   tab.texts(css(".toast, .notice")).any(it => it.contains(words))
+}
+
+// The ring and its hint come together, or not at all.
+pub fn has_ring(tab: BrowserTab) -> Bool {
+  has_it = tab.count(css(".sun-handle.eclipsed")) == 1
+  expect tab.has_text(css(".hint"), "Drag it out by its ring") == has_it
+  has_it
 }
 
 // The left, right, top and bottom of what's drawn, in the sheet's units, to the nearest ten.
@@ -84,6 +93,16 @@ pub fn cloud_count(tab: BrowserTab) -> Int { tab.count(css(".outline")) }
 pub fn drawn(tab: BrowserTab, part: Str) -> List<Text> {
   List.filled_by(cloud_count(tab), i => {
     tab.attribute(css(".cloud:nth-child({i + 1}) .{part}"), "d") else panic("a path has data")
+  })
+}
+
+// For each stroke of a path, the points that its commands end at.
+pub fn strokes_of(path: Str) -> List<List<Point>> {
+  path.split('M').list()[1..].map(one => {
+    one.replace("L", "A").split('A').list().map(command => {
+      numbers = numbers_in(command)
+      Point(numbers[numbers.size - 2], numbers[numbers.size - 1])
+    })
   })
 }
 

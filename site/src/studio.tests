@@ -1,6 +1,6 @@
 import test_tabs { css, open_blank_tab, open_tab }
 import ./sheet
-import ./steps { cloud_count, drawn, hold, settle, stroke, sun_place }
+import ./steps { cloud_count, drawn, hold, puff_count, settle, stroke, sun_place, tally }
 
 with test_tabs
 
@@ -11,7 +11,7 @@ test "Undo and Redo go through each change in turn" {
   outlines = drawn(tab, "outline")
   stroke(tab, [(1900, 450), (2000, 300), (2500, 300)])
   tab.click("Clear sky")
-  expect tab.texts(css(".tally li")) == ["0 clouds", "0 puffs", "0 stitches"]
+  expect tally(tab) == "0 clouds, 0 puffs, 0 stitches"
   expect tab.has_text(css(".hint"), "Not a cloud in the sky")
 
   tab.click("Undo")
@@ -107,7 +107,7 @@ test "a full sky refuses another cloud, and says why" {
   tab = steps.open_with(List.filled(499, Puff(500, 500, 100)), sheet.Point(2400, 1200))
   tab.click("Scribble one for me")
   expect tab.has_text(css(".toast"), "The sky is too full")
-  expect tab.texts(css(".tally li"))[1] == "499 puffs" and tab.is_disabled("Undo")
+  expect puff_count(tab) == 499 and tab.is_disabled("Undo")
 }
 
 test "someone can go on drawing when the browser's storage is full" {

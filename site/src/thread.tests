@@ -2,7 +2,10 @@ import test_tabs { BrowserTab, css, open_tab, wait }
 import ./puff { Puff }
 import ./samples
 import ./sheet { Point }
-import ./steps { bead_place, cloud_count, drawn, hold, numbers_in, open_with, settle, stroke }
+import ./steps {
+  bead_place, cloud_count, drawn, hold, numbers_in, open_with, puff_count, settle, stroke,
+  strokes_of, tally,
+}
 
 with test_tabs
 
@@ -13,7 +16,7 @@ test "half a pull takes out half of that cloud's stitches, and letting go puts t
   (x, y) = bead_place(tab, at + 1)
   hold(tab, [(x, y), (x, y + 455)])
   pulled = drawn(tab, "lining")
-  expect numbers_in(pulled[at]).size / 4 == (numbers_in(linings[at]).size / 4).ceil_div(2)
+  expect strokes_of(pulled[at]).size == strokes_of(linings[at]).size.ceil_div(2)
   expect linings[at].starts_with(pulled[at])
   expect pulled[..at] == linings[..at] and pulled[at + 1..] == linings[at + 1..]
   expect bead_place(tab, at + 1) == (x, y + 455)
@@ -25,11 +28,11 @@ test "half a pull takes out half of that cloud's stitches, and letting go puts t
 
 test "a full pull parts that cloud alone, keeps every puff, and is one step" {
   tab = open_tab("/")
-  (outlines, puffs) = (drawn(tab, "outline"), tab.texts(css(".tally li"))[1])
+  (outlines, puffs) = (drawn(tab, "outline"), puff_count(tab))
   (x, y) = bead_place(tab, 1)
   stroke(tab, [(x, y), (x, y + 950), (x - 900, y + 950)])
   expect cloud_count(tab) > 4 and drawn(tab, "outline")[..3] == outlines[1..]
-  expect tab.texts(css(".tally li"))[1] == puffs
+  expect puff_count(tab) == puffs
   tab.click("Undo")
   expect drawn(tab, "outline") == outlines and tab.is_disabled("Undo")
 }
@@ -143,11 +146,11 @@ test "Clear sky first brings out a thread that's pulling itself, as a step of it
   wait(300ms)
   tab.click("Clear sky")
   settle()
-  expect steps.tally(tab) == "0 clouds, 0 puffs, 0 stitches"
+  expect tally(tab) == "0 clouds, 0 puffs, 0 stitches"
   tab.click("Undo")
-  expect steps.tally(tab) == "6 clouds, 28 puffs, 90 stitches"
+  expect tally(tab) == "6 clouds, 28 puffs, 90 stitches"
   tab.click("Undo")
-  expect steps.tally(tab) == "4 clouds, 28 puffs, 89 stitches" and tab.is_disabled("Undo")
+  expect tally(tab) == "4 clouds, 28 puffs, 89 stitches" and tab.is_disabled("Undo")
 }
 
 fn begin_pull(tab: BrowserTab) {
@@ -166,7 +169,7 @@ fn keeps_pull(tab: BrowserTab, interrupt: fn()) -> Bool {
   settle()
   while tab.is_enabled("Redo") { tab.click("Redo") }
   loop {
-    if steps.tally(tab).starts_with("2 clouds, 2 puffs") { return true }
+    if tally(tab).starts_with("2 clouds, 2 puffs") { return true }
     if tab.is_disabled("Undo") { return false }
     tab.click("Undo")
   }
@@ -220,7 +223,7 @@ test "a thread goes on pulling itself if Redo has no step to redo" {
   tab.press("ctrl+shift+z")
   expect tab.has_text(css(".hint"), "Keep pulling")
   settle()
-  expect steps.tally(tab) == "6 clouds, 28 puffs, 90 stitches"
+  expect tally(tab) == "6 clouds, 28 puffs, 90 stitches"
 }
 
 test "a change to the sky in another tab stops a thread that's pulling itself, with no warning" {
@@ -229,7 +232,7 @@ test "a change to the sky in another tab stops a thread that's pulling itself, w
   other.press_in(css(".sun-handle"), "right")
   settle()
   for each_tab in [tab, other] {
-    expect steps.tally(each_tab) == "4 clouds, 28 puffs, 91 stitches"
+    expect tally(each_tab) == "4 clouds, 28 puffs, 91 stitches"
     expect steps.sun_place(each_tab) == [2000, 450]
   }
 
@@ -241,12 +244,12 @@ test "Save as SVG first brings out a thread that's pulling itself, as a step of 
   tab = open_tab("/")
   begin_pull(tab)
   file = steps.saved_file(tab)
-  expect steps.tally(tab) == "6 clouds, 28 puffs, 90 stitches"
+  expect tally(tab) == "6 clouds, 28 puffs, 90 stitches"
   other = open_tab("/", browser: "other")
   steps.open_file(other, file)
-  expect steps.tally(other) == "6 clouds, 28 puffs, 90 stitches"
+  expect tally(other) == "6 clouds, 28 puffs, 90 stitches"
   tab.click("Undo")
-  expect steps.tally(tab) == "4 clouds, 28 puffs, 89 stitches" and tab.is_disabled("Undo")
+  expect tally(tab) == "4 clouds, 28 puffs, 89 stitches" and tab.is_disabled("Undo")
 }
 
 test "a double tap on a bead is one pull, and draws nothing" {
@@ -256,7 +259,7 @@ test "a double tap on a bead is one pull, and draws nothing" {
   tab.pointer_up()
   wait(250ms)
   stroke(tab, [bead])
-  expect tab.texts(css(".tally li"))[..2] == ["2 clouds", "2 puffs"]
+  expect tally(tab).starts_with("2 clouds, 2 puffs,")
 }
 
 test "a key doesn't snatch away a scribble that's being drawn" {
@@ -266,7 +269,7 @@ test "a key doesn't snatch away a scribble that's being drawn" {
   tab.press_in(target, key)
   tab.pointer_up()
   settle()
-  expect cloud_count(tab) == 2 and tab.texts(css(".tally li"))[1] != "2 puffs"
+  expect cloud_count(tab) == 2 and puff_count(tab) != 2
 }
 
 test "Escape stops a thread that's pulling itself" {
@@ -302,7 +305,7 @@ test "a cloud with no room to part is sewn up again, and the page says why" {
 test "a bead keeps off the puff that's in its way, and still parts its own cloud" {
   sky: List<Puff> = [Puff(2000, 1500, 200), Puff(2250, 1500, 200), Puff(1550, 1720, 200)]
   tab = open_with(sky, Point(1200, 400))
-  expect tab.texts(css(".tally li")) == ["2 clouds", "3 puffs", "33 stitches"]
+  expect tally(tab) == "2 clouds, 3 puffs, 33 stitches"
   (x, y) = bead_place(tab, 1)
   expect samples.clearance(Vector(F64(x), F64(y)), sky) > 40.0
 
