@@ -1,5 +1,5 @@
 import random
-import ./samples { clearance, ring_of }
+import ./samples { clearance, mound, ring_of }
 import ./vector { Vector }
 
 // The width of the largest disc of face that can be seen, less up to 3 units.
@@ -37,7 +37,7 @@ test "by any edge or corner, the sun is lost just when next to none of its face 
 
 test "a sliver or a hole of 30 units can be seen on any side, and one of 11 can't" {
   angle = F64(7 * each(0..52)).to_radians()
-  (mound, middle) = (Puff(2400, 1500, 400), Point(2400, 1200))
+  middle = Point(2400, 1200)
   expect not is_sun_lost([mound], mound.rim(angle, outset: 30.0 - 190.0).rounded(), :hills)
   expect is_sun_lost([mound], mound.rim(angle, outset: 11.0 - 190.0).rounded(), :hills)
 

@@ -218,6 +218,13 @@ test "a change goes ahead if the other tab left the picture just as it shows her
 
 const out_of_bounds = `{"puffs":[],"sun":{"x":5900,"y":100}}`
 
+fn open_unreadable() -> BrowserTab {
+  tab = open_blank_tab()
+  tab.store(:local, "picture", out_of_bounds)
+  tab.visit("/")
+  tab
+}
+
 // Whether the page says that this part of the work couldn't be read, and will be replaced.
 fn warns_of(tab: BrowserTab, part: Str) -> Bool {
   tab.texts(css(".notice"))
@@ -225,9 +232,7 @@ fn warns_of(tab: BrowserTab, part: Str) -> Bool {
 }
 
 test "a stored picture that can't be read has a notice, until the sky is changed" {
-  tab = open_blank_tab()
-  tab.store(:local, "picture", out_of_bounds)
-  tab.visit("/")
+  tab = open_unreadable()
   expect steps.cloud_count(tab) == 4 and warns_of(tab, "picture")
   wait(1m)
   expect warns_of(tab, "picture")
@@ -241,9 +246,7 @@ test "a stored picture that can't be read has a notice, until the sky is changed
 }
 
 test "the notice shows without scrolling, on a phone or a laptop" {
-  tab = open_blank_tab()
-  tab.store(:local, "picture", out_of_bounds)
-  tab.visit("/")
+  tab = open_unreadable()
   for (width, height) in [(360, 740), (740, 360), (1366, 680)] {
     tab.resize(width, height)
     box = tab.bounding_box(css(".notice"))
@@ -286,9 +289,7 @@ test "stored work that can't be read is only replaced after a notice, whenever i
 }
 
 test "only a change to the sky replaces a picture that can't be read" {
-  tab = open_blank_tab()
-  tab.store(:local, "picture", out_of_bounds)
-  tab.visit("/")
+  tab = open_unreadable()
   tab.type(line, "Mine")
   for control in ["Show the shadows", "Wispy", "Move", "Save as SVG"] { tab.click(control) }
   tab.press("ctrl+z")
@@ -297,9 +298,7 @@ test "only a change to the sky replaces a picture that can't be read" {
 }
 
 test "a file replaces a picture that can't be read, even if it has the very one that shows" {
-  tab = open_blank_tab()
-  tab.store(:local, "picture", out_of_bounds)
-  tab.visit("/")
+  tab = open_unreadable()
   steps.open_file(tab, "<svg></svg>")
   expect warns_of(tab, "picture") and tab.stored(:local, "picture") == out_of_bounds
   steps.open_file(tab, steps.file_with(tab.value(line), true))

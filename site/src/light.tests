@@ -1,7 +1,6 @@
 import random
-import ./samples { clearance, ring_of, strewn }
+import ./samples { clearance, mound, ring_of, strewn }
 
-const mound = Puff(2400, 1500, 400)
 const middle = Point(2400, 1200)
 
 test "a sun is clear until a cloud is over its face, and hidden once it's over all of it" {

@@ -1,14 +1,13 @@
 // What the page shows while a cloud is over the sun's face.
 import test_tabs { BrowserTab, becomes_true, css, open_tab }
 import ./puff { Puff }
-import ./samples
+import ./samples { mound }
 import ./sheet { Point }
 import ./steps { drawn, has_ring, hold, open_with, stroke, strokes_of, sun_place, tally }
 import ./vector { Vector }
 
 with test_tabs
 
-const mound = Puff(2400, 1500, 400)
 const peeping = Point(2400, 1150)
 
 // Where each of a cloud's stitches comes up.

@@ -1,7 +1,7 @@
 // The ring and the hint that help to find a sun whose face can't be seen.
 import test_tabs { BrowserTab, css }
 import ./puff { Puff }
-import ./samples
+import ./samples { mound }
 import ./sheet { Point }
 import ./steps { has_ring, hold, open_with, stroke, sun_place, tally }
 
@@ -9,7 +9,6 @@ with test_tabs
 
 const low_pair = [Puff(500, 2200, 300), Puff(700, 2200, 300)]
 const low_sun = Point(600, 2350)
-const mound = Puff(2400, 1500, 400)
 
 test "a sun that peeps only behind the hills, off the sheet or in a pinhole has the ring" {
   skies: List<(List<Puff>, Point, Int)> = [

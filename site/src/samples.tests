@@ -15,6 +15,9 @@ pub fn strewn(seed: Int, count: Size) -> List<Puff> {
   )
 }
 
+// One puff that's large enough to hide the sun. Its top is at y 1100.
+pub const mound = Puff(2400, 1500, 400)
+
 // Eight puffs round a hole, whose middle is at (2400, 1200).
 pub const wreath: List<Puff> = [
   Puff(2000, 800, 250), Puff(2400, 800, 250), Puff(2800, 800, 250), Puff(2800, 1200, 250),

@@ -1,6 +1,6 @@
 import math { tau }
 import random
-import ./samples { clearance, ring_of, strewn, wreath }
+import ./samples { clearance, mound, ring_of, strewn, wreath }
 import ./vector { Vector }
 
 fn stitch_counts(sky: [Puff], sun: Point) -> List<Int> {
@@ -165,8 +165,6 @@ test "a cloud of some ninety arcs is sewn from end to end" {
   [cloud] = compose(row, sun) else panic("one cloud")
   expect row.all(puff => cloud.stitches.any(it => (it.from.x - puff.center.x).abs() < 50))
 }
-
-const mound = Puff(2400, 1500, 400)
 
 fn stitches_of(sky: [Puff], sun: Point) -> List<Stitch> {
   compose(sky, sun).flat_map(cloud => cloud.stitches)

@@ -1,4 +1,4 @@
-import test_tabs { css, open_blank_tab, open_tab }
+import test_tabs { css, open_tab }
 import ./sheet
 import ./steps { cloud_count, drawn, hold, puff_count, settle, stroke, sun_place, tally }
 
@@ -87,13 +87,6 @@ test "another tab's change ends a drag here" {
   tab.store(:local, "picture", `{"puffs":[],"sun":{"x":900,"y":100}}`)
   tab.pointer_up()
   expect sun_place(tab) == [900, 100]
-}
-
-test "a saved picture that breaks the rules gives way to the opening one" {
-  tab = open_blank_tab()
-  tab.store(:local, "picture", `{"puffs":[],"sun":{"x":5900,"y":100}}`)
-  tab.visit("/")
-  expect cloud_count(tab) == 4
 }
 
 test "the page scribbles a cloud on request, away from the others and from the sun" {
