@@ -17,21 +17,20 @@ const undo = (tab) => tab.run(() => {
 });
 
 await withChromium(process.env.SITE, async (open) => {
-  const tab = await open(), box = await tab.sheetBox(), scale = box.width / 4800;
-  const mouse = (type, button, x, y) => tab.call("Input.dispatchMouseEvent", { type, button, x: box.x + x * scale, y: box.y + y * scale, clickCount: 1 });
+  const tab = await open(), onScreen = await tab.sheetToScreen();
 
   // Leaving the window puts back a sun that's held.
-  await mouse("mousePressed", "left", 1900, 450);
-  await mouse("mouseMoved", "left", 2500, 450);
+  await tab.mouse("mousePressed", onScreen(1900, 450));
+  await tab.mouse("mouseMoved", onScreen(2500, 450));
   await until("the sun to move", async () => await sunPlace(tab) === "translate(2500 450)");
   await tab.run(() => dispatchEvent(new Event("blur")));
-  await mouse("mouseReleased", "left", 2500, 450);
+  await tab.mouse("mouseReleased", onScreen(2500, 450));
   assert.equal(await sunPlace(tab), "translate(1900 450)");
 
   // The right button doesn't draw.
-  await mouse("mousePressed", "right", 2000, 2100);
-  await mouse("mouseMoved", "right", 2700, 2150);
-  await mouse("mouseReleased", "right", 2700, 2150);
+  await tab.mouse("mousePressed", onScreen(2000, 2100), "right");
+  await tab.mouse("mouseMoved", onScreen(2700, 2150), "right");
+  await tab.mouse("mouseReleased", onScreen(2700, 2150), "right");
   assert.equal(await tab.tally(), "4 clouds, 28 puffs, 89 stitches");
   assert(!await undo(tab));
 

@@ -16,8 +16,8 @@ const artworkIn = (svg) => Buffer.from(svg.toString().split(";base64,")[1].split
 
 // The median time between frames, while the sun is dragged to and fro from (1900, 450).
 async function frameTime(tab) {
-  const box = await tab.sheetBox(), scale = box.width / 4800, times = [];
-  const mouse = (type, x) => tab.call("Input.dispatchMouseEvent", { type, x: box.x + x * scale, y: box.y + 450 * scale, button: "left", buttons: 1, clickCount: 1 });
+  const onScreen = await tab.sheetToScreen(), times = [];
+  const mouse = (type, x) => tab.mouse(type, onScreen(x, 450));
   await mouse("mousePressed", 1900);
   for (let i = 1; i <= 60; i++) {
     const start = performance.now();

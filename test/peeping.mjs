@@ -2,7 +2,7 @@
 // Looks at the pixels of a peeping sun's silver and shadows, on the sheet and in both saved files.
 import assert from "node:assert/strict";
 import { withChromium } from "./support/chromium.mjs";
-import { pixels, plainPng } from "./support/images.mjs";
+import { pixels, plainPng, screen } from "./support/images.mjs";
 
 const white = [255, 255, 255];
 const room = ([x, y], puffs) => Math.min(...puffs.map(([cx, cy, radius]) => Math.hypot(x - cx, y - cy) - radius));
@@ -44,9 +44,7 @@ await withChromium(process.env.SITE, async (open) => {
     await tab.begin(puffs, sun);
     await tab.useArtwork(plainPng(1200, 1500, white));
     const [, inSvg] = await files();
-    const { data } = await tab.call("Page.captureScreenshot");
-    const [box, shot] = [await tab.sheetBox(), await pixels(tab, [Buffer.from(data, "base64")], 1280, 800)];
-    const onSheet = (x, y) => shot.at(Math.floor(box.x + x * box.width / 4800), Math.floor(box.y + y * box.width / 4800));
+    const onSheet = await screen(tab);
     const tried = { shaded: 0, lit: 0 };
     for (let y = 25; y < 3000; y += 50) for (let x = 1225; x < 3600; x += 50) {
       if (room([x, y], [...puffs, [...sun, 330]]) < 60) continue;

@@ -31,8 +31,7 @@ await withChromium(process.env.SITE, async (open) => {
     assert.equal(await tab.tally(), opening);
     assert(await tab.run(() => [...document.querySelectorAll("button")].find((it) => it.textContent === "Undo").disabled));
 
-    const [box, before] = [await tab.sheetBox(), await scrolled(tab)];
-    const onScreen = (x, y) => [box.x + x * box.width / 4800, box.y + y * box.width / 4800];
+    const [onScreen, before] = [await tab.sheetToScreen(), await scrolled(tab)];
     await slide(tab, [[onScreen(2000, 2100), onScreen(2700, 2150)]]);
     await until("a fifth cloud", async () => (await tab.tally()).startsWith("5 clouds"));
     assert.equal(await scrolled(tab), before);

@@ -2,18 +2,10 @@
 // Looks at the pixels of the sheet, the PNG and the SVG, which a page test can't.
 import assert from "node:assert/strict";
 import { withChromium } from "./support/chromium.mjs";
-import { pixelOf, pixels, plainPng, sidesOf, turnedJpeg } from "./support/images.mjs";
+import { pixelOf, pixels, plainPng, screen, sidesOf, turnedJpeg } from "./support/images.mjs";
 
 const teal = [20, 140, 150];
 const isNear = (color, other) => other.every((level, i) => Math.abs(level - color[i]) < 6);
-
-// A way to read the screen's color at a place in the sheet's units.
-async function screen(tab) {
-  const { data } = await tab.call("Page.captureScreenshot");
-  const [box, shot] = [await tab.sheetBox(), await pixels(tab, [Buffer.from(data, "base64")], 1280, 800)];
-  const scale = box.width / 4800;
-  return (x, y) => shot.at(Math.floor(box.x + x * scale), Math.floor(box.y + y * scale)).slice(0, 3);
-}
 
 await withChromium(process.env.SITE, async (open) => {
   const tab = await open();

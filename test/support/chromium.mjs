@@ -112,8 +112,15 @@ async function openTab(send, address, folder, beside) {
   const saveSvg = () => download("Save as SVG", "stitched-clouds.svg");
   const savePng = () => download("Save clouds as PNG", "stitched-clouds.png");
   const tally = () => run(() => [...document.querySelectorAll(".tally li")].map((it) => it.textContent).join(", "));
+  const mouse = (type, [x, y], button = "left") => call("Input.dispatchMouseEvent", { type, x, y, button, clickCount: 1 });
   const sheetBox = () => run(() => document.querySelector("#sheet").getBoundingClientRect().toJSON());
 
+  // A way to turn a place in the sheet's units into the screen's pixels, until the page is scrolled.
+  async function sheetToScreen() {
+    const box = await sheetBox(), scale = box.width / 4800;
+    return (x, y) => [box.x + x * scale, box.y + y * scale];
+  }
+
   await reload();
-  return { browserContextId, call, run, reload, choose, begin, artworkShows, useArtwork, saveSvg, savePng, tally, sheetBox };
+  return { browserContextId, call, run, reload, choose, begin, artworkShows, useArtwork, saveSvg, savePng, tally, mouse, sheetBox, sheetToScreen };
 }

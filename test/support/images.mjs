@@ -52,5 +52,12 @@ export async function pixels(tab, files, width, height, [left, top, across, down
   return { data, at: (x, y) => [...data.subarray(4 * (y * across + x), 4 * (y * across + x + 1))] };
 }
 
+// A way to read the screen's color at a place in the sheet's units.
+export async function screen(tab) {
+  const { data } = await tab.call("Page.captureScreenshot");
+  const [onScreen, shot] = [await tab.sheetToScreen(), await pixels(tab, [Buffer.from(data, "base64")], 1280, 800)];
+  return (x, y) => shot.at(...onScreen(x, y).map(Math.floor)).slice(0, 3);
+}
+
 export const sidesOf = (file) => [file.readUInt32BE(16), file.readUInt32BE(20)];
 export const pixelOf = async (tab, file, x, y) => (await pixels(tab, [file], ...sidesOf(file), [x, y, 1, 1])).at(0, 0);
