@@ -32,6 +32,9 @@ export async function withChromium(site, work) {
   const folder = fs.mkdtempSync(path.join(os.tmpdir(), "clouds-"));
   const server = await serve(site);
   const flags = ["--headless", "--remote-debugging-pipe", `--user-data-dir=${folder}/profile`];
+
+  // Chromium would guess where a finger has got to by each frame, and on a busy machine it guesses badly.
+  flags.push("--disable-features=ResamplingScrollEvents");
   if (process.getuid() === 0) flags.push("--no-sandbox");
   const chromium = spawn(process.env.CHROME_PATH ?? process.env.CHROME ?? "chromium", flags, {
     stdio: ["ignore", "ignore", "ignore", "pipe", "pipe"],

@@ -21,8 +21,12 @@ export async function openPhone(open, width, height) {
 export async function slide(tab, fingers, { isFlick = false } = {}) {
   const start = Date.now() / 1000, steps = 6;
   async function touch(type, step, time) {
-    // Chromium takes a finger's place in the page's own pixels, which grow as it's zoomed.
-    const scale = await tab.run(() => new Promise(requestAnimationFrame).then(() => visualViewport.scale));
+    // Chromium takes a finger's place in the page's own pixels, which grow as it's zoomed. On a
+    // busy machine, the page hears of a zoom a frame late.
+    const scale = await tab.run(async () => {
+      for (let frame = 0; frame < 2; frame++) await new Promise(requestAnimationFrame);
+      return visualViewport.scale;
+    });
     const along = (from, to) => (from + (to - from) * step / steps) / scale;
     const touchPoints = type === "touchEnd" ? [] : fingers.map(([from, to], id) => ({ id, x: along(from[0], to[0]), y: along(from[1], to[1]) }));
     await tab.call("Input.dispatchTouchEvent", { type, timestamp: start + time, touchPoints });
