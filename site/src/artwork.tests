@@ -102,7 +102,7 @@ test "a hole is drawn open, with an outline and a lining of its own" {
   }
 }
 
-test "each of the opening clouds has a few inner curves" {
+test "each of a first visit's clouds has a few inner curves" {
   expect drawn(open_tab("/"), "folds").count(it => 1 <= strokes_of(it).size <= 4) == 4
 }
 

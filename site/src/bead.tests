@@ -61,7 +61,7 @@ test "among scribbles, each bead hangs in open sky near its lining, before and a
   puffiness: Puffiness,
 ) {
   var rng = random.new(seed)
-  var work = picture.opening()
+  var work = picture.first_visit()
   work.clear()
   work.move_sun(Vector.at(sun).minus(Vector.at(work.sun)))
   for _ in 0..7 {

@@ -71,7 +71,7 @@ test "a saved file carries the picture, the line and the choice of shadows" {
   tab.type("A line of the story", "Rain & shine")
   tab.click("Show the shadows")
   expect keepsake.found_in(saved_file(tab))
-    == Keepsake { picture: picture.opening(), line: "Rain & shine", has_shadows: false }
+    == Keepsake { picture: picture.first_visit(), line: "Rain & shine", has_shadows: false }
 }
 
 test "the page warns on saving a line that's too long to be opened again" {

@@ -211,7 +211,7 @@ test "a change goes ahead if what this tab missed is some other part of the work
 
 test "a change goes ahead if the other tab left the picture just as it shows here" {
   tab = open_tab("/")
-  tab.store(:local, "picture", json.encode(picture.opening()), is_heard: false)
+  tab.store(:local, "picture", json.encode(picture.first_visit()), is_heard: false)
   tab.click("Clear sky")
   expect puff_count(tab) == 0 and not says(tab, gave_way)
 }
@@ -303,7 +303,7 @@ test "a file replaces a picture that can't be read, even if it has the very one 
   expect warns_of(tab, "picture") and tab.stored(:local, "picture") == out_of_bounds
   steps.open_file(tab, steps.file_with(tab.value(line), true))
   expect not warns_of(tab, "picture")
-  expect tab.stored(:local, "picture") == json.encode(picture.opening())
+  expect tab.stored(:local, "picture") == json.encode(picture.first_visit())
 }
 
 test "the notice goes when another tab replaces what couldn't be read" {

@@ -6,7 +6,7 @@ import ./sheet
 const drawing = `<svg xmlns="http://www.w3.org/2000/svg"><text>Hello</text></svg>`
 
 fn with_line(line: Str) -> Keepsake {
-  Keepsake { picture: picture.opening(), line, has_shadows: false }
+  Keepsake { picture: picture.first_visit(), line, has_shadows: false }
 }
 
 fn comes_back(keepsake: Keepsake) -> Bool { found_in(keepsake.tucked_into(drawing)) == keepsake }
@@ -17,7 +17,7 @@ test "whatever is tucked into a drawing is found there again, just as it was" (
   line: Text,
   has_shadows: Bool,
 ) {
-  var work = picture.opening()
+  var work = picture.first_visit()
   work.clear()
   work.move_sun(Vector(F64(sun_move.0), F64(sun_move.1)))
   _ = work.add(puffs.map(it => Puff { ..it, center: it.middle().nearest_in_sky(:hills) }))

@@ -15,7 +15,7 @@ test "puffs swell in turn, and are sewn only once they're full" {
 }
 
 test "a drift starts from the old picture, keeps every puff, and ends at the new one" {
-  var work = picture.opening()
+  var work = picture.first_visit()
   before = copy work.puffs
   parting = work.unravel(before[0]) else panic("there's room")
   var playing = drifting(parting.others, parting.pieces)

@@ -30,7 +30,7 @@ fn scenery_of(painting: Painting?) -> Scenery {
 pub fn Picture.scenery(self) -> Scenery { scenery_of(@painting) }
 
 // The picture that greets a first visit. Its large cloud shades part of another.
-pub fn opening() -> Picture {
+pub fn first_visit() -> Picture {
   var picture = Picture { puffs: [], sun: Point(1900, 450) }
   for seed, (x, y, width, height) in [
     (2500.0, 1370.0, 1450.0, 400.0),

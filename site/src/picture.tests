@@ -6,7 +6,7 @@ import ./scene
 type Change = scribble(u8) | unravel(u8) | move(u8, Point) | remove(u8)
 
 test "through any run of changes, each puff is in exactly one cloud" (changes: List<Change>) {
-  var work = opening()
+  var work = first_visit()
   if each(false, true) { work.use_painting(square) }
   for change in changes {
     match change {
@@ -35,14 +35,14 @@ test "through any run of changes, each puff is in exactly one cloud" (changes: L
 fn pick(work: Picture, choice: Int) -> Puff { work.puffs[choice % work.puffs.size] }
 
 test "a puff that has gone names no cloud, so nothing moves or parts" {
-  var work = opening()
+  var work = first_visit()
   work.move_cloud(Puff(100, 100, 1), Vector(500.0, 0.0))
   expect work.unravel(Puff(100, 100, 1)) is none
-  expect work == opening()
+  expect work == first_visit()
 }
 
 test "an unraveled cloud's pieces keep off the sun" (x: u8) {
-  var work = opening()
+  var work = first_visit()
   work.move_sun(Vector(F64(x) * 10.0 - 600.0, 900.0))
   parting = work.unravel(work.puffs[0]) else panic("there's room")
   expect not parting.pieces.flat_map(it => it.after).any(it => it.contains(work.sun))
@@ -50,7 +50,7 @@ test "an unraveled cloud's pieces keep off the sun" (x: u8) {
 
 test "a scribble over the whole sky is one cloud, which can still be unraveled" {
   set_time_limit(120s)
-  var work = opening()
+  var work = first_visit()
   work.clear()
   line =
     List.filled_by(32, i => Vector(100.0 + 148.0 * F64(i), if i % 2 == 0 { 100.0 } else { 2300.0 }))
@@ -62,7 +62,7 @@ test "a scribble over the whole sky is one cloud, which can still be unraveled" 
 
 // The same scribble, made again and again in an empty sky.
 fn gone_over(line: [Vector], times: Int, puffiness: scribble.Puffiness, seed: Int) -> Picture {
-  var work = opening()
+  var work = first_visit()
   work.clear()
   for time in 0..times {
     _ = work.add(scribble.swell(line, puffiness, seed + time, work.puffs, :hills))
@@ -98,7 +98,7 @@ test "however thickly a cloud was drawn, each piece covers less sky, and so does
 
 test "a full sky's puffs, all in one little cloud, part into littler ones" {
   set_time_limit(120s)
-  var work = opening()
+  var work = first_visit()
   work.clear()
   expect work.add(List.filled_by(max_puffs, i => Puff(2400 + i % 20 * 10, 1400 + i / 20, 90)))
   whole_area = area_of(work.puffs)
@@ -164,7 +164,7 @@ const square = Painting { name: "square", width: 3000, height: 3000 }
 fn painted(puffs: [Puff], sun: Point) -> Picture { Picture { puffs, sun, painting: square } }
 
 test "the sun and a cloud go down to 2900 over a painting, and to 2350 over the hills" {
-  var work = opening()
+  var work = first_visit()
   lowest = each(2350, 2900)
   if lowest == 2900 { work.use_painting(square) }
   member = work.puffs[0]

@@ -84,7 +84,7 @@ pub fn edges_of(tab: BrowserTab, target: Str) -> List<Int> {
 
 // A file with the first visit's picture, and no drawing.
 pub fn file_with(line: Str, has_shadows: Bool) -> Text {
-  Keepsake { picture: picture.opening(), line, has_shadows }.tucked_into("<svg></svg>")
+  Keepsake { picture: picture.first_visit(), line, has_shadows }.tucked_into("<svg></svg>")
 }
 
 pub fn cloud_count(tab: BrowserTab) -> Int { tab.count(css(".outline")) }

@@ -18,7 +18,7 @@ import ./vector { Vector }
 
 const slot_name = "picture"
 
-live saved = storage.slot(slot_name, picture.opening(), on.outside_change: start_afresh())
+live saved = storage.slot(slot_name, picture.first_visit(), on.outside_change: start_afresh())
 live keeper = keeping.keeper(@saved, slot_name)
 pub live work = @saved.value
 pub live page = frame.of(@work.painting)

@@ -1,3 +1,4 @@
+// Saving an SVG, and opening it again.
 import codec
 import json
 import test_tabs { BrowserTab, css, open_tab }
