@@ -1,21 +1,21 @@
 // What's behind the clouds: the sky, a button for a sun, and hills cut from printed cloth.
 import ./light { Light, face_radius }
-import ./paint { Paint }
+import ./palette { Palette }
 import ./paths
 import ./puff { Puff }
 import ./sheet { Point }
 
 pub view Sky(sun: Point) {
   <linearGradient id="sky" x2="0" y2="1">
-    <stop offset="0" stop-color={Paint.high_sky.under(sun)}/>
-    <stop offset="0.5" stop-color={Paint.middle_sky.under(sun)}/>
-    <stop offset="0.88" stop-color={Paint.low_sky.under(sun)}/>
+    <stop offset="0" stop-color={Palette.high_sky.under(sun)}/>
+    <stop offset="0.5" stop-color={Palette.middle_sky.under(sun)}/>
+    <stop offset="0.88" stop-color={Palette.low_sky.under(sun)}/>
   </linearGradient>
   <radialGradient id="glow">
-    <stop offset="0" stop-color={Paint.glow.under(sun)} stop-opacity="0.85"/>
-    <stop offset="0.16" stop-color={Paint.glow.under(sun)} stop-opacity="0.38"/>
-    <stop offset="0.45" stop-color={Paint.glow.under(sun)} stop-opacity="0.12"/>
-    <stop offset="1" stop-color={Paint.glow.under(sun)} stop-opacity="0"/>
+    <stop offset="0" stop-color={Palette.glow.under(sun)} stop-opacity="0.85"/>
+    <stop offset="0.16" stop-color={Palette.glow.under(sun)} stop-opacity="0.38"/>
+    <stop offset="0.45" stop-color={Palette.glow.under(sun)} stop-opacity="0.12"/>
+    <stop offset="1" stop-color={Palette.glow.under(sun)} stop-opacity="0"/>
   </radialGradient>
   <rect width={sheet.width} height={sheet.height} fill="url(#sky)"/>
   <circle cx={sun.x} cy={sun.y} r="2000" fill="url(#glow)"/>
@@ -39,8 +39,8 @@ pub view Shadows(puffs: [Puff], sources: [Point]) {
 }
 
 pub view Sun(sun: Point) {
-  live face = Paint.sun.under(sun)
-  live rim = Paint.sun_rim.under(sun)
+  live face = Palette.sun.under(sun)
+  live rim = Palette.sun_rim.under(sun)
 
   <g class="sun" transform="translate({sun.x} {sun.y})">
     for ray in 0..16 {
@@ -78,39 +78,39 @@ pub view Hills(sun: Point) {
     <rect width="96" height="48" fill="#ffffff" fill-opacity="0.08"/>
     <rect width="48" height="96" fill="#ffffff" fill-opacity="0.08"/>
   </pattern>
-  <path d={far} fill={Paint.far_hill.under(sun)}/>
+  <path d={far} fill={Palette.far_hill.under(sun)}/>
   <path d={far} fill="url(#dots)"/>
-  <path d={middle} fill={Paint.middle_hill.under(sun)}/>
+  <path d={middle} fill={Palette.middle_hill.under(sun)}/>
   <path d={middle} fill="url(#gingham)"/>
   <Cottage sun={sun}/>
   <Tree x={4330} y={2600} scale={1.0} sun={sun}/>
   <Tree x={4500} y={2630} scale={0.7} sun={sun}/>
   <Tree x={330} y={2690} scale={1.15} sun={sun}/>
   <Tree x={560} y={2680} scale={0.8} sun={sun}/>
-  <path d={near} fill={Paint.near_hill.under(sun)}/>
+  <path d={near} fill={Palette.near_hill.under(sun)}/>
 }
 
 view Cottage(sun: Point) {
   <g transform="translate(3980 2610)">
-    <path d="M60 -200v-110h46v110Z" fill={Paint.wall.under(sun)}/>
-    <rect x="-140" y="-170" width="280" height="170" rx="10" fill={Paint.wall.under(sun)}/>
+    <path d="M60 -200v-110h46v110Z" fill={Palette.wall.under(sun)}/>
+    <rect x="-140" y="-170" width="280" height="170" rx="10" fill={Palette.wall.under(sun)}/>
     <path
       d="M-185 -155L0 -310L185 -155ZM-95 0v-80a36 36 0 0 1 72 0v80Z"
-      fill={Paint.roof.under(sun)}
+      fill={Palette.roof.under(sun)}
     />
-    <rect x="25" y="-118" width="72" height="66" rx="8" fill={Paint.window.under(sun)}/>
-    <path d="M61 -118v66M25 -85h72" stroke={Paint.wall.under(sun)} stroke-width="8"/>
+    <rect x="25" y="-118" width="72" height="66" rx="8" fill={Palette.window.under(sun)}/>
+    <path d="M61 -118v66M25 -85h72" stroke={Palette.wall.under(sun)} stroke-width="8"/>
   </g>
 }
 
 view Tree(x: Int, y: Int, scale: F64, sun: Point) {
   <g transform="translate({x} {y}) scale({scale})">
-    <ellipse cy="-185" rx="88" ry="125" fill={Paint.tree.under(sun)}/>
-    <path d="M0 0V-70" stroke={Paint.tree.under(sun)} stroke-width="20"/>
+    <ellipse cy="-185" rx="88" ry="125" fill={Palette.tree.under(sun)}/>
+    <path d="M0 0V-70" stroke={Palette.tree.under(sun)} stroke-width="20"/>
     <path
       d="M0 -80V-245M-42 -160L0 -118L42 -160M-30 -210L0 -180L30 -210"
       fill="none"
-      stroke={Paint.middle_hill.under(sun)}
+      stroke={Palette.middle_hill.under(sun)}
       stroke-width="10"
     />
   </g>

@@ -1,6 +1,7 @@
-// Whether the sun can reach the whole of a short line, and not just its ends.
+// Whether light can reach the whole of a short line, and not just its ends. A source is any place
+// on the sun's face that gives light.
 //
-// The light that falls on a line fills a triangle, whose corners are the line's ends and the sun.
+// The light that falls on a line fills a triangle, between the line's ends and the source.
 import ./puff { Puff, Radius }
 import ./sheet { Coordinate, Point }
 import ./sunlight { blocks, passes_through }
@@ -8,8 +9,8 @@ import ./sunlight { blocks, passes_through }
 part proofs/beam
 
 // This is what shade on a line means: some place in that triangle is inside the puff.
-pub spec fn shades(puff: Puff, from: Point, to: Point, sun: Point) -> Bool {
-  any weights: Weights { is_inside_at(puff, from, to, sun, weights) }
+pub spec fn shades(puff: Puff, from: Point, to: Point, source: Point) -> Bool {
+  any weights: Weights { is_inside_at(puff, from, to, source, weights) }
 }
 
 // Each place in a triangle is a weighted average of its corners.
@@ -27,34 +28,34 @@ spec fn is_inside_at(puff: Puff, a: Point, b: Point, c: Point, at: Weights) -> B
 }
 
 // No puff shades any part of the path that joins these points.
-pub spec fn is_clear_all_along(path: [Point], sun: Point, puffs: [Puff]) -> Bool {
+pub spec fn is_clear_all_along(path: [Point], source: Point, puffs: [Puff]) -> Bool {
   every i in 1..path.size {
-    every puff in puffs { not shades(puff, path[i - 1], path[i], sun) }
+    every puff in puffs { not shades(puff, path[i - 1], path[i], source) }
   }
 }
 
 // A puff that shades one line is likely to shade the next, so it's moved to the front of the list.
-pub fn lights_line(from: Point, to: Point, sun: Point, edit puffs: List<Puff>) -> Bool {
-  claim result == is_clear_all_along([from, to], sun, old puffs)
+pub fn lights_line(from: Point, to: Point, source: Point, edit puffs: List<Puff>) -> Bool {
+  claim result == is_clear_all_along([from, to], source, old puffs)
   claim is_permutation(puffs, old puffs)
 
-  found = puffs.find_where(puff => is_cut_by(puff, from, to, sun)) else return true
+  found = puffs.find_where(puff => is_cut_by(puff, from, to, source)) else return true
   if found > 0 { puffs.insert(0, puffs.remove(found)) }
   false
 }
 
 // A puff that reaches into a triangle either crosses a side, or has its center within.
-fn is_cut_by(puff: Puff, from: Point, to: Point, sun: Point) -> Bool {
-  claim result == shades(puff, from, to, sun)
+fn is_cut_by(puff: Puff, from: Point, to: Point, source: Point) -> Bool {
+  claim result == shades(puff, from, to, source)
 
-  proof shades_if_it_crosses_or_is_within(puff, from, to, sun)
-  proof misses_if_beside(puff, from, to, sun)
+  proof shades_if_it_crosses_or_is_within(puff, from, to, source)
+  proof misses_if_beside(puff, from, to, source)
 
-  if is_beside(puff, from, to, sun) { return false }
+  if is_beside(puff, from, to, source) { return false }
   blocks(puff, from, to)
-    or blocks(puff, to, sun)
-    or blocks(puff, sun, from)
-    or is_within(puff.center, from, to, sun)
+    or blocks(puff, to, source)
+    or blocks(puff, source, from)
+    or is_within(puff.center, from, to, source)
 }
 
 // Most puffs are outside the box that holds the triangle, which is much quicker to see.

@@ -37,7 +37,7 @@
   cursor: grab;
 }
 
-.sun-handle.eclipsed { fill: #ffd24d55; stroke: #e8a02a }
+.sun-handle.lost { fill: #ffd24d55; stroke: #e8a02a }
 .handle:focus-visible { stroke: #1d2440; stroke-width: 16 }
 
 .fading { animation: fade 600ms ease-in forwards }

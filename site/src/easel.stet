@@ -1,6 +1,6 @@
-// The sheet as something to work on: the artwork, with the pencil line and the handles over it.
+// The sheet as something to work on: the drawing, with the pencil line and the handles over it.
 import browser
-import ./artwork { Artwork }
+import ./drawing { Drawing }
 import ./clouds
 import ./finishing
 import ./hand
@@ -52,7 +52,7 @@ pub view Easel() {
     on.pointerup={hand.release(event)}
     on.pointercancel={hand.cancel(event)}
   >
-    <Artwork
+    <Drawing
       clouds={stage.clouds}
       light={stage.light}
       caption={finishing.caption}
@@ -176,7 +176,7 @@ view CloudHandle(number: Int, puffs: [Puff]) {
 view SunHandle() {
   <circle
     class="handle sun-handle"
-    class.eclipsed={stage.is_sun_lost}
+    class.lost={stage.is_sun_lost}
     cx={stage.sun.x}
     cy={stage.sun.y}
     r={light.face_radius}

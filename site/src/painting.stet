@@ -1,4 +1,4 @@
-// The illustrator's own artwork. It's called a painting here, since `artwork` draws the picture.
+// The illustrator's own artwork.
 import json { Json }
 
 pub const max_bytes = 20_000_000

@@ -34,8 +34,8 @@ pub fn of_binding(stitches: [Stitch]) -> Text {
 
 // With no source of light, the whole sheet is in shadow.
 pub fn of_shadows(puffs: [Puff], source: Point?) -> Text {
-  sun = source else return "M0 0H{sheet.width}V{sheet.height}H0Z"
-  puffs.map(it => shadow(it, Vector.at(sun))).join("")
+  from = source else return "M0 0H{sheet.width}V{sheet.height}H0Z"
+  puffs.map(it => shadow(it, Vector.at(from))).join("")
 }
 
 // Outside the clouds, this covers just what the source's shadows do, with far fewer edges. The
@@ -46,12 +46,12 @@ pub fn of_unlit(puffs: [Puff], source: Point) -> Text {
 }
 
 // A shadow lies between the two rays that graze a puff, and runs off the sheet.
-fn shadow(caster: Puff, sun: Vector) -> Text {
-  (heading, between) = (sun.angle_to(caster.middle()), sun.distance(caster.middle()))
+fn shadow(caster: Puff, source: Vector) -> Text {
+  (heading, between) = (source.angle_to(caster.middle()), source.distance(caster.middle()))
   spread = (F64(caster.radius) / between).asin()
   (near, far) = (between * spread.cos(), F64(2 * sheet.width))
   corners = [(-spread, near), (-spread, far), (0.0, far), (spread, far), (spread, near)]
-  of_line(corners.map(((turn, length)) => sun.plus(Vector.polar(heading + turn, length)))) + "Z"
+  of_line(corners.map(((turn, length)) => source.plus(Vector.polar(heading + turn, length)))) + "Z"
 }
 
 pub fn of_line(places: [Vector]) -> Text { "M" + places.map(place).join("L") }

@@ -3,8 +3,8 @@ test "an outline is drawn in quarter turns or less, and ends where it began" {
     == "M100 0A100 100 0 0 1 0 100A100 100 0 0 1 -100 0A100 100 0 0 1 0 -100A100 100 0 0 1 100 0Z"
 }
 
-test "a shadow starts where the rays graze its puff, and points away from the sun" {
-  // The sun, the puff's center and each grazing point make a 3-4-5 triangle.
+test "a shadow starts where the rays graze its puff, and points away from the source" {
+  // The source, the puff's center and each grazing point make a 3-4-5 triangle.
   expect of_shadows([Puff(500, 0, 300)], Point(0, 0))
     == "M320 -240L7680 -5760L9600 0L7680 5760L320 240Z"
 }

@@ -62,7 +62,7 @@ test "the ring isn't in the saved SVG" {
   tab = open_with(low_pair, low_sun)
   file = steps.saved_file(tab)
   expect has_ring(tab) and file.contains(`class="sun"`)
-  expect not file.contains("handle") and not file.contains("eclipsed")
+  expect not file.contains("handle") and not file.contains("lost")
 }
 
 test "the hills are all below 2400, where the ring's rule takes them to be" {

@@ -68,7 +68,7 @@ pub fn says(tab: BrowserTab, words: Str) -> Bool {
 
 // The ring and its hint come together, or not at all.
 pub fn has_ring(tab: BrowserTab) -> Bool {
-  has_it = tab.count(css(".sun-handle.eclipsed")) == 1
+  has_it = tab.count(css(".sun-handle.lost")) == 1
   expect tab.has_text(css(".hint"), "Drag it out by its ring") == has_it
   has_it
 }

@@ -1,4 +1,4 @@
-// Whether the sun can reach a point.
+// Whether light can reach a point, from one place that gives it.
 import ./puff { Puff }
 import ./sheet { Point }
 
@@ -19,14 +19,14 @@ pub spec fn passes_through(puff: Puff, from: Point, to: Point) -> Bool {
   }
 }
 
-pub spec fn has_clear_line(point: Point, sun: Point, puffs: [Puff]) -> Bool {
-  every puff in puffs { not passes_through(puff, point, sun) }
+pub spec fn has_clear_line(point: Point, source: Point, puffs: [Puff]) -> Bool {
+  every puff in puffs { not passes_through(puff, point, source) }
 }
 
-pub fn is_lit(point: Point, sun: Point, puffs: [Puff]) -> Bool {
-  claim result == has_clear_line(point, sun, puffs)
+pub fn is_lit(point: Point, source: Point, puffs: [Puff]) -> Bool {
+  claim result == has_clear_line(point, source, puffs)
 
-  not puffs.any(puff => blocks(puff, point, sun))
+  not puffs.any(puff => blocks(puff, point, source))
 }
 
 // It's enough to try the place on the line that's nearest to the puff's center.

@@ -1,6 +1,6 @@
 // Draws the picture itself. It's styled by attributes alone, so it can be saved as it stands.
 // A painting isn't part of it, and shows through from behind.
-import ./paint { Paint }
+import ./palette { Palette }
 import ./backdrop
 import ./frame { Frame }
 import ./lettering
@@ -15,7 +15,7 @@ import ./vector { Vector }
 const shade_depth = 62.0
 const caption_rise = 85.0
 
-pub view Artwork(
+pub view Drawing(
   clouds: [SewnCloud],
   light: Light,
   caption: Str,
@@ -23,6 +23,7 @@ pub view Artwork(
   page: Frame,
   scenery: Scenery,
 ) {
+  // This isn't the illustrator's artwork, but saved files have always had that id.
   <svg
     id="artwork"
     viewBox="0 0 {sheet.width} {sheet.height}"
@@ -89,11 +90,11 @@ view Felt(number: Int, cloud: SewnCloud, sun: Point) {
   live lean = Vector.polar(@middle.angle_to(Vector.at(sun)), shade_depth).rounded()
 
   <clipPath id="cloud-{number}"><path d={@edge}/></clipPath>
-  <path d={@edge} fill={Paint.cloud_shade.under(sun)}/>
+  <path d={@edge} fill={Palette.cloud_shade.under(sun)}/>
   <g clip-path="url(#cloud-{number})">
-    <path d={@edge} fill={Paint.cloud.under(sun)} transform="translate({@lean.x} {@lean.y})"/>
+    <path d={@edge} fill={Palette.cloud.under(sun)} transform="translate({@lean.x} {@lean.y})"/>
   </g>
-  <g fill="none" stroke={Paint.cloud_line.under(sun)} stroke-width="9">
+  <g fill="none" stroke={Palette.cloud_line.under(sun)} stroke-width="9">
     <path class="folds" d={paths.of_folds(cloud.folds)}/>
     <path class="outline" d={@edge}/>
   </g>
