@@ -38,8 +38,8 @@ h1 span { display: inline-block; padding-bottom: 0.4rem; border-bottom: 2px dash
   box-shadow: 0 1px 2px #4a3a1a40, 0 12px 28px -10px #4a3a1a70;
 }
 
-/* The grain would tint a painting. */
-.leaf:not(.painted)::after { content: ""; position: absolute; inset: 0; background: url(/felt.svg); pointer-events: none }
+/* The grain would tint artwork. */
+.leaf:not(.with-artwork)::after { content: ""; position: absolute; inset: 0; background: url(/felt.svg); pointer-events: none }
 
 .footnote { display: flex; flex-wrap: wrap; justify-content: space-between; gap: 0.1rem 1.5rem; margin-top: 0.8rem }
 .hint { margin: 0; font-style: italic }

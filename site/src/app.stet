@@ -10,8 +10,8 @@ import ./sewing_box { FileButtons, SewingBox }
 import ./stage
 import ./studio
 
-// Nothing is stored but by a keeper, which first looks for another tab's change, or as a painting's
-// file, which has a name of its own.
+// Nothing is stored but by a keeper, which first looks for another tab's change, or as the
+// artwork's file, which has a name of its own.
 claim never uses Storage.set except [keeping.write, keeping.write_file]
 
 type Shortcut = undo | redo | let_go | pick_up(hand.Tool)
@@ -50,7 +50,7 @@ view Page() {
     </div>
     <div class="book">
       <div class="spread">
-        <div class="leaf" class.painted={studio.work.painting is not none}><Easel/></div>
+        <div class="leaf" class.with-artwork={studio.work.artwork is not none}><Easel/></div>
         <Footnote/>
       </div>
     </div>

@@ -1,5 +1,5 @@
 // Draws the picture itself. It's styled by attributes alone, so it can be saved as it stands.
-// A painting isn't part of it, and shows through from behind.
+// The illustrator's artwork isn't part of it, and shows through from behind.
 import ./palette { Palette }
 import ./backdrop
 import ./frame { Frame }
@@ -52,10 +52,10 @@ pub view Drawing(
   </svg>
 }
 
-// A painting may be of any color, so over one the letters have a dark edge.
+// Artwork may be of any color, so over that the letters have a dark edge.
 view Caption(words: Str, page: Frame, scenery: Scenery) {
-  live is_painted = scenery == :painting
-  live setting = lettering.set(words, page.width(), may_wrap: @is_painted)
+  live has_artwork = scenery == :artwork
+  live setting = lettering.set(words, page.width(), may_wrap: @has_artwork)
   live foot = page.bottom() - caption_rise
 
   <text
@@ -68,9 +68,9 @@ view Caption(words: Str, page: Frame, scenery: Scenery) {
     font-style="italic"
     font-size={@setting.size}
     fill="#fff6e0"
-    stroke={if @is_painted { "#1d2440" } else { none }}
-    stroke-width={if @is_painted { @setting.size / 3 } else { none }}
-    paint-order={if @is_painted { "stroke" } else { none }}
+    stroke={if @has_artwork { "#1d2440" } else { none }}
+    stroke-width={if @has_artwork { @setting.size / 3 } else { none }}
+    paint-order={if @has_artwork { "stroke" } else { none }}
   >
     if @setting.rows is [only] {
       {only}

@@ -26,7 +26,7 @@
   stroke-linejoin: round;
 }
 
-/* A painting may be as pale as the pencil, or as dark as the ring that shows the focus. */
+/* Artwork may be as pale as the pencil, or as dark as the ring that shows the focus. */
 .pencil-edge { stroke: #1d2440; stroke-width: 26 }
 .underlay + #sheet .handle:focus-visible { filter: drop-shadow(0 0 8px white) }
 

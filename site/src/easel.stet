@@ -33,9 +33,9 @@ task follow_zoom {
 pub view Easel() {
   // The keys work on these, and not on the passing shapes that show during a motion.
   live saved_clouds = clouds.gather(studio.work.puffs)
-  live is_painted = studio.work.painting is not none
+  live has_artwork = studio.work.artwork is not none
 
-  if @is_painted { <Underlay/> }
+  if @has_artwork { <Underlay/> }
   <svg
     id="sheet"
     viewBox="0 0 {sheet.width} {sheet.height}"
@@ -61,10 +61,10 @@ pub view Easel() {
       scenery={studio.work.scenery()}
     />
     <g id="before-handles" tabindex="-1"/>
-    if @is_painted { <Veil/> }
+    if @has_artwork { <Veil/> }
     if hand.held is some(held) and held.grip == :pencil {
       line = paths.of_line(held.trail)
-      if @is_painted { <path class="pencil-edge" d={line}/> }
+      if @has_artwork { <path class="pencil-edge" d={line}/> }
       <path class="pencil" d={line}/>
     }
     if playback.playing is some(playing) and not playing.line.is_empty() {
@@ -95,7 +95,7 @@ fn focus_as_a_mouse_would(event: PointerEvent) {
   if handle is none { target.blur() }
 }
 
-// The painting has a layer of its own, so it isn't drawn again whenever something moves over it.
+// The artwork has a layer of its own, so it isn't drawn again whenever something moves over it.
 view Underlay() {
   <div class="underlay">
     <div
@@ -106,7 +106,7 @@ view Underlay() {
       style.height="{100.0 * studio.page.height() / F64(sheet.height)}%"
     >
       if portfolio.shown is some(file) {
-        <img key={studio.work.painting} file={file} alt="Your artwork"/>
+        <img key={studio.work.artwork} file={file} alt="Your artwork"/>
       }
     </div>
   </div>

@@ -65,7 +65,7 @@ pub action bring_in(file: File, purpose: Purpose) {
 fn use_artwork(file: File) {
   found = await portfolio.examine_file(file)
   await portfolio.take_in(found)
-  studio.use_painting(found.painting)
+  studio.use_artwork(found.artwork)
 }
 
 fn open(file: File) {
@@ -75,10 +75,10 @@ fn open(file: File) {
     return
   }
 
-  if found.painting_in(text) is some(bytes) {
+  if found.artwork_in(text) is some(bytes) {
     examined = await portfolio.examine(bytes)
     await portfolio.take_in(examined)
-    found.picture.use_painting(examined.painting)
+    found.picture.use_artwork(examined.artwork)
   }
 
   await until not portfolio.is_loading
@@ -96,7 +96,7 @@ fn come_to_rest() {
 // The drawing, with any margin cut off.
 fn drawing_of_page() -> Element {
   whole = document.element("svg#artwork")
-  if studio.work.painting is none { return whole }
+  if studio.work.artwork is none { return whole }
   drawing = whole.clone_node(true).as<Element>() else panic("it's a copy")
   edge = drawing.query_selector("#page > rect") else panic("a drawing is cut to the sheet")
   page = studio.page
@@ -118,7 +118,7 @@ pub action download() {
   bytes = if portfolio.shown is some(file) { await Files.read_bytes(file) } else { none }
   svg = kept.tucked_into(with_plain_colors(drawing), bytes: bytes)
   Files.download(File([svg], "stitched-clouds.svg", type: "image/svg+xml"))
-  if kept.picture.painting is not none and bytes is none {
+  if kept.picture.artwork is not none and bytes is none {
     warn("Your artwork couldn’t be read, so that file has your clouds on a blank page.")
   }
 
@@ -134,7 +134,7 @@ pub action download_clouds() {
   skip if running
 
   await come_to_rest()
-  shown = studio.work.painting
+  shown = studio.work.artwork
   (width, height) = (shown?.width else sheet.width, shown?.height else sheet.height)
   png = await tracing.png_of(document.element("g#clouds"), studio.page, width, height) catch _ {
     warn("This browser couldn’t make a PNG of {width} by {height} pixels.")

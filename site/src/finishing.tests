@@ -148,8 +148,8 @@ test "the PNG has the artwork's size in pixels, or the sheet's with the hills" {
   plain = saved_png(tab)
   expect plain.be32(16) == 4800 and plain.be32(20) == 3000
   steps.use_artwork(tab, samples.png(333, 777))
-  painted = saved_png(tab)
-  expect painted.be32(16) == 333 and painted.be32(20) == 777
+  over_artwork = saved_png(tab)
+  expect over_artwork.be32(16) == 333 and over_artwork.be32(20) == 777
 }
 
 test "a PNG that's saved while a cloud is swelling has it finished, and has no line or shadows" {

@@ -21,7 +21,7 @@ test "by any edge or corner, the sun is lost just when next to none of its face 
   seed: Int,
 ) {
   var rng = random.new(seed)
-  (scenery, bottom) = [(Scenery.hills, 2400.0), (Scenery.painting, 3000.0)][rng.below(2)]
+  (scenery, bottom) = [(Scenery.hills, 2400.0), (Scenery.artwork, 3000.0)][rng.below(2)]
   x = [100, 2400, 4700][rng.below(3)] + rng.between(-80, 80)
   y = [100, 1400, scenery.lowest][rng.below(3)] + rng.between(-80, 80)
   sun = sheet.nearest_in_sky(x, y, scenery)

@@ -44,5 +44,5 @@ fn write<T: Json + Copy + Equal + Owned>(slot: storage.slot<T>, key: Str, value:
   Storage.get(:local, key)
 }
 
-// Stores a painting's file, or removes it. Returns false if the browser wouldn't.
+// Stores a file of artwork, or removes it. Returns false if the browser wouldn't.
 pub fn write_file(key: Str, file: File?) -> Bool { await Storage.set_file(key, file) }

@@ -3,7 +3,7 @@ import codec
 import json { Json }
 import markup
 import ./frame
-import ./painting { Painting, Refusal }
+import ./artwork { Artwork, Refusal }
 import ./picture { Picture }
 
 // This is in UTF-16 units, as the browser counts what's typed in a field.
@@ -12,7 +12,7 @@ pub const max_line = 90
 const start_tag = `<metadata id="stitched-clouds">`
 const end_tag = "</metadata>"
 
-// In a file, a painting's name says only whether its bytes are there.
+// In a file, the artwork's name says only whether its bytes are there.
 const enclosed = "enclosed"
 const lost = "lost"
 
@@ -20,18 +20,15 @@ pub data Keepsake { picture: Picture, line: Text, has_shadows: Bool }
 
 Keepsake is Json { is_saved = true }
 
-// The drawing, with the keepsake where no viewer shows it, and with any painting behind it.
-// `bytes` has the painting's file, unless that was lost.
+// The drawing, with the keepsake where no viewer shows it, and with any artwork behind it.
+// `bytes` has the artwork's file, unless that was lost.
 pub fn Keepsake.tucked_into(self, drawing: Str, bytes: List<u8>? = none) -> Text {
   (root, some(rest)) = drawing.cut('>') else panic("a drawing starts with a tag")
   var kept = copy self, behind = ""
-  if @picture.painting is some(shown) {
-    kept.picture.use_painting(Painting {
-      ..shown,
-      name: if bytes is none { lost } else { enclosed },
-    })
+  if @picture.artwork is some(shown) {
+    kept.picture.use_artwork(Artwork { ..shown, name: if bytes is none { lost } else { enclosed } })
 
-    behind = painted_page(shown, bytes)
+    behind = artwork_page(shown, bytes)
   }
 
   // What XML would take for markup, or can't hold at all, is written as one of JSON's escapes.
@@ -42,20 +39,20 @@ pub fn Keepsake.tucked_into(self, drawing: Str, bytes: List<u8>? = none) -> Text
 }
 
 // A drawing program that reads SVG 1.1 knows only xlink's href.
-fn painted_page(shown: Painting, bytes: List<u8>?) -> Text {
+fn artwork_page(shown: Artwork, bytes: List<u8>?) -> Text {
   page = frame.of(shown)
   place = "x=\"{page.left}\" y=\"{page.top}\" width=\"{page.width()}\" height=\"{page.height()}\""
   paper = "<rect {place} fill=\"#ffffff\"/>"
   file = bytes else return paper
-  format = painting.format_of(file) else panic("a painting has been screened")
+  format = artwork.format_of(file) else panic("artwork has been screened")
   "{paper}<image {place} xmlns:xlink=\"http://www.w3.org/1999/xlink\" "
     + "xlink:href=\"data:{format.media_type};base64,{codec.base64(file)}\"/>"
 }
 
-// The bytes of the painting that this keepsake was found with. There are none if it has the hills,
+// The bytes of the artwork that this keepsake was found with. There are none if it has the hills,
 // or was saved with a blank page.
-pub fn Keepsake.painting_in(self, file: Str) -> List<u8>? fails Refusal {
-  if (try @picture.painting).name == lost { return none }
+pub fn Keepsake.artwork_in(self, file: Str) -> List<u8>? fails Refusal {
+  if (try @picture.artwork).name == lost { return none }
   (_, some(image)) = file.cut_text("<image ") else fail Refusal.linked
   (_, some(link)) = image.cut('>').0.cut_text(`href="data:`) else fail Refusal.linked
   (_, some(encoded)) = link.cut('"').0.cut_text(";base64,") else fail Refusal.other_format

@@ -88,41 +88,41 @@ test "a file in the first format opens, even with a heading and a last line brea
   expect found.line == "A & B" and found.has_shadows
 }
 
-fn with_painting(name: Str) -> Keepsake {
+fn with_artwork(name: Str) -> Keepsake {
   var kept = with_line(`<image href="data:;base64,AAAA"/>`)
-  kept.picture.use_painting(Painting { name, width: 1200, height: 1500 })
+  kept.picture.use_artwork(Artwork { name, width: 1200, height: 1500 })
   kept.picture.move_sun(Vector(0.0, 5000.0))
   kept
 }
 
-test "a painting's bytes come back just as they were, with the rest of the picture" (
+test "the artwork's bytes come back just as they were, with the rest of the picture" (
   rest: List<u8>,
 ) {
   bytes = each(samples.small_png, [0xff, 0xd8, 0xff]) + rest
-  file = with_painting("any name").tucked_into(drawing, bytes: bytes)
+  file = with_artwork("any name").tucked_into(drawing, bytes: bytes)
   found = found_in(file) else panic("it opens")
-  expect found == with_painting(enclosed) and found.painting_in(file) == bytes
+  expect found == with_artwork(enclosed) and found.artwork_in(file) == bytes
   expect file.contains(if bytes[0] == 0xff { "data:image/jpeg;" } else { "data:image/png;" })
 }
 
-test "a picture whose painting was lost comes back with its blank page" {
-  file = with_painting("any name").tucked_into(drawing)
+test "a picture whose artwork was lost comes back with its blank page" {
+  file = with_artwork("any name").tucked_into(drawing)
   found = found_in(file) else panic("it opens")
-  expect found == with_painting(lost) and found.painting_in(file) is none
+  expect found == with_artwork(lost) and found.artwork_in(file) is none
 }
 
-test "a painting that's only a link, or has been taken out, is refused" {
-  file = with_painting("").tucked_into(drawing, bytes: samples.small_png)
+test "artwork that's only a link, or has been taken out, is refused" {
+  file = with_artwork("").tucked_into(drawing, bytes: samples.small_png)
   found = found_in(file) else panic("it opens")
   link = "data:image/png;base64,{codec.base64(samples.small_png)}"
-  expect found.painting_in(
+  expect found.artwork_in(
     file.replace(link, each("sky.png", "https://a.example/sky.png", ""))
   ) fails Refusal.linked
-  expect found.painting_in(file.replace("<image ", "<g ")) fails Refusal.linked
-  expect found.painting_in(file.replace(link, link + "!")) fails Refusal.damaged
+  expect found.artwork_in(file.replace("<image ", "<g ")) fails Refusal.linked
+  expect found.artwork_in(file.replace(link, link + "!")) fails Refusal.damaged
 }
 
 test "an image in a file that has the hills is left there" {
   file = with_line("").tucked_into(`<svg><image href="data:image/png;base64,AAAA"/></svg>`)
-  expect with_line("").painting_in(file) is none
+  expect with_line("").artwork_in(file) is none
 }

@@ -9,7 +9,7 @@ import ./finishing
 
 with test_tabs
 
-const painting = css(".paper img")
+const artwork = css(".paper img")
 
 fn has_hills(tab: BrowserTab) -> Bool {
   has_them = tab.count(css("#sky, #gingham")) == 2
@@ -21,17 +21,17 @@ fn has_hills(tab: BrowserTab) -> Bool {
 test "artwork takes the hills' place and moves nothing, as one step of Undo" {
   tab = open_tab("/")
   use_artwork(tab, png(3000, 3000))
-  expect edges_of(tab, painting) == [900, 3900, 0, 3000] and not has_hills(tab)
+  expect edges_of(tab, artwork) == [900, 3900, 0, 3000] and not has_hills(tab)
   expect tally(tab) == "4 clouds, 28 puffs, 89 stitches" and sun_place(tab) == [1900, 450]
   use_artwork(tab, png(600, 300))
-  expect edges_of(tab, painting) == [0, 4800, 300, 2700]
+  expect edges_of(tab, artwork) == [0, 4800, 300, 2700]
 
   tab.click("Undo")
-  expect edges_of(tab, painting) == [900, 3900, 0, 3000]
+  expect edges_of(tab, artwork) == [900, 3900, 0, 3000]
   tab.click("Undo")
   expect has_hills(tab) and tab.is_disabled("Undo")
   tab.click("Redo")
-  expect edges_of(tab, painting) == [900, 3900, 0, 3000]
+  expect edges_of(tab, artwork) == [900, 3900, 0, 3000]
 }
 
 test "the margin is worked in, and a cloud there shades the page" {
@@ -53,7 +53,7 @@ test "Clear sky picks up the pencil, and leaves a low sun, the artwork and the l
 
   tab.click("Clear sky")
   expect steps.cloud_count(tab) == 0 and tab.attribute("Scribble", "aria-pressed") == "true"
-  expect sun_place(tab) == [1900, 2900] and edges_of(tab, painting) == [1200, 3600, 0, 3000]
+  expect sun_place(tab) == [1900, 2900] and edges_of(tab, artwork) == [1200, 3600, 0, 3000]
   expect tab.texts(css(".caption")) == ["Rain"]
 }
 
@@ -74,16 +74,20 @@ test "Back to the hills raises what's too low, and one Undo puts it all back" {
   expect tab.stored(:local, "picture") == steps.stored_form(risen, Point(4000, 2350))
   expect tally(tab) == "1 cloud, 3 puffs, 20 stitches" and has_hills(tab)
   tab.press("ctrl+z")
-  expect tab.stored(:local, "picture") == low and tab.is_visible(painting)
+  expect tab.stored(:local, "picture") == low and tab.is_visible(artwork)
 }
 
 test "Back to the hills is refused for a cloud that's too tall, and isn't a step" {
   tab = open_tab("/")
-  steps.paint(tab, List.filled_by(10, i => Puff(1000, 100 + 300 * i, 200)), Point(4000, 2900))
+  steps.lay_over_artwork(
+    tab,
+    List.filled_by(10, i => Puff(1000, 100 + 300 * i, 200)),
+    Point(4000, 2900),
+  )
   before = tab.stored(:local, "picture")
   tab.click("Back to the hills")
   expect says(tab, "too tall") and tab.is_disabled("Undo")
-  expect tab.stored(:local, "picture") == before and tab.is_visible(painting)
+  expect tab.stored(:local, "picture") == before and tab.is_visible(artwork)
 }
 
 test "any other file is refused with its reason, and changes nothing" {
@@ -111,7 +115,7 @@ test "any other file is refused with its reason, and changes nothing" {
     tab.click("Dismiss")
   }
 
-  expect edges_of(tab, painting) == [0, 4800, 700, 2300]
+  expect edges_of(tab, artwork) == [0, 4800, 700, 2300]
   for (step, x) in [("Redo", 1700), ("Undo", 1800), ("Undo", 1900)] {
     tab.click(step)
     expect sun_place(tab) == [x, 450]
@@ -135,7 +139,7 @@ test "a line in any script stays inside the narrowest page and the lowest, and h
   set_time_limit(120s)
   tab = open_tab("/")
   use_artwork(tab, each(png(10, 30), png(30, 10)))
-  page = edges_of(tab, painting)
+  page = edges_of(tab, artwork)
   for letters in ["o", "m", "W", "WWWWWW ", "Щ", "ش", "雲", "⛅", "🐑", "the sun "] {
     for count in [8, 24, 90] {
       caption = letters.repeat(count / letters.char_count())

@@ -1,7 +1,7 @@
 // The illustrator's work. Everything else on the sheet is worked out from it.
 import json { Json }
 import ./clouds { Cloud }
-import ./painting { Painting }
+import ./artwork { Artwork }
 import ./puff { Puff }
 import ./scribble
 import ./sheet { Point, Scenery }
@@ -14,20 +14,21 @@ pub const max_puffs = 500
 pub type Picture {
   pub readonly puffs: List<Puff>,
   pub readonly sun: Point,
-  pub readonly painting: Painting? = none,
+  pub readonly artwork: Artwork? = none,
 }
   // Nothing can be lost off the edge of the sheet.
-  claim @sun.is_in_sky(scenery_of(@painting))
-  claim every each_puff in @puffs { each_puff.center.is_in_sky(scenery_of(@painting)) }
+  claim @sun.is_in_sky(scenery_of(@artwork))
+  claim every each_puff in @puffs { each_puff.center.is_in_sky(scenery_of(@artwork)) }
   claim @puffs.size <= max_puffs
 
-pub Picture is Json
+// Stored pictures and saved files have always called the artwork a painting.
+pub Picture is Json { artwork as "painting" }
 
-fn scenery_of(painting: Painting?) -> Scenery {
-  if painting is none { :hills } else { :painting }
+fn scenery_of(artwork: Artwork?) -> Scenery {
+  if artwork is none { :hills } else { :artwork }
 }
 
-pub fn Picture.scenery(self) -> Scenery { scenery_of(@painting) }
+pub fn Picture.scenery(self) -> Scenery { scenery_of(@artwork) }
 
 // The picture that greets a first visit. Its large cloud shades part of another.
 pub fn first_visit() -> Picture {
@@ -45,17 +46,17 @@ pub fn first_visit() -> Picture {
   picture
 }
 
-pub fn Picture.use_painting(edit self, painting: Painting) {
-  claim @painting == painting and @puffs == old @puffs and @sun == old @sun
+pub fn Picture.use_artwork(edit self, artwork: Artwork) {
+  claim @artwork == artwork and @puffs == old @puffs and @sun == old @sun
 
-  @painting = painting
+  @artwork = artwork
 }
 
 // Brings back the hills, and raises whatever is then too low. Returns false if a cloud is too tall.
-pub fn Picture.remove_painting(edit self) -> Bool {
+pub fn Picture.remove_artwork(edit self) -> Bool {
   claim if not result { identical(self, old self) }
   claim if result {
-    @painting is none and @sun == Point(old @sun.x, min(old @sun.y, sheet.horizon))
+    @artwork is none and @sun == Point(old @sun.x, min(old @sun.y, sheet.horizon))
   }
 
   // No puff is lost or resized, and none moves but straight up.
@@ -85,7 +86,7 @@ pub fn Picture.remove_painting(edit self) -> Bool {
   })
 
   if risen.any(it => it.center.y < sheet.margin) { return false }
-  self = Picture { puffs: risen, sun: Point(@sun.x, min(@sun.y, sheet.horizon)), painting: none }
+  self = Picture { puffs: risen, sun: Point(@sun.x, min(@sun.y, sheet.horizon)), artwork: none }
   true
 }
 

@@ -7,12 +7,12 @@ type Change = scribble(u8) | unravel(u8) | move(u8, Point) | remove(u8)
 
 test "through any run of changes, each puff is in exactly one cloud" (changes: List<Change>) {
   var work = first_visit()
-  if each(false, true) { work.use_painting(square) }
+  if each(false, true) { work.use_artwork(square) }
   for change in changes {
     match change {
       :scribble(seed) => _ = work.add(
         scribble.swell(
-          scribble.at_random(seed, [], frame.of(work.painting)),
+          scribble.at_random(seed, [], frame.of(work.artwork)),
           :fluffy,
           seed,
           work.puffs,
@@ -159,22 +159,22 @@ test "a cloud that has the sky to itself always finds room, wherever the sun is"
   expect_lone_cloud_to_part(work, Point(rng.below(sheet.width), rng.below(sheet.horizon)))
 }
 
-const square = Painting { name: "square", width: 3000, height: 3000 }
+const square = Artwork { name: "square", width: 3000, height: 3000 }
 
-fn painted(puffs: [Puff], sun: Point) -> Picture { Picture { puffs, sun, painting: square } }
+fn over_artwork(puffs: [Puff], sun: Point) -> Picture { Picture { puffs, sun, artwork: square } }
 
-test "the sun and a cloud go down to 2900 over a painting, and to 2350 over the hills" {
+test "the sun and a cloud go down to 2900 over artwork, and to 2350 over the hills" {
   var work = first_visit()
   lowest = each(2350, 2900)
-  if lowest == 2900 { work.use_painting(square) }
+  if lowest == 2900 { work.use_artwork(square) }
   member = work.puffs[0]
   work.move_sun(Vector(0.0, 5000.0))
   work.move_cloud(member, Vector(0.0, 5000.0))
   expect work.sun.y == lowest and work.puffs.map(it => Int(it.center.y)).max() == lowest
 }
 
-test "a loop at the foot of a painting is filled in there, and its pieces stay low" {
-  var work = painted([], Point(2400, 200))
+test "a loop at the foot of the artwork is filled in there, and its pieces stay low" {
+  var work = over_artwork([], Point(2400, 200))
   expect work.add(scribble.swell(box(1500, 2400, 1500, 500), :wispy, 1, [], work.scenery()))
   expect work.puffs.all(it => it.center.y > 2350)
   expect work.puffs.any(it => it.contains(Point(2250, 2650)))
@@ -182,42 +182,42 @@ test "a loop at the foot of a painting is filled in there, and its pieces stay l
   expect work.puffs.count(it => it.center.y > 2350) > work.puffs.size / 2
 }
 
-test "a stored picture may be low only if it has a painting" {
-  low = json.encode(painted([], Point(2400, 2900)))
-  expect json.try_decode<Picture>(low)?.painting == square
+test "a stored picture may be low only if it has artwork" {
+  low = json.encode(over_artwork([], Point(2400, 2900)))
+  expect json.try_decode<Picture>(low)?.artwork == square
   expect json.try_decode<Picture>(low.cut_text(`,"painting"`).0 + "}") is none
   expect json.try_decode<Picture>(low.replace("2900", "2901")) is none
 }
 
 test "the hills raise the sun and a low cloud just enough, and it joins the one above" {
-  var work = painted(
+  var work = over_artwork(
     [Puff(2000, 2800, 200), Puff(2250, 2700, 200), Puff(2000, 2100, 150)],
     Point(4000, 2900),
   )
-  expect clouds.gather(work.puffs).size == 2 and work.remove_painting()
+  expect clouds.gather(work.puffs).size == 2 and work.remove_artwork()
   expect work.puffs == [Puff(2000, 2350, 200), Puff(2250, 2250, 200), Puff(2000, 2100, 150)]
-  expect work.sun == Point(4000, 2350) and work.painting is none
+  expect work.sun == Point(4000, 2350) and work.artwork is none
   expect scene.compose(work.puffs, work.sun).map(it => it.stitches.size) == [20]
 }
 
 test "a cloud that's just as tall as the hills' sky fits, and one that's a unit taller doesn't" {
   top = each(650, 649)
-  before = painted(
+  before = over_artwork(
     [Puff(1000, top, 200)] + List.filled_by(8, i => Puff(1000, 800 + 300 * i, 200)),
     Point(4000, 2900),
   )
   var work = copy before
-  expect work.remove_painting() == (top == 650)
+  expect work.remove_artwork() == (top == 650)
   expect if top == 650 { work.puffs[0].center.y == 100 } else { work == before }
 }
 
 test "the hills keep every cloud's shape, and move only those that were too low" (seed: Int) {
-  before = painted(
+  before = over_artwork(
     samples.strewn(seed, 25).map(it => Puff(it.center.x, it.center.y + 1200, it.radius)),
     Point(300, 200),
   )
   var work = copy before
-  expect work.remove_painting() and work.sun == before.sun
+  expect work.remove_artwork() and work.sun == before.sun
   for cloud in clouds.gather(before.puffs) {
     rise = max((cloud.puffs.map(it => Int(it.center.y)).max() else 0) - 2350, 0)
     for i, one in before.puffs {

@@ -1,21 +1,22 @@
-// The paintings' files. A picture only names its painting, so that Undo and tabs needn't copy it.
+// The files of artwork. A picture only names its artwork, so that Undo and tabs needn't copy it.
 // A name is only ever given to one file, so no tab can write over another's.
 import browser
 import page
 import storage
 import ./keeping
-import ./painting { Painting, Refusal }
+import ./artwork { Artwork, Refusal }
 import ./studio
 
+// Browsers already have files under this name.
 const folder = "painting/"
 
-// The files that this tab has shown since its history began, by their paintings' names.
+// The files that this tab has shown since its history began, by name.
 var files = Map<Text, File>()
 
-var unreadable: Painting? = none
-var unstored: Painting? = none
+var unreadable: Artwork? = none
+var unstored: Artwork? = none
 
-live wanted = studio.work.painting
+live wanted = studio.work.artwork
 pub live shown: File? = if @wanted is some(it) { @files.get(it.name) } else { none }
 
 live is_missing = @wanted is not none and @shown is none
@@ -39,37 +40,37 @@ task load {
   }
 }
 
-fn stored_file(sought: Painting) -> File? {
+fn stored_file(sought: Artwork) -> File? {
   :found(file) = await Storage.get_file(folder + sought.name) else return none
   found = await examine_file(file) catch _ { return none }
-  if Painting { ..found.painting, name: sought.name } == sought { found.file } else { none }
+  if Artwork { ..found.artwork, name: sought.name } == sought { found.file } else { none }
 }
 
-pub data Examined { painting: Painting, file: File }
+pub data Examined { artwork: Artwork, file: File }
 
 pub fn examine_file(file: File) -> Examined fails Refusal {
   // One byte too many is enough to refuse it by.
-  start = Files.slice(file, 0, painting.max_bytes + 1)
+  start = Files.slice(file, 0, artwork.max_bytes + 1)
   await examine(await Files.read_bytes(start) else fail Refusal.damaged)
 }
 
 // The file is a copy, since the original may be painted over while Undo still needs it.
 pub fn examine(bytes: [u8]) -> Examined fails Refusal {
-  file = Files.from_bytes("artwork", painting.screen(bytes).media_type, bytes)
+  file = Files.from_bytes("artwork", artwork.screen(bytes).media_type, bytes)
   decoded = await window.create_image_bitmap(file) catch _ { fail Refusal.damaged }
   (width, height) = (decoded.width, decoded.height)
   decoded.close()
-  Examined { painting: painting.sized(page.uuid(), width, height), file }
+  Examined { artwork: artwork.sized(page.uuid(), width, height), file }
 }
 
 // Makes a file ready for a picture to name. It's stored first, so that a reload or another tab
 // finds it, and if that fails `keep_stored` tries again.
 pub fn take_in(found: Examined) {
-  _ = await keeping.write_file(folder + found.painting.name, found.file)
+  _ = await keeping.write_file(folder + found.artwork.name, found.file)
 
-  // Nothing may replace a painting that hasn't been shown, since Undo couldn't bring it back.
+  // Nothing may replace artwork that hasn't been shown, since Undo couldn't bring it back.
   await until not @is_loading
-  @files[found.painting.name] = found.file
+  @files[found.artwork.name] = found.file
 }
 
 // Stores the file that shows, if it couldn't be before, or if another tab has cleared it away.
@@ -95,6 +96,6 @@ task clear_away {
 
 // For when Undo can't bring the others back any more.
 pub fn forget_others() {
-  name = studio.work.painting?.name
+  name = studio.work.artwork?.name
   @files.retain((other, _) => other == name)
 }

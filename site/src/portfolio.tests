@@ -140,7 +140,7 @@ test "the artwork that's stored outlasts a replacement that couldn't be" {
 test "artwork that's lost or damaged leaves a blank page and a notice, and moves nothing" {
   set_time_limit(120s)
   tab = open_tab("/")
-  steps.paint(tab, samples.low_puffs, Point(4000, 2900), artwork: red)
+  steps.lay_over_artwork(tab, samples.low_puffs, Point(4000, 2900), artwork: red)
   (before, outlines) = (tally(tab), steps.drawn(tab, "outline"))
   left: List<u8>? = each(none, red[..60], green)
   tab.store_file(stored_key(tab), left)

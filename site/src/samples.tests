@@ -1,4 +1,4 @@
-// Skies and paintings for the tests to share, and plain ways to measure them.
+// Skies and artwork for the tests to share, and plain ways to measure them.
 import crc
 import math { tau }
 import random

@@ -228,7 +228,7 @@ test "the button comes after Save as SVG for the keyboard, and fits on a phone" 
 
 fn low_tab() -> BrowserTab {
   tab = open_tab("/")
-  steps.paint(tab, samples.low_puffs, Point(4000, 2900))
+  steps.lay_over_artwork(tab, samples.low_puffs, Point(4000, 2900))
   tab.type(field, "  Rain  ")
   tab
 }
@@ -276,7 +276,7 @@ test "a picture with the hills is saved just as it was before the page took artw
 
 test "a file shows just the page, and still carries the clouds in its margin" {
   first = open_tab("/")
-  steps.paint(first, [Puff(700, 1500, 300), Puff(2400, 1500, 200)], Point(200, 1500))
+  steps.lay_over_artwork(first, [Puff(700, 1500, 300), Puff(2400, 1500, 200)], Point(200, 1500))
   file = saved_file(first)
   expect file.contains(`viewBox="1200 0 2400 3000"`) and not file.contains("veil")
   expect file.contains(`<clipPath id="page"><rect width="2400" height="3000" x="1200" y="0"/>`)

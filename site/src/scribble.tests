@@ -1,5 +1,5 @@
 import ./outline
-import ./painting { Painting }
+import ./artwork { Artwork }
 import ./samples { clearance, wreath }
 import ./sheet
 
@@ -104,16 +104,16 @@ test "a scribble that closes a wide bay in an older cloud leaves the hole open" 
 test "a scribble that's asked for has its middle on the page, even if the margin has more room" (
   seed: Int,
   puffiness: Puffiness,
-  shown: Painting,
+  shown: Artwork,
 ) {
   page = frame.of(
     each(
       shown,
-      Painting { name: "", width: 1, height: 3 },
-      Painting { name: "", width: 3, height: 1 },
+      Artwork { name: "", width: 1, height: 3 },
+      Artwork { name: "", width: 3, height: 1 },
     )
   )
   line = at_random(seed, [Puff(2400, 1500, 400)], page)
-  middle = puff.middle_of(swell(line, puffiness, seed, [], :painting))
+  middle = puff.middle_of(swell(line, puffiness, seed, [], :artwork))
   expect page.left < middle.x < page.left + page.width() and page.top < middle.y < page.bottom()
 }

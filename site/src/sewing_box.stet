@@ -120,8 +120,8 @@ pub view FileButtons() {
         <Icon name={icons.image}/>"Use my artwork"
       </uploads.FileButton>
       <button
-        disabled={studio.work.painting is none or portfolio.is_loading}
-        on.click={studio.remove_painting()}
+        disabled={studio.work.artwork is none or portfolio.is_loading}
+        on.click={studio.remove_artwork()}
       >
         <Icon name={icons.trees}/>"Back to the hills"
       </button>

@@ -28,7 +28,7 @@ pub const horizon = 2350
 // What's behind the clouds, and how far down it lets the sky go.
 pub table Scenery | lowest: Int {
   hills           | horizon
-  painting        | height - margin
+  artwork         | height - margin
 }
 
 pub fn Point.is_in_sky(self, scenery: Scenery) -> Bool {

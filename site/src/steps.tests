@@ -50,7 +50,12 @@ pub fn use_artwork(tab: BrowserTab, contents: [u8]) {
 }
 
 // Chooses artwork, and then has another tab put these puffs and this sun over it.
-pub fn paint(tab: BrowserTab, puffs: [Puff], sun: Point, artwork: [u8] = samples.small_png) {
+pub fn lay_over_artwork(
+  tab: BrowserTab,
+  puffs: [Puff],
+  sun: Point,
+  artwork: [u8] = samples.small_png,
+) {
   use_artwork(tab, artwork)
   (_, some(rest)) =
     (tab.stored(:local, "picture") else "").cut_text(`,"painting"`) else panic("it's taken")
@@ -138,5 +143,5 @@ pub fn open_with(puffs: [Puff], sun: Point, browser: Str = "tab") -> BrowserTab 
 // Where the stored picture's artwork is kept.
 pub fn stored_key(tab: BrowserTab) -> Text {
   stored = json.try_decode<picture.Picture>(tab.stored(:local, "picture") else "")
-  "painting/" + (stored?.painting?.name else panic("it has artwork"))
+  "painting/" + (stored?.artwork?.name else panic("it has artwork"))
 }

@@ -8,7 +8,7 @@ import ./frame
 import ./hand
 import ./keeping
 import ./motion
-import ./painting { Painting }
+import ./artwork { Artwork }
 import ./picture { Picture }
 import ./playback
 import ./portfolio
@@ -21,7 +21,7 @@ const slot_name = "picture"
 live saved = storage.slot(slot_name, picture.first_visit(), on.outside_change: start_afresh())
 live keeper = keeping.keeper(@saved, slot_name)
 pub live work = @saved.value
-pub live page = frame.of(@work.painting)
+pub live page = frame.of(@work.artwork)
 pub live is_unreadable = @keeper.is_unreadable
 
 // Each file that's opened begins an edition. A step within one leaves the touches as they are.
@@ -173,24 +173,24 @@ pub fn clear_sky() {
   commit(next)
 }
 
-// Whether the stored picture may name this painting. It may be newer than the one that shows here.
+// Whether the stored picture may name this artwork. It may be newer than the one that shows here.
 pub fn may_have_stored(name: Str) -> Bool {
   text = Storage.get(:local, slot_name) else return false
   stored = json.try_decode<Picture>(text) else return true
-  stored.painting?.name == name
+  stored.artwork?.name == name
 }
 
-pub fn use_painting(painting: Painting) {
+pub fn use_artwork(artwork: Artwork) {
   if not get_ready() { return }
   var next = copy @work
-  next.use_painting(painting)
+  next.use_artwork(artwork)
   commit(next)
 }
 
-pub fn remove_painting() {
+pub fn remove_artwork() {
   if not get_ready() { return }
   var next = copy @work
-  if not next.remove_painting() {
+  if not next.remove_artwork() {
     toasts.show(
       "A cloud is too tall to fit above the hills, so nothing was changed. Make it shorter first.",
       kind: :warning,

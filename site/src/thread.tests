@@ -163,7 +163,7 @@ fn begin_pull(tab: BrowserTab) {
 // Pulls the pair's thread, does something else before it's out, and returns whether the parted pair
 // is then among the steps of Undo and Redo.
 fn keeps_pull(tab: BrowserTab, interrupt: fn()) -> Bool {
-  steps.paint(tab, pair, Point(2100, 300))
+  steps.lay_over_artwork(tab, pair, Point(2100, 300))
   begin_pull(tab)
   interrupt()
   settle()
@@ -330,7 +330,7 @@ test "the bead of a cloud that sits on the hills still shows" {
 
 test "a bead shows whole, by any edge of the sheet and under any sun" (sun: Point) {
   for x in [sheet.margin, 2400, sheet.width - sheet.margin] {
-    for y in [sheet.margin, sheet.horizon, sheet.Scenery.painting.lowest] {
+    for y in [sheet.margin, sheet.horizon, sheet.Scenery.artwork.lowest] {
       twins = List.filled(2, Puff(x, y, puff.max_radius))
       place = sheet.nearest_in_sky(sun.x, sun.y, each(sheet.Scenery.all))
       bead = hanging_from(scene.compose(twins, place), Light(twins, place))[0]?.bead else continue

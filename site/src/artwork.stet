@@ -9,7 +9,7 @@ pub type Side = Int where 1 <= it <= max_side
 
 // A picture holds just this much of it. `name` says where its bytes are, and the sides are in
 // pixels, once it has been turned as its camera recorded.
-pub data Painting is Json { name: Text, width: Side, height: Side }
+pub data Artwork is Json { name: Text, width: Side, height: Side }
   where width <= max_aspect * height and height <= max_aspect * width
 
 // Each reason follows "That file", or "That file’s artwork".
@@ -36,7 +36,7 @@ pub fn format_of(bytes: [u8]) -> Format? {
   if bytes.starts_with(jpeg_start) { :jpeg } else { none }
 }
 
-pub fn sized(name: Str, width: Int, height: Int) -> Painting fails Refusal {
+pub fn sized(name: Str, width: Int, height: Int) -> Artwork fails Refusal {
   claim succeeds
     == (1 <= width <= 8000 and 1 <= height <= 8000 and width <= 3 * height and height <= 3 * width)
   claim if succeeds {
@@ -46,7 +46,7 @@ pub fn sized(name: Str, width: Int, height: Int) -> Painting fails Refusal {
   if min(width, height) < 1 { fail Refusal.damaged }
   if max(width, height) > max_side { fail Refusal.too_large }
   if max(width, height) > max_aspect * min(width, height) { fail Refusal.too_narrow }
-  Painting { name, width, height }
+  Artwork { name, width, height }
 }
 
 // Refuses whatever can be refused without decoding it, since a small file may unpack to gigabytes.

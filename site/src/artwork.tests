@@ -1,6 +1,6 @@
 import ./samples { png }
 
-test "a painting may be 8,000 pixels a side, and three times as long as it's wide" {
+test "artwork may be 8,000 pixels a side, and three times as long as it's wide" {
   for (long, short) in [(8000, 4000), (3000, 1000), (1, 1)] {
     expect screen(png(long, short)) == :png and screen(png(short, long)) == :png
   }
@@ -15,7 +15,7 @@ fn refusal_of(bytes: [u8]) -> Refusal? {
   none
 }
 
-test "a painting may have 20,000,000 bytes, and no more" {
+test "artwork may have 20,000,000 bytes, and no more" {
   var bytes = png(10, 10)
   bytes.grow_by(20_000_000 - bytes.size, 0)
   expect refusal_of(bytes) is none
