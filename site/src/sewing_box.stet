@@ -1,8 +1,10 @@
 // The controls beside the sheet, and under it.
 import icons { Icon }
 import uploads
+import ./exporting
 import ./finishing
 import ./hand { Tool }
+import ./importing
 import ./keepsake
 import ./lettering
 import ./portfolio
@@ -115,7 +117,7 @@ pub view FileButtons() {
       <uploads.FileButton
         accept="image/png,image/jpeg"
         multiple={false}
-        on.files={for file in value { finishing.bring_in(file, :artwork) }}
+        on.files={for file in value { importing.bring_in(file, :artwork) }}
       >
         <Icon name={icons.image}/>"Use my artwork"
       </uploads.FileButton>
@@ -127,16 +129,16 @@ pub view FileButtons() {
       </button>
     </div>
     <div>
-      <button on.click={finishing.download_clouds()}>
+      <button on.click={exporting.save_png()}>
         <Icon name={icons.cloud_download}/>"Save clouds as PNG"
       </button>
-      <button class="primary" on.click={finishing.download()}>
+      <button class="primary" on.click={exporting.save_svg()}>
         <Icon name={icons.download}/>"Save as SVG"
       </button>
       <uploads.FileButton
         accept=".svg,image/svg+xml"
         multiple={false}
-        on.files={for file in value { finishing.bring_in(file, :saved_picture) }}
+        on.files={for file in value { importing.bring_in(file, :saved_svg) }}
       >
         <Icon name={icons.folder_open}/>"Open a saved SVG"
       </uploads.FileButton>

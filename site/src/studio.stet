@@ -15,6 +15,7 @@ import ./portfolio
 import ./puff { Puff }
 import ./scribble { Puffiness }
 import ./vector { Vector }
+import ./warning { warn }
 
 const slot_name = "picture"
 
@@ -57,11 +58,7 @@ pub fn give_way() {
   _ = @keeper.catch_up()
   _ = finishing.catch_up()
   start_afresh()
-  toasts.show(
-    "The picture was changed in another tab, so your last change here was dropped.",
-    kind: :warning,
-    duration: 10s,
-  )
+  warn("The picture was changed in another tab, so your last change here was dropped.")
 }
 
 // Returns false if the change was dropped.
@@ -191,11 +188,7 @@ pub fn remove_artwork() {
   if not get_ready() { return }
   var next = copy @work
   if not next.remove_artwork() {
-    toasts.show(
-      "A cloud is too tall to fit above the hills, so nothing was changed. Make it shorter first.",
-      kind: :warning,
-      duration: 10s,
-    )
+    warn("A cloud is too tall to fit above the hills, so nothing was changed. Make it shorter first.")
 
     return
   }
