@@ -17,11 +17,7 @@ pub action save_svg() {
   await until not portfolio.is_loading
   await come_to_rest()
   drawing = XMLSerializer().serialize_to_string(drawing_of_page())
-  kept = Keepsake {
-    picture: studio.work,
-    line: finishing.caption,
-    has_shadows: finishing.has_shadows,
-  }
+  kept = Keepsake { picture: studio.work, finishing: finishing.chosen }
 
   bytes = if portfolio.shown is some(file) { await Files.read_bytes(file) } else { none }
   svg = kept.tucked_into(with_plain_colors(drawing), bytes: bytes)
@@ -30,8 +26,9 @@ pub action save_svg() {
     warn("Your artwork couldn’t be read, so that file has your clouds on a blank page.")
   }
 
-  // The field's limit doesn't hold for a line that was stored by hand, or is still being composed.
-  if kept.line.utf16_size() > keepsake.max_line {
+  // The field's limit doesn't hold for a caption that was stored by hand, or is still being
+  // composed.
+  if kept.finishing.caption.utf16_size() > keepsake.max_caption {
     warn(
       "The line is too long for that file to be opened here again. Shorten it, and save once more."
     )

@@ -1,6 +1,7 @@
 import json
 import test_tabs { BrowserTab, becomes_true, css, open_tab }
-import ./finishing { Touches }
+import ./finishing { Finishing }
+import ./keepsake { Keepsake }
 import ./picture
 import ./samples
 import ./steps { drawn, hold, saved_file, settle }
@@ -29,14 +30,16 @@ test "a saved file carries the picture, the line and the choice of shadows" {
   tab = open_tab("/")
   tab.type("A line of the story", "Rain & shine")
   tab.click("Show the shadows")
-  expect keepsake.found_in(saved_file(tab))
-    == Keepsake { picture: picture.first_visit(), line: "Rain & shine", has_shadows: false }
+  expect keepsake.found_in(saved_file(tab)) == Keepsake {
+    picture: picture.first_visit(),
+    finishing: Finishing { caption: "Rain & shine", has_shadows: false },
+  }
 }
 
 test "the page warns on saving a line that's too long to be opened again" {
   tab = open_tab("/")
   length = each(90, 91)
-  tab.store(:local, "touches", json.encode(Touches { caption: "a".repeat(length) }))
+  tab.store(:local, "touches", json.encode(Finishing { caption: "a".repeat(length) }))
   expect (keepsake.found_in(saved_file(tab)) is none) == (length == 91)
   expect tab.texts(css(".toast")).any(it => it.contains("too long")) == (length == 91)
 }
@@ -82,7 +85,7 @@ test "each character is saved as it was written, or as a space if SVG can't hold
   }
 
   tab = steps.open_with([], sheet.Point(2400, 200))
-  tab.store(:local, "touches", json.encode(Touches { caption: words }))
+  tab.store(:local, "touches", json.encode(Finishing { caption: words }))
   found = saved_caption(tab).replace("&lt;", "<").replace("&gt;", ">").replace("&amp;", "&")
   expect found == expected
 }

@@ -37,7 +37,7 @@ test "a line in any script fits the sheet, whatever its length" {
   sheet_width = tab.bounding_box(css("#sheet")).width
   for letter in ["o", "m", "@", "Æ", "Щ", "Ω", "ش", "—", "雲", "⛅", "🐑"] {
     for count in [36, 45, 90] {
-      tab.store(:local, "touches", json.encode(Touches { caption: letter.repeat(count) }))
+      tab.store(:local, "touches", json.encode(Finishing { caption: letter.repeat(count) }))
       expect tab.texts(css(".caption")) == [letter.repeat(count)]
       expect tab.bounding_box(css(".caption")).width < sheet_width
     }

@@ -1,5 +1,4 @@
 // Takes in the files that are chosen by "Use my artwork" and "Open a saved SVG".
-import ./finishing { Touches }
 import ./keepsake
 import ./portfolio
 import ./studio
@@ -37,7 +36,7 @@ fn open_svg(file: File) {
   }
 
   await until not portfolio.is_loading
-  studio.open(found.picture, Touches { caption: found.line, has_shadows: found.has_shadows })
+  studio.open(found.picture, found.finishing)
 }
 
 fn refuse(why: Str) { warn("{why}, so nothing was changed.") }

@@ -27,7 +27,7 @@ test "a drag in a tab that missed a new cloud is dropped, and then works" {
 
 const pair: List<Puff> = [Puff(1000, 1500, 200), Puff(1250, 1500, 200)]
 const theirs = pair + [Puff(3500, 1500, 200)]
-const line = "A line of the story"
+const field = "A line of the story"
 
 type Way =
   | scribble
@@ -151,13 +151,13 @@ test "a tab that once found the storage full doesn't write over another's change
   expect puff_count(tab) == 3 and says(tab, gave_way)
 }
 
-const their_touches = `{"caption":"Theirs","has_shadows":true}`
+const their_finishing = `{"caption":"Theirs","has_shadows":true}`
 
 test "typing doesn't write over a line that this tab missed" {
   tab = busy_tab()
-  tab.store(:local, "touches", their_touches, is_heard: false)
-  tab.paste(line, "Mine")
-  expect tab.stored(:local, "touches") == their_touches and tab.value(line) == "Theirs"
+  tab.store(:local, "touches", their_finishing, is_heard: false)
+  tab.paste(field, "Mine")
+  expect tab.stored(:local, "touches") == their_finishing and tab.value(field) == "Theirs"
   expect says(tab, gave_way) and tab.is_disabled("Undo")
 }
 
@@ -166,7 +166,7 @@ test "opening a file, or undoing or redoing that, changes nothing if any part wa
   (file, steps_before) = (steps.file_with("From the file", false), each(0, 1, 2))
   if steps_before > 0 { steps.open_file(tab, file) }
   if steps_before > 1 { tab.click("Undo") }
-  (key, text) = each(("touches", their_touches), ("picture", stored_form(theirs, noon)))
+  (key, text) = each(("touches", their_finishing), ("picture", stored_form(theirs, noon)))
   tab.store(:local, key, text, is_heard: false)
   before = (tab.stored(:local, "picture"), tab.stored(:local, "touches"))
   match steps_before {
@@ -176,7 +176,7 @@ test "opening a file, or undoing or redoing that, changes nothing if any part wa
   }
 
   expect (tab.stored(:local, "picture"), tab.stored(:local, "touches")) == before
-  expect if key == "touches" { tab.value(line) == "Theirs" } else { puff_count(tab) == 3 }
+  expect if key == "touches" { tab.value(field) == "Theirs" } else { puff_count(tab) == 3 }
   expect says(tab, gave_way) and tab.is_disabled("Undo") and tab.is_disabled("Redo")
 }
 
@@ -188,23 +188,23 @@ test "another tab's line ends the history only if Undo or Redo could write over 
   }
 
   if each(false, true) { tab.click("Undo") }
-  tab.store(:local, "touches", their_touches)
+  tab.store(:local, "touches", their_finishing)
   expect (tab.is_disabled("Undo") and tab.is_disabled("Redo")) == has_opened
   for key in ["ctrl+z", "ctrl+shift+z"] {
     tab.press(key)
-    expect tab.value(line) == "Theirs"
+    expect tab.value(field) == "Theirs"
   }
 }
 
 test "a change goes ahead if what this tab missed is some other part of the work" {
   tab = busy_tab()
-  tab.store(:local, "touches", their_touches, is_heard: false)
+  tab.store(:local, "touches", their_finishing, is_heard: false)
   tab.press_in(css(".sun-handle"), "down")
   tab.click("Show the shadows")
   expect tab.stored(:local, "touches") == `{"caption":"Theirs","has_shadows":false}`
 
-  tab.store(:local, "touches", their_touches, is_heard: false)
-  tab.type(line, "Mine")
+  tab.store(:local, "touches", their_finishing, is_heard: false)
+  tab.type(field, "Mine")
   expect tab.stored(:local, "touches") == `{"caption":"Mine","has_shadows":true}`
   expect sun_place(tab) == [2300, 500] and tab.is_enabled("Undo") and not says(tab, gave_way)
 }
@@ -262,7 +262,7 @@ test "stored work that can't be read is only replaced after a notice, whenever i
   (key, part, control) = each(
     ("picture", "picture", "Clear sky"),
     ("touches", "line", "Show the shadows"),
-    ("touches", "line", line),
+    ("touches", "line", field),
   )
   text = each("", "null", `{"puffs":[],"caption":"Mi`, `{"puffs":7,"caption":7}`)
   arrival = each(Arrival.all)
@@ -279,18 +279,18 @@ test "stored work that can't be read is only replaced after a notice, whenever i
 
   // A tab that missed the text comes upon it at the first try, and warns then.
   if arrival is :missed | :missed_after_full_storage {
-    if control == line { tab.paste(line, "A") } else { tab.click(control) }
+    if control == field { tab.paste(field, "A") } else { tab.click(control) }
   }
 
   expect warns_of(tab, part) and tab.count(css(".notice")) == 1
   expect tab.stored(:local, key) == text
-  if control == line { tab.paste(line, "A") } else { tab.click(control) }
+  if control == field { tab.paste(field, "A") } else { tab.click(control) }
   expect tab.count(css(".notice")) == 0 and tab.stored(:local, key) != text
 }
 
 test "only a change to the sky replaces a picture that can't be read" {
   tab = open_unreadable()
-  tab.type(line, "Mine")
+  tab.type(field, "Mine")
   for control in ["Show the shadows", "Wispy", "Move", "Save as SVG"] { tab.click(control) }
   tab.press("ctrl+z")
   steps.stroke(tab, [(1900, 450)])
@@ -301,7 +301,7 @@ test "a file replaces a picture that can't be read, even if it has the very one 
   tab = open_unreadable()
   steps.open_file(tab, "<svg></svg>")
   expect warns_of(tab, "picture") and tab.stored(:local, "picture") == out_of_bounds
-  steps.open_file(tab, steps.file_with(tab.value(line), true))
+  steps.open_file(tab, steps.file_with(tab.value(field), true))
   expect not warns_of(tab, "picture")
   expect tab.stored(:local, "picture") == json.encode(picture.first_visit())
 }

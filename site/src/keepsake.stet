@@ -2,12 +2,13 @@
 import codec
 import json { Json }
 import markup
+import ./finishing { Finishing }
 import ./frame
 import ./artwork { Artwork, Refusal }
 import ./picture { Picture }
 
 // This is in UTF-16 units, as the browser counts what's typed in a field.
-pub const max_line = 90
+pub const max_caption = 90
 
 const start_tag = `<metadata id="stitched-clouds">`
 const end_tag = "</metadata>"
@@ -16,9 +17,22 @@ const end_tag = "</metadata>"
 const enclosed = "enclosed"
 const lost = "lost"
 
-pub data Keepsake { picture: Picture, line: Text, has_shadows: Bool }
+pub data Keepsake { picture: Picture, finishing: Finishing }
 
-Keepsake is Json { is_saved = true }
+// How files spell it. They have their own name for the caption, and may leave nothing out.
+data Spelling { picture: Picture, line: Text, has_shadows: Bool }
+
+Spelling is Json { is_saved = true }
+
+fn to_json(kept: Keepsake) -> Text {
+  (line, has_shadows) = (kept.finishing.caption, kept.finishing.has_shadows)
+  json.encode(Spelling { picture: kept.picture, line, has_shadows })
+}
+
+fn from_json(text: Str) -> Keepsake? {
+  Spelling { picture, line, has_shadows } = try json.try_decode<Spelling>(text)
+  Keepsake { picture, finishing: Finishing { caption: line, has_shadows } }
+}
 
 // The drawing, with the keepsake where no viewer shows it, and with any artwork behind it.
 // `bytes` has the artwork's file, unless that was lost.
@@ -32,7 +46,7 @@ pub fn Keepsake.tucked_into(self, drawing: Str, bytes: List<u8>? = none) -> Text
   }
 
   // What XML would take for markup, or can't hold at all, is written as one of JSON's escapes.
-  escaped = markup.json_for_script(json.encode(kept))
+  escaped = markup.json_for_script(to_json(kept))
     .replace("\u{fffe}", `\ufffe`)
     .replace("\u{ffff}", `\uffff`)
   "{root}>{start_tag}{escaped}{end_tag}{behind}{rest}"
@@ -61,18 +75,16 @@ pub fn Keepsake.artwork_in(self, file: Str) -> List<u8>? fails Refusal {
 
 // Returns none unless the file is a whole SVG, with a keepsake that the page could have made.
 pub fn found_in(file: Str) -> Keepsake? {
-  claim if result is some(found) { found.line.utf16_size() <= max_line }
+  claim if result is some(found) { found.finishing.caption.utf16_size() <= max_caption }
 
   svg = file.trim()
   is_whole = (svg.starts_with("<svg") or svg.starts_with("<?xml")) and svg.ends_with("</svg>")
   if not is_whole { return none }
   (_, some(rest)) = svg.cut_text(start_tag) else return none
   (text, some(_)) = rest.cut_text(end_tag) else return none
-  found = try json.try_decode<Keepsake>(text)
-  if found.line.utf16_size() <= max_line { found } else { none }
+  found = try from_json(text)
+  if found.finishing.caption.utf16_size() <= max_caption { found } else { none }
 }
 
 // The JSON loses nothing, not even the order of the puffs.
-pub proof fn reads_back(keepsake: Keepsake) {
-  claim json.try_decode<Keepsake>(json.encode(keepsake)) == keepsake
-}
+pub proof fn reads_back(keepsake: Keepsake) { claim from_json(to_json(keepsake)) == keepsake }

@@ -5,8 +5,8 @@ import ./sheet
 
 const drawing = `<svg xmlns="http://www.w3.org/2000/svg"><text>Hello</text></svg>`
 
-fn with_line(line: Str) -> Keepsake {
-  Keepsake { picture: picture.first_visit(), line, has_shadows: false }
+fn with_caption(caption: Str) -> Keepsake {
+  Keepsake { picture: picture.first_visit(), finishing: Finishing { caption, has_shadows: false } }
 }
 
 fn comes_back(keepsake: Keepsake) -> Bool { found_in(keepsake.tucked_into(drawing)) == keepsake }
@@ -14,25 +14,27 @@ fn comes_back(keepsake: Keepsake) -> Bool { found_in(keepsake.tucked_into(drawin
 test "whatever is tucked into a drawing is found there again, just as it was" (
   puffs: List<Puff>,
   sun_move: (i16, i16),
-  line: Text,
+  words: Text,
   has_shadows: Bool,
 ) {
   var work = picture.first_visit()
   work.clear()
   work.move_sun(Vector(F64(sun_move.0), F64(sun_move.1)))
   _ = work.add(puffs.map(it => Puff { ..it, center: it.middle().nearest_in_sky(:hills) }))
-  expect comes_back(Keepsake { picture: work, line: line.first_bytes(max_line), has_shadows })
+  caption = words.first_bytes(max_caption)
+  expect comes_back(Keepsake { picture: work, finishing: Finishing { caption, has_shadows } })
 }
 
 test "a line comes back even if it looks like markup, an escape or a keepsake" {
-  line = each("", " a\r\n\tb ", "]]> <!-- &lt; &", `\ufffe \u003c \`, end_tag + start_tag, "</svg>")
-  expect comes_back(with_line(line))
+  caption =
+    each("", " a\r\n\tb ", "]]> <!-- &lt; &", `\ufffe \u003c \`, end_tag + start_tag, "</svg>")
+  expect comes_back(with_caption(caption))
 }
 
 test "every character comes back, and is written in a way that XML can hold" {
   for start in [0, 0x2000, 0xd780, 0xff80, 0x1f300] {
     for code in start..start + 0x100 {
-      kept = with_line("{Char.of(u32(code)) else continue}")
+      kept = with_caption("{Char.of(u32(code)) else continue}")
       file = kept.tucked_into("<svg></svg>")
       expect found_in(file) == kept
         and not file.contains("&")
@@ -44,12 +46,12 @@ test "every character comes back, and is written in a way that XML can hold" {
 
 test "a line may be just as long as its field allows, where an emoji counts twice" {
   (letter, most) = each(("a", 90), ("雲", 90), ("🌞", 45))
-  expect comes_back(with_line(letter.repeat(most)))
-  expect found_in(with_line(letter.repeat(most) + "a").tucked_into(drawing)) is none
+  expect comes_back(with_caption(letter.repeat(most)))
+  expect found_in(with_caption(letter.repeat(most) + "a").tucked_into(drawing)) is none
 }
 
 test "a sky of 500 puffs comes back, but one of 501 is refused" {
-  var full = with_line("")
+  var full = with_caption("")
   full.picture.clear()
   expect full.picture.add(samples.strewn(1, 500)) and comes_back(full)
   one_more = `"puffs":[` + json.encode(Puff(500, 500, 100)) + ","
@@ -57,7 +59,7 @@ test "a sky of 500 puffs comes back, but one of 501 is refused" {
 }
 
 test "a keepsake with a part that's missing or out of bounds is refused" {
-  file = with_line("Hi").tucked_into(drawing)
+  file = with_caption("Hi").tucked_into(drawing)
   first = `"puffs":[`
   (part, altered) = each(
     (`"sun":{"x":1900,"y":450}`, `"sun":{"x":5900,"y":100}`),
@@ -73,7 +75,7 @@ test "a keepsake with a part that's missing or out of bounds is refused" {
 }
 
 test "a file that's cut short, or that isn't an SVG, is refused" {
-  file = with_line("Hi").tucked_into(drawing)
+  file = with_caption("Hi").tucked_into(drawing)
   for size in 0..file.size { expect found_in(file.first_bytes(size)) is none }
   expect found_in("<html>{file}</html>") is none and found_in(drawing) is none
 }
@@ -85,11 +87,11 @@ test "a file in the first format opens, even with a heading and a last line brea
     + `"line":"A \u0026 B","has_shadows":true}</metadata></svg>`
   found = found_in(file + "\n") else panic("it opens")
   expect found.picture.puffs == [Puff(900, 800, 70)] and found.picture.sun == sheet.Point(300, 200)
-  expect found.line == "A & B" and found.has_shadows
+  expect found.finishing == Finishing { caption: "A & B", has_shadows: true }
 }
 
 fn with_artwork(name: Str) -> Keepsake {
-  var kept = with_line(`<image href="data:;base64,AAAA"/>`)
+  var kept = with_caption(`<image href="data:;base64,AAAA"/>`)
   kept.picture.use_artwork(Artwork { name, width: 1200, height: 1500 })
   kept.picture.move_sun(Vector(0.0, 5000.0))
   kept
@@ -123,6 +125,6 @@ test "artwork that's only a link, or has been taken out, is refused" {
 }
 
 test "an image in a file that has the hills is left there" {
-  file = with_line("").tucked_into(`<svg><image href="data:image/png;base64,AAAA"/></svg>`)
-  expect with_line("").artwork_in(file) is none
+  file = with_caption("").tucked_into(`<svg><image href="data:image/png;base64,AAAA"/></svg>`)
+  expect with_caption("").artwork_in(file) is none
 }

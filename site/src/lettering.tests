@@ -17,8 +17,8 @@ test "a line with no spaces is broken between letters, and not inside one" {
 }
 
 test "the rows have the whole line" (words: List<Text>) {
-  line = words.join(" ")
-  expect set(line, each(1000.0, 2400.0), true).rows.join("") == as_one_line(line)
+  caption = words.join(" ")
+  expect set(caption, each(1000.0, 2400.0), true).rows.join("") == without_breaks(caption)
 }
 
 test "a line reads in the direction of its first letter, whatever comes before that" {

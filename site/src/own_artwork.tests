@@ -143,7 +143,7 @@ test "a line in any script stays inside the narrowest page and the lowest, and h
   for letters in ["o", "m", "W", "WWWWWW ", "Щ", "ش", "雲", "⛅", "🐑", "the sun "] {
     for count in [8, 24, 90] {
       caption = letters.repeat(count / letters.char_count())
-      tab.store(:local, "touches", json.encode(finishing.Touches { caption }))
+      tab.store(:local, "touches", json.encode(finishing.Finishing { caption }))
       line = edges_of(tab, css(".caption"))
       expect page[0] < line[0] and line[1] < page[1] and page[2] < line[2] and line[3] < page[3]
     }

@@ -12,26 +12,26 @@ with test_tabs
 const field = "A line of the story"
 const rain = `Rain & <shine> -- "soon" ☀`
 
-data Shown { tally: Text, sun: List<Int>, line: Text, has_shadows: Bool }
+data Shown { tally: Text, sun: List<Int>, caption: Text, has_shadows: Bool }
 
 fn shown(tab: BrowserTab) -> Shown {
-  (line, has_shadows) = (tab.value(field), tab.is_checked("Show the shadows"))
+  (caption, has_shadows) = (tab.value(field), tab.is_checked("Show the shadows"))
   expect tab.count(css(".shadows")) == Int(has_shadows)
-  expect line.is_empty() or tab.texts(css(".caption")) == [line]
-  Shown { tally: tally(tab), sun: sun_place(tab), line, has_shadows }
+  expect caption.is_empty() or tab.texts(css(".caption")) == [caption]
+  Shown { tally: tally(tab), sun: sun_place(tab), caption, has_shadows }
 }
 
 const rainy = Shown {
   tally: "4 clouds, 28 puffs, 89 stitches",
   sun: [1900, 450],
-  line: rain,
+  caption: rain,
   has_shadows: false,
 }
 
 const before = Shown {
   tally: "2 clouds, 3 puffs, 33 stitches",
   sun: [1200, 400],
-  line: "Before",
+  caption: "Before",
   has_shadows: true,
 }
 
@@ -106,13 +106,13 @@ test "any other file is refused with a sentence, and changes nothing" {
 
 test "a full sky, and an empty one with no line, each come back the same" {
   set_time_limit(120s)
-  (sky, line) = each((samples.strewn(7, 500), "Crowded"), ([], ""))
+  (sky, caption) = each((samples.strewn(7, 500), "Crowded"), ([], ""))
   tab = open_with(sky, Point(300, 200))
-  tab.type(field, line)
+  tab.type(field, caption)
   other = tab_before()
   open_file(other, saved_file(tab))
   expect other.stored(:local, "picture") == steps.stored_form(sky, Point(300, 200))
-  expect shown(other) == shown(tab) and other.value(field) == line
+  expect shown(other) == shown(tab) and other.value(field) == caption
 }
 
 test "nothing else in a file is shown, and its outlines and stitches are worked out afresh" {
@@ -166,7 +166,7 @@ test "a file can be opened, and that undone, while the storage is full" {
 type Deed = nudge | write | switch | open | undo | redo
 
 // What a step takes back: the sun's place, and for an opening, the line and the shadows too.
-data Step { sun: Int, touches: (Text, Bool)? }
+data Step { sun: Int, finishing: (Text, Bool)? }
 
 test "Undo and Redo touch the line and the shadows just when they cross an opening" (
   deeds: List<Deed>,
@@ -175,40 +175,40 @@ test "Undo and Redo touch the line and the shadows just when they cross an openi
   tab = open_with([], Point(3000, 400))
   file = file_with("File", false).cut_text(`"puffs":[`).0
     + `"puffs":[],"sun":{"x":2000,"y":400}},"line":"File","has_shadows":false}</metadata></svg>`
-  var sun = 3000, touches = (tab.value(field), true)
+  var sun = 3000, finishing = (tab.value(field), true)
   var (past, future) = (List<Step>(), List<Step>())
   for i, deed in deeds[..min(deeds.size, 10)] {
     match deed {
       :nudge => {
         tab.press_in(css(".sun-handle"), "left")
-        past.push(Step { sun, touches: none })
+        past.push(Step { sun, finishing: none })
         (sun, future) = (sun - 100, [])
       }
       :write => {
         tab.type(field, "{i}")
-        touches.0 = "{i}"
+        finishing.0 = "{i}"
       }
       :switch => {
         tab.click("Show the shadows")
-        touches.1 = not touches.1
+        finishing.1 = not finishing.1
       }
       :open => {
         open_file(tab, file)
-        past.push(Step { sun, touches })
-        (sun, touches, future) = (2000, ("File", false), [])
+        past.push(Step { sun, finishing })
+        (sun, finishing, future) = (2000, ("File", false), [])
       }
       :undo | :redo => {
         step = (if deed == :undo { past.pop() } else { future.pop() }) else continue
         tab.click(if deed == :undo { "Undo" } else { "Redo" })
-        back = Step { sun, touches: if step.touches is none { none } else { touches } }
+        back = Step { sun, finishing: if step.finishing is none { none } else { finishing } }
         if deed == :undo { future.push(back) } else { past.push(back) }
         sun = step.sun
-        if step.touches is some(earlier) { touches = earlier }
+        if step.finishing is some(earlier) { finishing = earlier }
       }
     }
 
     expect sun_place(tab)[0] == sun
-    expect (tab.value(field), tab.is_checked("Show the shadows")) == touches
+    expect (tab.value(field), tab.is_checked("Show the shadows")) == finishing
     expect tab.is_disabled("Undo") == past.is_empty()
       and tab.is_disabled("Redo") == future.is_empty()
   }

@@ -16,7 +16,7 @@ pub view SewingBox() {
     <Tools/>
     <PuffChoices/>
     <SecondThoughts/>
-    <Finishing/>
+    <FinishingFields/>
   </div>
 }
 
@@ -86,14 +86,14 @@ view SecondThoughts() {
   </fieldset>
 }
 
-view Finishing() {
+view FinishingFields() {
   <div class="finishing">
     <label class="story">
       "A line of the story"
       <textarea
         rows="2"
         dir={lettering.direction_of(finishing.caption).name}
-        maxlength={keepsake.max_line}
+        maxlength={keepsake.max_caption}
         value={finishing.caption}
         on.input={finishing.write_caption(value)}
       ></textarea>

@@ -1,6 +1,7 @@
 // What a person does to the sheet, and ways to read back what it shows.
 import json
 import test_tabs { BrowserTab, css, open_blank_tab, wait }
+import ./finishing { Finishing }
 import ./keepsake { Keepsake }
 import ./picture
 import ./puff { Puff }
@@ -88,8 +89,9 @@ pub fn edges_of(tab: BrowserTab, target: Str) -> List<Int> {
 }
 
 // A file with the first visit's picture, and no drawing.
-pub fn file_with(line: Str, has_shadows: Bool) -> Text {
-  Keepsake { picture: picture.first_visit(), line, has_shadows }.tucked_into("<svg></svg>")
+pub fn file_with(caption: Str, has_shadows: Bool) -> Text {
+  finishing = Finishing { caption, has_shadows }
+  Keepsake { picture: picture.first_visit(), finishing }.tucked_into("<svg></svg>")
 }
 
 pub fn cloud_count(tab: BrowserTab) -> Int { tab.count(css(".outline")) }

@@ -3,7 +3,7 @@ import json
 import storage
 import extra/undo { History }
 import widgets/toasts
-import ./finishing { Touches }
+import ./finishing { Finishing }
 import ./frame
 import ./hand
 import ./keeping
@@ -25,12 +25,12 @@ pub live work = @saved.value
 pub live page = frame.of(@work.artwork)
 pub live is_unreadable = @keeper.is_unreadable
 
-// Each file that's opened begins an edition. A step within one leaves the touches as they are.
-pub data Version { picture: Picture, touches: Touches, edition: Int }
+// Each file that's opened begins an edition. A step within one leaves the finishing as it is.
+pub data Version { picture: Picture, finishing: Finishing, edition: Int }
 
 pub var history = History<Version>.new(max_steps: 200)
 var edition = 0
-var history_holds_touches = false
+var history_holds_finishing = false
 
 pub var puffiness = Puffiness.fluffy
 
@@ -43,13 +43,13 @@ fn start_afresh() {
   playback.finish()
 }
 
-pub fn hear_of_new_touches() {
-  if @history_holds_touches { end_history() }
+pub fn hear_of_new_finishing() {
+  if @history_holds_finishing { end_history() }
 }
 
 fn end_history() {
   @history.clear()
-  @history_holds_touches = false
+  @history_holds_finishing = false
   portfolio.forget_others()
 }
 
@@ -103,15 +103,15 @@ pub fn step_forward() {
 }
 
 // This is a step even if the file has just what's here already.
-pub fn open(picture: Picture, touches: Touches) {
+pub fn open(picture: Picture, finishing: Finishing) {
   if not get_ready() { return }
   @history.record(current())
-  @history_holds_touches = true
-  go_to(Version { picture, touches, edition: @edition + 1 })
+  @history_holds_finishing = true
+  go_to(Version { picture, finishing, edition: @edition + 1 })
 }
 
 fn current() -> Version {
-  Version { picture: @work, touches: finishing.touches, edition: @edition }
+  Version { picture: @work, finishing: finishing.chosen, edition: @edition }
 }
 
 fn go_to(next: Version) {
@@ -121,7 +121,7 @@ fn go_to(next: Version) {
     give_way()
   } else if save(next.picture) {
     @edition = next.edition
-    finishing.set_touches(next.touches)
+    finishing.set(next.finishing)
   }
 }
 
@@ -188,7 +188,9 @@ pub fn remove_artwork() {
   if not get_ready() { return }
   var next = copy @work
   if not next.remove_artwork() {
-    warn("A cloud is too tall to fit above the hills, so nothing was changed. Make it shorter first.")
+    warn(
+      "A cloud is too tall to fit above the hills, so nothing was changed. Make it shorter first."
+    )
 
     return
   }

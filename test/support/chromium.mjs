@@ -105,8 +105,8 @@ async function openTab(send, address, folder, beside) {
   // Starts over with this picture, and with no line. A puff is [x, y, radius].
   async function begin(puffs, [x, y], hasShadows = true) {
     const picture = { puffs: puffs.map(([x, y, radius]) => ({ center: { x, y }, radius })), sun: { x, y } };
-    const touches = { caption: "", has_shadows: hasShadows };
-    await run((all) => Object.assign(localStorage, all) && true, { picture: JSON.stringify(picture), touches: JSON.stringify(touches) });
+    const finishing = { caption: "", has_shadows: hasShadows };
+    await run((all) => Object.assign(localStorage, all) && true, { picture: JSON.stringify(picture), touches: JSON.stringify(finishing) });
     await reload();
   }
 
