@@ -2,7 +2,6 @@ import widgets/shortcuts { Command }
 import widgets/toasts
 import widgets/tooltips
 import ./easel { Easel }
-import ./finishing
 import ./hand
 import ./keeping
 import ./portfolio
@@ -63,12 +62,12 @@ view Page() {
 
 // These come before the sheet, so that on a small screen they're seen before anything is drawn.
 view Notices() {
-  if studio.is_unreadable {
+  if studio.is_picture_unreadable {
     <p class="notice alert warning" role="alert">
       "The stored picture couldn’t be read. The next change to the sky will replace it."
     </p>
   }
-  if finishing.is_unreadable {
+  if studio.is_finishing_unreadable {
     <p class="notice alert warning" role="alert">
       "The stored line couldn’t be read. The next change to it or to the shadows will replace it."
     </p>

@@ -2,7 +2,6 @@
 import browser
 import ./drawing { Drawing }
 import ./clouds
-import ./finishing
 import ./hand
 import ./light
 import ./lining { Stitch }
@@ -55,8 +54,8 @@ pub view Easel() {
     <Drawing
       clouds={stage.clouds}
       light={stage.light}
-      caption={finishing.caption}
-      has_shadows={finishing.has_shadows}
+      caption={studio.caption}
+      has_shadows={studio.has_shadows}
       page={studio.page}
       scenery={studio.work.scenery()}
     />

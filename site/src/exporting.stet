@@ -1,6 +1,5 @@
 // Makes the files for "Save as SVG" and "Save clouds as PNG".
 import browser
-import ./finishing
 import ./hand
 import ./keepsake { Keepsake }
 import ./plain_colors { with_plain_colors }
@@ -17,7 +16,7 @@ pub action save_svg() {
   await until not portfolio.is_loading
   await come_to_rest()
   drawing = XMLSerializer().serialize_to_string(drawing_of_page())
-  kept = Keepsake { picture: studio.work, finishing: finishing.chosen }
+  kept = Keepsake { picture: studio.work, finishing: studio.finishing }
 
   bytes = if portfolio.shown is some(file) { await Files.read_bytes(file) } else { none }
   svg = kept.tucked_into(with_plain_colors(drawing), bytes: bytes)

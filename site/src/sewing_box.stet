@@ -2,7 +2,6 @@
 import icons { Icon }
 import uploads
 import ./exporting
-import ./finishing
 import ./hand { Tool }
 import ./importing
 import ./keepsake
@@ -92,18 +91,18 @@ view FinishingFields() {
       "A line of the story"
       <textarea
         rows="2"
-        dir={lettering.direction_of(finishing.caption).name}
+        dir={lettering.direction_of(studio.caption).name}
         maxlength={keepsake.max_caption}
-        value={finishing.caption}
-        on.input={finishing.write_caption(value)}
+        value={studio.caption}
+        on.input={studio.write_caption(value)}
       ></textarea>
     </label>
     <label>
       <input
         type="checkbox"
         role="switch"
-        checked={finishing.has_shadows}
-        on.change={finishing.show_shadows(checked)}
+        checked={studio.has_shadows}
+        on.change={studio.show_shadows(checked)}
       />
       "Show the shadows"
     </label>
