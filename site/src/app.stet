@@ -1,6 +1,7 @@
 import widgets/shortcuts { Command }
 import widgets/toasts
 import widgets/tooltips
+import ./changes
 import ./easel { Easel }
 import ./hand
 import ./keeping
@@ -12,6 +13,12 @@ import ./studio
 // Nothing is stored but by a keeper, which first looks for another tab's change, or as the
 // artwork's file, which has a name of its own.
 claim never uses Storage.set except [keeping.write, keeping.write_file]
+
+// No change to the picture can skip getting ready.
+claim never uses studio.commit except [changes.make]
+claim never uses studio.open except [changes.make]
+claim never uses studio.step_back except [changes.make]
+claim never uses studio.step_forward except [changes.make]
 
 type Shortcut = undo | redo | let_go | pick_up(hand.Tool)
 
@@ -34,8 +41,8 @@ var listener = shortcuts.Listener()
 fn press_key(event: KeyEvent) {
   shortcut = @listener.press(event, commands) else return
   match shortcut {
-    :undo => studio.step_back()
-    :redo => studio.step_forward()
+    :undo => changes.make(:undo)
+    :redo => changes.make(:redo)
     :let_go => hand.let_go()
     :pick_up(tool) => hand.pick_up(tool)
   }

@@ -1,5 +1,6 @@
 // The sheet as something to work on: the drawing, with the pencil line and the handles over it.
 import browser
+import ./changes
 import ./drawing { Drawing }
 import ./clouds
 import ./hand
@@ -166,7 +167,9 @@ view CloudHandle(number: Int, puffs: [Puff]) {
     aria-label="Cloud {number}, which the arrow keys move and Delete removes"
     on.keydown={
       if take_arrow(event) is some(step) { hand.nudge(:cloud(puffs[0]), step) }
-      if event.key is "Delete" | "Backspace" and not event.repeat { studio.remove_cloud(puffs[0]) }
+      if event.key is "Delete" | "Backspace" and not event.repeat {
+        changes.make(:remove_cloud(puffs[0]))
+      }
     }
   />
 }

@@ -1,9 +1,11 @@
 // Follows the pointer and the arrow keys. A gesture changes the picture only when it ends, so one
 // that's interrupted leaves no trace.
+import ./changes
 import ./gesture { Gesture, Grip, Holder }
 import ./light
 import ./playback
 import ./puff { Puff }
+import ./scribble { Puffiness }
 import ./sheet
 import ./stage
 import ./studio
@@ -23,9 +25,11 @@ pub table Tool | label: Str | shortcut: Str | hint: Str {
 }
 
 pub var tool = Tool.scribble
+pub var puffiness = Puffiness.fluffy
 pub var held: Gesture? = none
 
 pub fn pick_up(choice: Tool) { @tool = choice }
+pub fn choose_puffiness(choice: Puffiness) { @puffiness = choice }
 
 // A button that's let go in another window is never reported.
 task let_go_on_leaving {
@@ -51,8 +55,8 @@ pub fn release(event: PointerEvent) {
   if not is_held_by(:pointer(event.id)) { return }
   ended = @held.take() else return
   match ended.grip {
-    :pencil => studio.add_scribble(ended.trail)
-    :eraser | :sun | :cloud(_) => put_down(ended)
+    :pencil => changes.make(:scribble(ended.trail))
+    :eraser | :sun | :cloud(_) => changes.make(:put_down(ended))
     :thread(member) => if ended.is_tap() { pull(member, ended.tip()) }
   }
 }
@@ -71,18 +75,7 @@ pub fn nudge(grip: Grip, step: Vector) {
 
 // Any key will do, since a Mac doesn't report an arrow that's let go while ⌘ is down.
 pub fn release_key() {
-  if is_held_by(:keys) and @held.take() is some(ended) { put_down(ended) }
-}
-
-fn put_down(ended: Gesture) {
-  before = copy studio.work
-  next = ended.applied_to(before)
-  if not studio.commit(next) { return }
-
-  // The focus goes with a cloud, even into another that it has joined.
-  if ended.grip is :cloud(member) and before.puffs.find(member) is some(i) {
-    Window.focus(handle_id(next.cloud_of(next.puffs[i])[0]))
-  }
+  if is_held_by(:keys) and @held.take() is some(ended) { changes.make(:put_down(ended)) }
 }
 
 pub fn handle_id(oldest: Puff) -> HtmlName { "handle-{oldest.center.x}-{oldest.center.y}" }
@@ -141,7 +134,7 @@ fn move_to(place: Vector) {
 
 fn unravel(member: Puff) {
   let_go()
-  studio.unravel(member)
+  changes.make(:unravel(member))
 }
 
 // The beads and the sun can be taken with any tool.

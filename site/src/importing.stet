@@ -1,7 +1,7 @@
 // Takes in the files that are chosen by "Use my artwork" and "Open a saved SVG".
+import ./changes
 import ./keepsake
 import ./portfolio
-import ./studio
 import ./warning { warn }
 
 pub type Purpose = artwork | saved_svg
@@ -19,7 +19,7 @@ pub action bring_in(file: File, purpose: Purpose) {
 fn use_artwork(file: File) {
   found = await portfolio.examine_file(file)
   await portfolio.take_in(found)
-  studio.use_artwork(found.artwork)
+  changes.make(:use_artwork(found.artwork))
 }
 
 fn open_svg(file: File) {
@@ -36,7 +36,7 @@ fn open_svg(file: File) {
   }
 
   await until not portfolio.is_loading
-  studio.open(found.picture, found.finishing)
+  changes.make(:open(found))
 }
 
 fn refuse(why: Str) { warn("{why}, so nothing was changed.") }

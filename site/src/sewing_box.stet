@@ -1,6 +1,7 @@
 // The controls beside the sheet, and under it.
 import icons { Icon }
 import uploads
+import ./changes
 import ./exporting
 import ./hand { Tool }
 import ./importing
@@ -47,9 +48,9 @@ view PuffChoices() {
     for choice in Puffiness.all {
       <button
         class="tile"
-        aria-pressed={studio.puffiness == choice}
+        aria-pressed={hand.puffiness == choice}
         on.click={
-          studio.choose_puffiness(choice)
+          hand.choose_puffiness(choice)
           hand.pick_up(:scribble)
         }
       >
@@ -57,7 +58,7 @@ view PuffChoices() {
         {choice.label}
       </button>
     }
-    <button class="tile strip" on.click={studio.add_random_scribble()}>
+    <button class="tile strip" on.click={changes.make(:random_scribble)}>
       <Icon name={icons.cloud}/>"Scribble one for me"
     </button>
   </fieldset>
@@ -66,17 +67,17 @@ view PuffChoices() {
 view SecondThoughts() {
   <fieldset>
     <legend>"Second thoughts"</legend>
-    <button class="tile" disabled={not studio.history.can_undo()} on.click={studio.step_back()}>
+    <button class="tile" disabled={not studio.history.can_undo()} on.click={changes.make(:undo)}>
       <Icon name={icons.undo_2}/>"Undo"
     </button>
-    <button class="tile" disabled={not studio.history.can_redo()} on.click={studio.step_forward()}>
+    <button class="tile" disabled={not studio.history.can_redo()} on.click={changes.make(:redo)}>
       <Icon name={icons.redo_2}/>"Redo"
     </button>
     <button
       class="tile"
       disabled={studio.work.puffs.is_empty()}
       on.click={
-        studio.clear_sky()
+        changes.make(:clear_sky)
         hand.pick_up(:scribble)
       }
     >
@@ -122,7 +123,7 @@ pub view FileButtons() {
       </uploads.FileButton>
       <button
         disabled={studio.work.artwork is none or portfolio.is_loading}
-        on.click={studio.remove_artwork()}
+        on.click={changes.make(:remove_artwork)}
       >
         <Icon name={icons.trees}/>"Back to the hills"
       </button>

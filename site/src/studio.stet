@@ -1,20 +1,15 @@
 // The work in hand: the picture and its finishing, as every tab shares them, and their history.
+// The ways to change the picture are in changes.stet.
 import json
 import storage
 import extra/undo { History }
-import widgets/toasts
-import ./artwork { Artwork }
 import ./finishing { Finishing }
 import ./frame
 import ./hand
 import ./keeping
-import ./motion
 import ./picture { Picture }
 import ./playback
 import ./portfolio
-import ./puff { Puff }
-import ./scribble { Puffiness }
-import ./vector { Vector }
 import ./warning { warn }
 
 // Browsers already have work under these names.
@@ -75,7 +70,7 @@ fn give_way(news: News) {
 }
 
 // Gives way and returns true if another tab has changed the picture unheard.
-fn has_missed_picture() -> Bool {
+pub fn has_missed_picture() -> Bool {
   has_missed = @picture_keeper.catch_up()
   if has_missed { give_way(:missed_change) }
   has_missed
@@ -126,14 +121,12 @@ pub fn commit(next: Picture) -> ignorable Bool {
 
 // This is a step even if the file has just what's here already.
 pub fn open(picture: Picture, finishing: Finishing) {
-  if not get_ready() { return }
   @history.record(current())
   @history_has_opening = true
   go_to(Version { picture, finishing, edition: @edition + 1 })
 }
 
 pub fn step_back() {
-  hand.finish_tug()
   var next = current()
   if @history.undo(edit next) { go_to(next) }
 }
@@ -157,82 +150,4 @@ fn go_to(next: Version) {
     @edition = next.edition
     store_finishing(next.finishing)
   }
-}
-
-pub var puffiness = Puffiness.fluffy
-
-pub fn choose_puffiness(choice: Puffiness) { @puffiness = choice }
-
-// Finishes any pull, ahead of another change. Returns false if that change has to be dropped, since
-// it was meant for an older picture.
-fn get_ready() -> Bool {
-  if has_missed_picture() { return false }
-  hand.finish_tug()
-  true
-}
-
-pub fn add_scribble(line: [Vector]) {
-  puffs = scribble.swell(line, @puffiness, new_seed(), @work.puffs, @work.scenery())
-  var next = copy @work
-  if not next.add(puffs) {
-    toasts.show("The sky is too full for that one. Rub out a cloud to make room.")
-    return
-  }
-
-  swelling = motion.swelling(@work.puffs, puffs, line)
-  if commit(next) { playback.play(swelling) }
-}
-
-pub fn add_random_scribble() {
-  if not get_ready() { return }
-  add_scribble(scribble.at_random(new_seed(), @work.puffs + [@work.halo()], @page))
-}
-
-fn new_seed() -> Int { Random.below(1_000_000) }
-
-pub fn unravel(member: Puff) {
-  var next = copy @work
-  parting = next.unravel(member) else {
-    toasts.show("That cloud has no room to drift apart. Move or rub out its neighbors first.")
-    return
-  }
-
-  if commit(next) {
-    playback.play(motion.drifting(parting.others, parting.pieces))
-  }
-}
-
-pub fn remove_cloud(member: Puff) {
-  if not get_ready() { return }
-  var next = copy @work
-  next.remove(@work.cloud_of(member))
-  commit(next)
-}
-
-pub fn clear_sky() {
-  if not get_ready() { return }
-  var next = copy @work
-  next.clear()
-  commit(next)
-}
-
-pub fn use_artwork(artwork: Artwork) {
-  if not get_ready() { return }
-  var next = copy @work
-  next.use_artwork(artwork)
-  commit(next)
-}
-
-pub fn remove_artwork() {
-  if not get_ready() { return }
-  var next = copy @work
-  if not next.remove_artwork() {
-    warn(
-      "A cloud is too tall to fit above the hills, so nothing was changed. Make it shorter first."
-    )
-
-    return
-  }
-
-  commit(next)
 }
