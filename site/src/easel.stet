@@ -1,5 +1,4 @@
 // The sheet as something to work on: the drawing, with the pencil line and the handles over it.
-import browser
 import ./changes
 import ./drawing { Drawing }
 import ./clouds
@@ -14,21 +13,10 @@ import ./puff { Puff }
 import ./sheet
 import ./stage
 import ./studio
+import ./touch
 import ./vector { Vector }
 
 const key_step = 100.0
-
-// While the page is zoomed in, the sheet may cover the whole of a touch screen.
-var is_zoomed = false
-
-task follow_zoom {
-  if not Window.matches_media("(any-pointer: coarse)") { return }
-  viewport = window.visual_viewport else return
-  loop {
-    @is_zoomed = viewport.scale > 1.0
-    _ = await viewport.next_resize()
-  }
-}
 
 pub view Easel() {
   // The keys work on these, and not on the passing shapes that show during a motion.
@@ -43,11 +31,8 @@ pub view Easel() {
     aria-label="The sky"
     class="with-{hand.tool.name}"
     class.carrying={hand.held is some(held) and held.grip is :sun | :cloud(_) | :thread(_)}
-    class.zoomed={@is_zoomed}
-    on.pointerdown={
-      if event.touch or event.pen { focus_as_a_mouse_would(event) }
-      hand.press(event)
-    }
+    class.zoomed={touch.is_zoomed}
+    on.pointerdown={hand.press(event)}
     on.pointermove={hand.drag(event)}
     on.pointerup={hand.release(event)}
     on.pointercancel={hand.cancel(event)}
@@ -60,7 +45,8 @@ pub view Easel() {
       page={studio.page}
       scenery={studio.work.scenery()}
     />
-    <g id="before-handles" tabindex="-1"/>
+    // After a finger's press on open sky, Tab goes on from here. So every handle has to come later.
+    <touch.TabStart/>
     if @has_artwork { <Veil/> }
     if hand.held is some(held) and held.grip == :pencil {
       line = paths.of_line(held.trail)
@@ -84,15 +70,6 @@ pub view Easel() {
       }
     }
   </svg>
-}
-
-// A browser doesn't move the focus for a finger that slides. A mouse gives it to the handle that's
-// pressed, or else to nothing, and Tab then goes on to the first handle.
-fn focus_as_a_mouse_would(event: PointerEvent) {
-  handle = browser.event_of(event.handle)?.target?.as<Element>()?.closest(".handle")
-  target = handle else document.element("g#before-handles")
-  target.focus(focus_visible: false, prevent_scroll: true)
-  if handle is none { target.blur() }
 }
 
 // The artwork has a layer of its own, so it isn't drawn again whenever something moves over it.

@@ -9,6 +9,7 @@ import ./scribble { Puffiness }
 import ./sheet
 import ./stage
 import ./studio
+import ./touch
 import ./vector { Vector }
 
 // A bead can be caught from this many units away, or on a small screen from a fingertip's pixels.
@@ -41,6 +42,7 @@ task let_go_on_leaving {
 }
 
 pub fn press(event: PointerEvent) {
+  if event.touch or event.pen { touch.focus_as_a_mouse_would(event) }
   place = on_sheet(event)
   reach = max(fingertip * F64(sheet.width) / event.width, bead_reach)
   if event.button != 0 or is_second_tap(place, reach) or not make_way() { return }
