@@ -1,15 +1,13 @@
 // Whether the sun can be found by its face. This has no say in the light, which only clouds stop.
-import ./light { face_of, face_radius }
+import ./light { face_of }
 import ./puff { Puff, Radius }
 import ./sheet { Point, Scenery }
+import ./spots { Grid }
 
 part proofs/glimpse
 
 // The sun is seen if a spot this large shows. That leaves some of it clear of the clouds' outlines.
-const spot_radius = 11
-
-// The face is searched at places this far apart.
-const stride = 4
+const grid = Grid { stride: 4, spot_radius: 11, slack: 3 }
 
 // The hills never rise above this.
 const skyline = 2400
@@ -38,37 +36,12 @@ pub fn is_sun_lost(sky: [Puff], sun: Point, scenery: Scenery) -> Bool {
   }
 
   covers = sky.filter(it => it.overlaps(face_of(sun)))
-  most = face_radius / stride
-  for row in -most..=most {
-    invariant every above in -most..row {
-      every column in -most..=most { not is_spot(column, above, covers, sun, scenery) }
-    }
-
-    for column in -most..=most {
-      invariant every left in -most..column { not is_spot(left, row, covers, sun, scenery) }
-
-      place = Point(sun.x + column * stride, sun.y + row * stride)
-      if shows(place, covers, sun, scenery) {
-        proof spot_is_in_view(place, covers, sky, sun, scenery)
-        return false
-      }
-    }
-  }
-
-  prove every place: Point { not is_in_view(place, 14, sky, sun, scenery) } by {
-    if is_in_view(place, 14, sky, sun, scenery) {
-      view_holds_a_spot(place, covers, sky, sun, scenery)
-    }
-  }
-
-  true
+  place = grid.search(face_of(sun), covers, corner: corner_of(scenery)) else return true
+  proof spot_is_in_view(place, covers, sky, sun, scenery)
+  false
 }
 
-fn shows(place: Point, covers: [Puff], sun: Point, scenery: Scenery) -> Bool {
-  spot = Puff { center: place, radius: spot_radius }
-  bottom = if scenery == :hills { skyline } else { sheet.height }
-  Puff { center: sun, radius: face_radius - spot_radius }.contains(place)
-    and spot_radius <= place.x <= sheet.width - spot_radius
-    and spot_radius <= place.y <= bottom - spot_radius
-    and not covers.any(it => it.overlaps(spot))
+// The bottom right of the part of the sheet where the sun can be seen.
+fn corner_of(scenery: Scenery) -> Point {
+  Point(sheet.width, if scenery == :hills { skyline } else { sheet.height })
 }

@@ -3,6 +3,7 @@ import math { tau }
 import ./beam
 import ./puff { Puff }
 import ./sheet { Point }
+import ./spots { Grid }
 import ./sunlight
 import ./vector { Vector }
 
@@ -10,11 +11,8 @@ part proofs/light
 
 pub const face_radius = 190
 
-// A place shows if it has this much open sky round it, so a hairline or a pinhole doesn't count.
-const spot_radius = 3
-
-// The whole face is searched at places this far apart.
-const stride = 8
+// A place shows if it has a spot of open sky round it, so a hairline or a pinhole doesn't count.
+const grid = Grid { stride: 8, spot_radius: 3, slack: 6 }
 
 // Each sector of the rim gives light from its middle, or else from the nearest step that shows.
 const sectors = 12
@@ -23,7 +21,7 @@ const steps_in_sector = [0, 1, -1, 2, -2, 3, -3, 4, -4, 5, -5]
 // For each sector, those places, from the sun's center.
 const rim: List<List<Point>> = List.filled_by(sectors, sector => steps_in_sector.map(step => {
   turn = (F64(sector) + F64(step) / F64(steps_in_sector.size)) / F64(sectors)
-  Vector.polar(tau * turn, F64(face_radius - spot_radius - 1)).rounded()
+  Vector.polar(tau * turn, F64(face_radius - grid.spot_radius - 1)).rounded()
 }))
 
 pub type Phase = clear | peeping | hidden
@@ -130,11 +128,6 @@ fn is_open(place: Point, sun: Point, puffs: [Puff]) -> Bool {
   face_of(sun).contains(place) and not puffs.any(it => it.contains(place))
 }
 
-fn shows(place: Point, covers: [Puff]) -> Bool {
-  spot = Puff { center: place, radius: spot_radius }
-  not covers.any(it => it.overlaps(spot))
-}
-
 // If the light leapt to the rim as soon as a cloud touched it, every shadow would jump. So toward
 // any place that the center can see, it spreads only as far out as the clouds have come in.
 fn round_the_rim(sun: Point, covers: [Puff]) -> List<Point> {
@@ -152,7 +145,8 @@ fn openings_in(sector: [Point], sun: Point, covers: [Puff]) -> List<Point> {
   var found = List<Point>()
   for offset in sector {
     place = Point(sun.x + offset.x, sun.y + offset.y)
-    if shows(place, covers) and not found.any(it => sunlight.is_lit(place, it, covers)) {
+    if grid.shows(place.x, place.y, covers)
+        and not found.any(it => sunlight.is_lit(place, it, covers)) {
       found.push(place)
     }
   }
@@ -166,24 +160,5 @@ fn find_hole(sun: Point, covers: [Puff]) -> Point? {
     if is_gap(place, sun, covers) { result is not none }
   }
 
-  inner_face = Puff { center: sun, radius: face_radius - spot_radius }
-  most = face_radius / stride
-  for row in -most..=most {
-    invariant every above in -most..row {
-      every column in -most..=most { not is_spot(column, above, sun, covers) }
-    }
-
-    for column in -most..=most {
-      invariant every left in -most..column { not is_spot(left, row, sun, covers) }
-
-      place = Point(sun.x + column * stride, sun.y + row * stride)
-      if inner_face.contains(place) and shows(place, covers) { return place }
-    }
-  }
-
-  prove every place: Point { not is_gap(place, sun, covers) } by {
-    if is_gap(place, sun, covers) { gap_holds_a_spot(place, sun, covers) }
-  }
-
-  none
+  grid.search(face_of(sun), covers)
 }
