@@ -69,7 +69,10 @@ fn keep_sunlit(marked: [Stitch], light: Light, sky: [Puff]) -> List<Stitch> {
   var obstacles: List<Puff> = sky
   var kept = List<Stitch>()
   for i, stitch in marked {
+    // Trying a stitch only reorders the obstacles.
     invariant is_permutation(obstacles, sky)
+
+    // So each one so far was judged against the whole sky.
     invariant kept == marked[..i].filter(it => is_sunlit(it, light, sky))
 
     if is_in_light(stitch, light, edit obstacles, sky) { kept.push(stitch) }

@@ -13,7 +13,7 @@ pub data Grid { stride: u8, spot_radius: u8, slack: u8 }
     and 2 * Int(stride / 2) * Int(stride / 2) < Int(slack) * Int(slack)
 
 // The disc is all on the face and clear of the covers. If there's a `corner`, it also lies between
-// that and the sheet's top left.
+// that and the sheet's top left. The proof's file spells this out.
 pub spec fn is_bare(place: Point, radius: Int, face: Puff, covers: [Puff], corner: Point?) -> Bool {
   is_bare_at(place.x, place.y, radius, face, covers, corner)
 }

@@ -104,6 +104,8 @@ pub proof fn is_outside_all_along(puff: Puff, from: Point, to: Point, step: Int,
 
   curve = parabola_of(puff, from, to)
   dips_if_it_passes(puff, from, to, curve)
+
+  // Inside the puff, the parabola would be below zero.
   is_below_zero_inside(puff, from, to, step, steps)
   stays_above_zero(curve, step, steps)
 }

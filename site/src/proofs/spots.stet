@@ -51,8 +51,6 @@ proof fn disc_holds_a_spot(grid: Grid, place: Point, face: Puff, covers: [Puff],
   square_is_at_most(y, grid.stride / 2)
   moves_and_shrinks(place.x, place.y, x, y, grid.spot_radius, grid.slack, face, covers, corner)
   is_short(across, down, face.radius - grid.spot_radius)
-  is_on_grid(column, grid.stride, face.radius)
-  is_on_grid(row, grid.stride, face.radius)
 }
 
 // A bare disc is still bare if it's moved by less than it shrinks.
@@ -93,15 +91,4 @@ proof fn is_short(x: Int, y: Int, reach: Int) {
 proof fn square_is_at_most(offset: Int, most: Int) {
   require -most <= offset <= most
   claim offset * offset <= most * most
-
-  prove (most - offset) * (most + offset) >= 0
-}
-
-proof fn is_on_grid(step: Int, stride: Int, radius: Int) {
-  require stride > 0, -radius <= step * stride <= radius
-  claim -(radius / stride) <= step <= radius / stride
-
-  most = radius / stride
-  prove radius < (most + 1) * stride
-  prove (most + 1 - step) * stride > 0 and (most + 1 + step) * stride > 0
 }
