@@ -9,6 +9,25 @@ test "a first visit shows four clouds, each with a lining" {
   expect tab.count(css(".lining[d^=M]")) == 4
 }
 
+test "the example in README.md goes as it's shown" {
+  set_time_limit(120s)
+  tab = open_tab("/")
+  expect steps.tally(tab) == "4 clouds, 28 puffs, 89 stitches"
+  stroke(tab, [steps.bead_place(tab, 1)])
+  expect steps.tally(tab) == "6 clouds, 28 puffs, 90 stitches"
+  stroke(tab, [(400, 400), (900, 300), (500, 550), (1000, 500)])
+  expect cloud_count(tab) == 7
+  linings = drawn(tab, "lining")
+  stroke(tab, [(1900, 450), (2700, 450)])
+  expect drawn(tab, "lining") != linings
+  tab.type("A line of the story", "Rain is coming.")
+
+  other = open_tab("/", browser: "other")
+  steps.open_file(other, steps.saved_file(tab))
+  expect drawn(other, "lining") == drawn(tab, "lining")
+  expect other.texts(css(".caption")) == ["Rain is coming."]
+}
+
 test "a scribble is a pencil line until it's let go, and then a cloud" {
   tab = open_tab("/")
   hold(tab, [(300, 200), (600, 100), (900, 200)])
