@@ -1,11 +1,11 @@
 // Draws the picture itself. It's styled by attributes alone, so it can be saved as it stands.
 // The illustrator's artwork isn't part of it, and shows through from behind.
-import ./palette { Palette }
 import ./backdrop
 import ./frame { Frame }
 import ./lettering
 import ./light { Light }
 import ./lining { Stitch }
+import ./palette { Palette }
 import ./paths
 import ./puff
 import ./scene { SewnCloud }

@@ -1,7 +1,7 @@
 // The sheet as something to work on: the drawing, with the pencil line and the handles over it.
 import ./changes
-import ./drawing { Drawing }
 import ./clouds
+import ./drawing { Drawing }
 import ./hand
 import ./light
 import ./lining { Stitch }

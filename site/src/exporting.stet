@@ -17,7 +17,6 @@ pub action save_svg() {
   await come_to_rest()
   drawing = XMLSerializer().serialize_to_string(drawing_of_page())
   kept = Keepsake { picture: studio.work, finishing: studio.finishing }
-
   bytes = if portfolio.shown is some(file) { await Files.read_bytes(file) } else { none }
   svg = kept.tucked_into(with_plain_colors(drawing), bytes: bytes)
   Files.download(File([svg], "stitched-clouds.svg", type: "image/svg+xml"))
@@ -25,8 +24,7 @@ pub action save_svg() {
     warn("Your artwork couldn’t be read, so that file has your clouds on a blank page.")
   }
 
-  // The field's limit doesn't hold for a caption that was stored by hand, or is still being
-  // composed.
+  // The field's limit doesn't hold for a caption that was stored by hand, or is being composed.
   if kept.finishing.caption.utf16_size() > keepsake.max_caption {
     warn(
       "The line is too long for that file to be opened here again. Shorten it, and save once more."

@@ -2,9 +2,9 @@
 import codec
 import json { Json }
 import markup
+import ./artwork { Artwork, Refusal }
 import ./finishing { Finishing }
 import ./frame
-import ./artwork { Artwork, Refusal }
 import ./picture { Picture }
 
 // This is in UTF-16 units, as the browser counts what's typed in a field.

@@ -1,7 +1,7 @@
 import ./puff { Puff }
 import ./samples
-import ./vector { Vector }
 import ./sheet
+import ./vector { Vector }
 
 const drawing = `<svg xmlns="http://www.w3.org/2000/svg"><text>Hello</text></svg>`
 

@@ -1,11 +1,11 @@
 // What the page does with the illustrator's artwork. portfolio.tests has how it's stored.
 import json
 import test_tabs { BrowserTab, css, open_tab }
+import ./finishing
+import ./puff { Puff }
 import ./samples { png }
 import ./sheet { Point }
 import ./steps { edges_of, open_with, says, stroke, sun_place, tally, use_artwork }
-import ./puff { Puff }
-import ./finishing
 
 with test_tabs
 

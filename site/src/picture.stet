@@ -1,7 +1,7 @@
 // The illustrator's work. Everything else on the sheet is worked out from it.
 import json { Json }
-import ./clouds { Cloud }
 import ./artwork { Artwork }
+import ./clouds { Cloud }
 import ./puff { Puff }
 import ./scribble
 import ./sheet { Point, Scenery }

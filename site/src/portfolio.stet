@@ -3,8 +3,8 @@
 import browser
 import page
 import storage
-import ./keeping
 import ./artwork { Artwork, Refusal }
+import ./keeping
 import ./studio
 
 // Browsers already have files under this name.

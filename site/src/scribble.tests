@@ -1,5 +1,5 @@
-import ./outline
 import ./artwork { Artwork }
+import ./outline
 import ./samples { clearance, wreath }
 import ./sheet
 

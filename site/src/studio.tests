@@ -1,7 +1,7 @@
 import test_tabs { css, open_tab }
+import ./puff { Puff }
 import ./sheet
 import ./steps { cloud_count, drawn, hold, puff_count, settle, stroke, sun_place, tally }
-import ./puff { Puff }
 
 with test_tabs
 
